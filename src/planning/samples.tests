@@ -1,4 +1,6 @@
 // Values that the tests in this folder share.
+import ./network { Site }
+import ./replay { Request, Scenario }
 import ./terms { Days, Minutes, Percent, Terms }
 
 pub fn sample_terms(
@@ -8,4 +10,28 @@ pub fn sample_terms(
   supplier_days: Days = 5,
 ) -> Terms {
   Terms { unit_cost: 120, supplier_days, target_percent, promised_minutes, patience_minutes }
+}
+
+pub const leeds = 1
+pub const york = 2
+pub const bristol = 3
+pub const truro = 4
+
+// Leeds is York's hub, and Bristol is Truro's.
+pub fn sample_sites() -> List<Site> {
+  [
+    Site { code: "warehouse", hub: 0, minutes_from_warehouse: 0, minutes_from_hub: 0 },
+    Site { code: "leeds", hub: leeds, minutes_from_warehouse: 180, minutes_from_hub: 0 },
+    Site { code: "york", hub: leeds, minutes_from_warehouse: 240, minutes_from_hub: 45 },
+    Site { code: "bristol", hub: bristol, minutes_from_warehouse: 150, minutes_from_hub: 0 },
+    Site { code: "truro", hub: bristol, minutes_from_warehouse: 600, minutes_from_hub: 200 },
+  ]
+}
+
+pub fn on_day(day: Size, branch: Size, units: Size = 1) -> Request {
+  Request { branch, minute: day * 24 * 60, units }
+}
+
+pub fn sample_scenario(requests: [Request], terms: Terms = sample_terms()) -> Scenario {
+  Scenario { terms, sites: sample_sites(), requests }
 }

@@ -1,0 +1,59 @@
+// Replays an item's requests under one policy, with given stock levels.
+import ./network { Policy, Site, SiteIndex }
+import ./shelf { Shelf, Tally }
+import ./terms { Terms }
+
+// A customer asked for `units` at `branch`. Minutes count from 1970.
+pub data Request { branch: SiteIndex, minute: Size, units: Size }
+
+// All that a replay depends on. The requests are in order of time.
+pub data Scenario { terms: Terms, sites: List<Site>, requests: List<Request> }
+
+pub data Service { total: Tally, by_site: List<Tally> }
+
+// Whether the policy's stock can get to the branch in the promised time.
+spec fn is_in_reach(scenario: Scenario, policy: Policy, branch: SiteIndex) -> Bool {
+  site = scenario.sites.get(branch) else return false
+  travel = match policy {
+    :local => 0
+    :regional => site.minutes_from_hub
+    :central => site.minutes_from_warehouse
+  }
+
+  travel <= scenario.terms.promised_minutes
+}
+
+pub spec fn units_in_reach(scenario: Scenario, policy: Policy) -> Int {
+  scenario.requests.sum(request => if is_in_reach(scenario, policy, request.branch) {
+    request.units
+  } else {
+    0
+  })
+}
+
+// `levels` has the units that each site starts with.
+pub fn run(scenario: Scenario, policy: Policy, levels: [Size]) -> Service {
+  // Each unit is filled, delayed or missed exactly once, at the branch where it was asked for.
+  claim result.total.units() == scenario.requests.sum(request => request.units)
+  claim result.by_site.size == scenario.sites.size
+  claim every site, tally in result.by_site {
+    tally.units()
+      == scenario.requests.sum(request => if request.branch == site { request.units } else { 0 })
+  }
+
+  // No amount of stock makes up for a journey that's too long.
+  claim result.total.filled <= units_in_reach(scenario, policy)
+
+  Scenario { terms, sites, requests } = scenario
+  var shelves =
+    List.filled_by(sites.size, site => Shelf.new(levels[site], sites[site].restock_minutes(terms)))
+  var total = Tally {}, by_site = List.filled(sites.size, Tally {})
+  for request in requests {
+    route = network.route(sites, policy, request.branch)
+    tally = shelves[route.source].serve(request.minute, request.units, route.travel, terms)
+    total = total.plus(tally)
+    by_site[request.branch] = by_site[request.branch].plus(tally)
+  }
+
+  Service { total, by_site }
+}
