@@ -35,3 +35,30 @@ pub fn on_day(day: Size, branch: Size, units: Size = 1) -> Request {
 pub fn sample_scenario(requests: [Request], terms: Terms = sample_terms()) -> Scenario {
   Scenario { terms, sites: sample_sites(), requests }
 }
+
+type Branch = Int where leeds <= it <= truro
+type Few = Int where 0 <= it <= 5
+pub data Visit { days_later: Few, branch: Branch, units: Few }
+
+// A scenario to generate, whose promise and patience fall among the sample's travel times.
+pub data Story {
+  visits: List<Visit>,
+  target: Percent,
+  promise: Few,
+  grace: Few,
+  supplier_days: Few,
+}
+
+pub fn Story.scenario(self) -> Scenario {
+  var requests = List<Request>(), day = 0
+  for visit in @visits {
+    day += visit.days_later
+    requests.push(on_day(day, visit.branch, visit.units))
+  }
+
+  promised = @promise * 120
+  sample_scenario(
+    requests,
+    sample_terms(promised, promised + @grace * @grace * 300, @target, @supplier_days),
+  )
+}

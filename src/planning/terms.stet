@@ -8,6 +8,8 @@ pub type Percent = Decimal(2) where 0 < it <= 100
 pub type Days = Int where 0 <= it <= 365
 pub type Minutes = Int where 0 <= it <= 365 * 24 * 60
 
+pub const hundred_percent: Percent = 100
+
 pub data Terms is Json, Row {
   unit_cost: UnitCost,
   supplier_days: Days,        // From an order to its arrival at the warehouse.
@@ -15,3 +17,10 @@ pub data Terms is Json, Row {
   promised_minutes: Minutes,  // A unit that takes no longer than this is filled.
   patience_minutes: Minutes,  // One that would take longer than this is missed.
 } where promised_minutes <= patience_minutes, "promised_minutes can't be over patience_minutes"
+
+// If nothing was asked for, nothing shows that the target can be met.
+pub fn Terms.is_target_met(self, filled: Size, requested: Size) -> Bool {
+  claim result == (requested > 0 and filled * 100 * 100 >= requested * @target_percent.units)
+
+  requested > 0 and i128(filled) * hundred_percent.units >= i128(requested) * @target_percent.units
+}
