@@ -1,0 +1,115 @@
+// Replays one scenario under every policy, and recommends one.
+import json { Json }
+import ./network { Policy }
+import ./replay { Scenario }
+import ./shelf { Tally }
+import ./sizing
+import ./terms { Minutes, Money }
+
+// How a policy did.
+pub data Trial is Json {
+  policy: Policy,
+  met_target: Bool,
+  stock_units: Size,
+  stock_value: Money,
+  service: Tally,
+  sites: List<SiteTrial>,
+}
+
+// `service` is what the site's own customers got, from the stock at `supplied_from`.
+pub data SiteTrial is Json {
+  site: Text,
+  level: Size,
+  supplied_from: Text,
+  travel_minutes: Minutes,
+  service: Tally,
+}
+
+pub data Comparison { trials: List<Trial>, recommended: Policy? }
+
+spec fn requested(scenario: Scenario) -> Int { scenario.requests.sum(request => request.units) }
+
+// Whether `units` are at least the target's share of all that were asked for.
+spec fn is_enough(units: Int, scenario: Scenario) -> Bool {
+  requested(scenario) > 0
+    and units * 10_000 >= requested(scenario) * scenario.terms.target_percent.units
+}
+
+pub fn compare(scenario: Scenario) -> Comparison {
+  claim result.trials.map(trial => trial.policy) == [:local, :regional, :central]
+  claim every trial in result.trials { trial.service.units() == requested(scenario) }
+
+  // The recommended policy filled the target's share, and none that also did needs less stock.
+  claim if result.recommended is some(policy) {
+    any chosen in result.trials {
+      chosen.policy == policy
+        and is_enough(chosen.service.filled, scenario)
+        and every other in result.trials {
+          if is_enough(other.service.filled, scenario) { chosen.stock_value <= other.stock_value }
+        }
+    }
+  }
+
+  claim (result.recommended is none)
+    == result.trials.all(trial => not is_enough(trial.service.filled, scenario))
+
+  // Stock is never recommended to be too far from the customers for the promise to be kept.
+  claim if result.recommended is some(policy) {
+    is_enough(replay.units_in_reach(scenario, policy), scenario)
+  }
+
+  trials: List<Trial> = [
+    try_policy(scenario, :local),
+    try_policy(scenario, :regional),
+    try_policy(scenario, :central),
+  ]
+  recommended = recommend(trials)
+  Comparison { trials, recommended }
+}
+
+fn try_policy(scenario: Scenario, policy: Policy) -> Trial {
+  claim result.policy == policy
+  claim result.service == replay.run(scenario, policy, result.sites.map(site => site.level)).total
+  claim result.service.units() == requested(scenario)
+  claim result.service.filled <= replay.units_in_reach(scenario, policy)
+  claim result.met_target == is_enough(result.service.filled, scenario)
+  claim result.stock_value.units
+    == scenario.terms.unit_cost.units * result.sites.sum(site => site.level)
+
+  levels = sizing.levels(scenario, policy)
+  service = replay.run(scenario, policy, levels)
+  sites = List.filled_by(scenario.sites.size, site => {
+    route = network.route(scenario.sites, policy, site)
+    SiteTrial {
+      site: scenario.sites[site].code,
+      level: levels[site],
+      supplied_from: scenario.sites[route.source].code,
+      travel_minutes: route.travel,
+      service: service.by_site[site],
+    }
+  })
+
+  stock_units = sites.sum(site => site.level)
+  Trial {
+    policy,
+    met_target: scenario.terms.is_target_met(service.total.filled, service.total.units()),
+    stock_units,
+    stock_value: scenario.terms.unit_cost * stock_units,
+    service: service.total,
+    sites,
+  }
+}
+
+// Between equal values, the better service wins, and then the policy that's nearer the customer.
+fn recommend(trials: [Trial]) -> Policy? {
+  candidates = trials.filter(trial => trial.met_target)
+  best = try candidates.min_by(
+    trial => (
+      trial.stock_value.units,
+      -trial.service.filled,
+      trial.service.missed,
+      trial.service.total_wait_minutes,
+    )
+  )
+  best.policy
+}
