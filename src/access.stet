@@ -56,3 +56,13 @@ Items is tables.Shared {
 }
 
 pub fn items_to_edit(_: Planner) -> sql.Writable<Items, sql.Everyone> { Items.rows() }
+
+pub type Sites {}
+
+Sites is tables.Shared {
+  name = "site"
+  fixed = ["code"]
+}
+
+pub fn sites() -> sql.Rows<Sites> { Sites.rows().read_only() }
+pub fn sites_to_edit(_: Planner) -> sql.Writable<Sites, sql.Everyone> { Sites.rows() }

@@ -1,5 +1,6 @@
 // The tables. `stet test` checks every statement in the program against them.
 import server/db
+import server/db_rules
 
 pub type Migrations {}
 
@@ -32,6 +33,26 @@ pub Migrations is db.Schema {
           patience_minutes integer not null,
           check (promised_minutes <= patience_minutes))
         """,
+    ),
+    db.step(
+      "create_site",
+      """
+        create table site (
+          code text primary key,
+          name text not null,
+          hub text not null references site,
+          minutes_from_warehouse integer not null,
+          minutes_from_hub integer not null,
+          check ((code = 'warehouse') = (hub = 'warehouse')));
+        create index site_by_hub on site (hub);
+        insert into site values ('warehouse', 'Central warehouse', 'warehouse', 0, 0)
+        """,
+    ),
+    db_rules.always(
+      "hub_is_a_hub",
+      "site",
+      "exists (select 1 from site parent where parent.code = site.hub and parent.hub = parent.code)",
+      message: "A region's hub can't have a hub of its own.",
     ),
   ]
 }

@@ -11,6 +11,7 @@ import server/db { Db, Tx }
 import server/http
 import ./access { Role }
 import ./accounts
+import ./branches
 import ./database
 import ./items
 
@@ -20,6 +21,7 @@ fn add_routes(edit router: http.Router<Text>) {
 
   accounts.add_routes(edit router)
   items.add_routes(edit router)
+  branches.add_routes(edit router)
   router.health("/healthz", () => true)
 }
 

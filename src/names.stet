@@ -7,6 +7,9 @@ const code_characters =
 pub type Code = Text
   where is_code(it), "must be 1 to 64 letters, digits, - _ or ., and not start with ."
 
+// A migration adds this site. Every other is a branch.
+pub const warehouse_code: Str = "warehouse"
+
 pub type Name = Text where 1 <= it.char_count() <= 200
 
 fn is_code(text: Str) -> Bool {

@@ -40,3 +40,17 @@ pub fn item_body(promised_minutes: Int = 240, target_percent: Int = 95) -> Text 
     .put("patience_minutes", 4320)
   json.object().put("name", "Power supply").object("terms", terms).finish()
 }
+
+// `hub` has a hub's code, and the minutes from there.
+pub fn branch_body(minutes_from_warehouse: Int, hub: (Str, Int)? = none) -> Text {
+  body = json.object().put("name", "A branch").put("minutes_from_warehouse", minutes_from_warehouse)
+  (code, minutes) = hub else return body.finish()
+  body.put("hub", code).put("minutes_from_hub", minutes).finish()
+}
+
+pub fn add_branches() {
+  expect admin().put("/branches/leeds", branch_body(180)).status() == 200
+  expect admin().put("/branches/york", branch_body(240, ("leeds", 45))).status() == 200
+  expect admin().put("/branches/bristol", branch_body(150)).status() == 200
+  expect admin().put("/branches/truro", branch_body(600, ("bristol", 200))).status() == 200
+}

@@ -1,0 +1,86 @@
+// The branches, their regions and their planned travel times.
+import error
+import json { Json }
+import sql { Row }
+import server/db { Tx }
+import server/http { SignedIn }
+import server/row
+import server/verbs { Verbs }
+import ./access { Planner }
+import ./names { Code, Name, warehouse_code }
+import ./planning/terms { Minutes }
+
+pub fn add_routes(edit router: http.Router<Text>) {
+  router.read("GET /branches", list_branches)
+  router.change("PUT /branches/:code", put_branch)
+  router.change("DELETE /branches/:code", delete_branch)
+}
+
+const max_branches = 1000
+
+data Branch is Json, Row {
+  code: Text,
+  name: Text,
+  hub: Text,
+  minutes_from_warehouse: Minutes,
+  minutes_from_hub: Minutes,
+}
+
+data Branches is Json { items: List<Branch> }
+
+fn list_branches(_: SignedIn<Text>) -> Branches {
+  Branches {
+    items: db.all<Branch>(
+      "select * from {access.sites()} where code <> {warehouse_code} order by code"
+    ),
+  }
+}
+
+// A branch that names no hub is the hub of a region.
+data BranchBody is Json {
+  name: Name,
+  minutes_from_warehouse: Minutes,
+  hub: Code? = none,
+  minutes_from_hub: Minutes? = none,
+}
+
+fn put_branch(planner: Planner, edit tx: Tx, code: Code, body: BranchBody) -> Branch {
+  hub = body.hub else code
+  error.check(code != warehouse_code and hub != warehouse_code, "The warehouse isn't a branch.")
+  minutes_from_hub = if hub == code {
+    error.check((body.minutes_from_hub else 0) == 0, "A hub is no distance from itself.")
+    0
+  } else {
+    body.minutes_from_hub else fail error.bad_request("A branch with a hub needs minutes_from_hub.")
+  }
+
+  sites = access.sites_to_edit(planner)
+  if hub != code and tx.one<Text>("select code from {sites} where code = {hub}") is none {
+    fail error.conflict("The hub has to be added first.", code: "unknown_hub")
+  }
+
+  others = row.required(
+    tx.one<Int>("select count(*) from {sites} where code not in ({code}, {warehouse_code})")
+  )
+  if others >= max_branches {
+    fail error.conflict("There can be 1,000 branches at most.", code: "over_quota")
+  }
+
+  row.required(tx.execute_one<Branch>("""
+    insert into {sites} (code, name, hub, minutes_from_warehouse, minutes_from_hub)
+    values ({code}, {body.name}, {hub}, {body.minutes_from_warehouse}, {minutes_from_hub})
+    on conflict (code) do update set
+      name = excluded.name,
+      hub = excluded.hub,
+      minutes_from_warehouse = excluded.minutes_from_warehouse,
+      minutes_from_hub = excluded.minutes_from_hub
+    returning *
+    """))
+}
+
+// The foreign keys refuse this with 409 while anything refers to the branch.
+fn delete_branch(planner: Planner, edit tx: Tx, code: Code) {
+  tx.must_change(
+    "delete from {access.sites_to_edit(planner)} where code = {code} and code <> {warehouse_code}"
+  )
+}
