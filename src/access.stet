@@ -55,6 +55,7 @@ Items is tables.Shared {
   fixed = ["sku"]
 }
 
+pub fn items() -> sql.Rows<Items> { Items.rows().read_only() }
 pub fn items_to_edit(_: Planner) -> sql.Writable<Items, sql.Everyone> { Items.rows() }
 
 pub type Sites {}

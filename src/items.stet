@@ -1,16 +1,33 @@
 // The catalog: each item's name and terms.
+import error
 import json { Json }
 import sql { Row }
-import server/db { Tx }
-import server/http
+import server/db { Page, Tx }
+import server/http { SignedIn }
+import server/owned
 import server/verbs { Verbs }
 import ./access { Planner }
 import ./names { Code, Name }
 import ./planning/terms { Terms }
 
-pub fn add_routes(edit router: http.Router<Text>) { router.change("PUT /items/:sku", put_item) }
+pub fn add_routes(edit router: http.Router<Text>) {
+  router.read("GET /items", list_items)
+  router.query("GET /items/:sku", show_item)
+  router.change("PUT /items/:sku", put_item)
+}
 
 pub data Item is Json, Row { sku: Code, name: Name, terms: Terms }
+
+// Fails with 404 if there's no such item.
+pub fn get(edit tx: Tx, sku: Str) -> Item {
+  error.found(tx.one<Item>("select * from {access.items()} where sku = {sku}"))
+}
+
+fn list_items(_: SignedIn<Text>, paging: owned.Wanted<200>) -> Page<Item> {
+  db.page<Item>(access.items(), "sku", paging.page())
+}
+
+fn show_item(_: SignedIn<Text>, edit tx: Tx, sku: Code) -> Item { get(edit tx, sku) }
 
 data ItemBody is Json { name: Name, terms: Terms }
 

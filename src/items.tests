@@ -22,3 +22,15 @@ test "terms that make no sense are refused" {
     }
   })
 }
+
+test "items are read one at a time, or by the page" {
+  with_server(() => {
+    for sku in ["PSU", "FAN"] { _ = admin().put("/items/{sku}", item_body()) }
+    expect admin().get("/items/FAN").int_at("terms.supplier_days") == 5
+    expect admin().get("/items/RAM").status() == 404
+
+    first = admin().get("/items?limit=1")
+    expect first.text_at("items.0.sku") == "FAN"
+    expect admin().get("/items?after={first.text_at("next")}").text_at("items.0.sku") == "PSU"
+  })
+}
