@@ -3,24 +3,34 @@ import error
 import json { Json }
 import sql { Row }
 import server/auth
-import server/db { Tx }
+import server/db { Page, Tx }
 import server/http { Created }
+import server/owned
 import server/verbs { Verbs }
 import ./access { Admin, Role }
-import ./names { Name }
+import ./names { Code, Name }
 
 pub fn add_routes(edit router: http.Router<Text>) {
+  router.read("GET /accounts", list_accounts)
   router.change("POST /accounts", add_account)
   router.change("POST /accounts/:id/token", replace_token)
+  router.change("DELETE /accounts/:id/token", revoke_token)
 }
 
-data NewAccount is Json { name: Name, role: Role }
-data Added is Json, Row { id: Int }
+data Account is Json, Row { id: Int, name: Text, role: Role, site: Text? }
 
-fn add_account(admin: Admin, edit tx: Tx, new: NewAccount) -> Created<Added> {
+fn list_accounts(admin: Admin, paging: owned.Wanted<200>) -> Page<Account> {
+  db.page<Account>(access.accounts(admin), "id", paging.page())
+}
+
+data NewAccount is Json { name: Name, role: Role, site: Code? = none }
+  where (role is :clerk) == (site is not none), "a clerk needs a site, and nobody else has one"
+
+fn add_account(admin: Admin, edit tx: Tx, new: NewAccount) -> Created<Account> {
   Created(
-    tx.execute_one<Added>("""
-      insert into {access.accounts(admin)} (name, role) values ({new.name}, {new.role})
+    tx.execute_one<Account>("""
+      insert into {access.accounts(admin)} (name, role, site)
+      values ({new.name}, {new.role}, {new.site})
       on conflict (name) do nothing returning *
       """)
       else fail error.conflict("An account has that name.", code: "name_taken")
@@ -32,4 +42,8 @@ fn replace_token(admin: Admin, edit tx: Tx, id: Int) -> http.Response {
   token = auth.new_token()
   tx.must_change("update {access.accounts(admin)} set token_hash = {token.hash} where id = {id}")
   http.json_with_token(201, "token", token)
+}
+
+fn revoke_token(admin: Admin, edit tx: Tx, id: Int) {
+  tx.must_change("update {access.accounts(admin)} set token_hash = null where id = {id}")
 }

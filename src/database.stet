@@ -54,5 +54,13 @@ pub Migrations is db.Schema {
       "exists (select 1 from site parent where parent.code = site.hub and parent.hub = parent.code)",
       message: "A region's hub can't have a hub of its own.",
     ),
+    db.step(
+      "add_account_site",
+      """
+        alter table account
+          add column site text references site,
+          add check ((role = 'clerk') = (site is not null))
+        """,
+    ),
   ]
 }

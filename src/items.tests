@@ -1,16 +1,16 @@
 import keys
 import server/scenarios
 import server/test_db
-import ./scene { add_account, admin, item_body, server_keys, with_server }
+import ./scene { add_clerk, add_planner, admin, item_body, server_keys, with_server }
 
 with scenarios, Keys, keys.KeyChecks = server_keys()
 
 test "a planner adds an item and changes its terms, and a clerk can't" {
   with_server(() => {
-    pat = add_account("pat", "planner")
+    pat = add_planner("pat")
     expect pat.put("/items/PSU", item_body()).text_at("terms.unit_cost") == "120.00"
     expect pat.put("/items/PSU", item_body(promised_minutes: 60)).status() == 200
-    expect add_account("cal", "clerk").put("/items/PSU", item_body()).status() == 403
+    expect add_clerk("warehouse").put("/items/PSU", item_body()).status() == 403
     expect test_db.rows("select promised_minutes from item") == [["60"]]
   })
 }

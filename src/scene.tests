@@ -23,11 +23,17 @@ fn with_token(name: Str, token: Str) -> TestClient {
 
 pub fn admin() -> TestClient { with_token("admin", admin_token) }
 
-pub fn add_account(name: Str, role: Str) -> TestClient {
-  id = admin()
-    .post("/accounts", json.object().put("name", name).put("role", role).finish())
-    .int_at("id")
+fn add_account(name: Str, take fields: json.Writer) -> TestClient {
+  id = admin().post("/accounts", fields.put("name", name).finish()).int_at("id")
   with_token(name, admin().post("/accounts/{id}/token", "").text_at("token"))
+}
+
+pub fn add_planner(name: Str) -> TestClient {
+  add_account(name, json.object().put("role", "planner"))
+}
+
+pub fn add_clerk(site: Str) -> TestClient {
+  add_account("{site}'s clerk", json.object().put("role", "clerk").put("site", site))
 }
 
 // It costs 120.00, takes 5 days to get, and customers wait up to 3 days for it.
