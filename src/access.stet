@@ -5,9 +5,12 @@ import json { Json }
 import keys
 import sql { Row }
 import server/auth
+import server/db { Tx }
 import server/http { SignedIn, Staff }
+import server/row
 import server/tables
 import server/verbs
+import ./movement { Movement }
 
 // ## Callers
 
@@ -41,6 +44,24 @@ pub fn sign_in(request: http.SignInRequest, admin_token: keys.Key) -> auth.SignI
   })
 }
 
+// Anyone who's signed in, with the site that they're limited to if they're a clerk.
+pub check Worker { site: Text? }
+
+data Posting is Row { id: Int, site: Text? }
+
+pub Worker is verbs.Caller<Text> {
+  checks = ["site"]
+  fn admit(take by: SignedIn<Text>, _: (), edit tx: Tx) -> Worker {
+    id = by.id.to_int() else panic("sign_in gives an account's id")
+    Worker { site: row.required(tx.find<Posting>(Accounts.rows(), id)).site }
+  }
+}
+
+pub fn Worker.may_record(self, sent: Movement) -> Bool {
+  own = @site else return true
+  sent.site == own or sent.to_site == own
+}
+
 // ## Tables
 
 pub type Accounts {}
@@ -67,3 +88,17 @@ Sites is tables.Shared {
 
 pub fn sites() -> sql.Rows<Sites> { Sites.rows().read_only() }
 pub fn sites_to_edit(_: Planner) -> sql.Writable<Sites, sql.Everyone> { Sites.rows() }
+
+pub type Movements {}
+
+// Only a transfer's arrival can change, since a return is checked just when it's added.
+Movements is tables.Shared {
+  name = "movement"
+  fixed = ["item", "ref", "kind", "site", "quantity", "at", "sale", "to_site", "serves"]
+}
+
+// A clerk reaches the movements at, from or to their own site.
+pub fn movements(worker: Worker) -> sql.Writable<Movements, sql.Everyone> {
+  own = worker.site else return Movements.rows()
+  Movements.rows().restrict_to("site = {own} or to_site = {own}")
+}

@@ -62,5 +62,42 @@ pub Migrations is db.Schema {
           add check ((role = 'clerk') = (site is not null))
         """,
     ),
+    db.step(
+      "create_movement",
+      """
+        create table movement (
+          id bigserial primary key,
+          item text not null references item,
+          ref text not null,
+          kind text not null,
+          site text not null references site,
+          quantity integer not null check (quantity >= 0),
+          at timestamptz not null,
+          sale text,
+          to_site text references site,
+          serves text,
+          arrived_at timestamptz check (arrived_at >= at),
+          constraint recorded_once unique (item, ref),
+          foreign key (item, sale) references movement (item, ref) deferrable initially deferred,
+          check ((kind = 'return') = (sale is not null)),
+          check ((kind = 'transfer') = (to_site is not null)));
+        create index movement_by_time on movement (item, at, id);
+        create index return_by_sale on movement (item, sale) where sale is not null
+        """,
+    ),
+    db_rules.on_insert(
+      "return_fits_its_sale",
+      "movement",
+      """
+        new.sale is null or exists (
+          select 1 from movement sold
+          where sold.item = new.item and sold.ref = new.sale
+            and sold.kind = 'sale' and sold.at <= new.at
+            and sold.quantity >= (
+              select sum(back.quantity) from movement back
+              where back.item = new.item and back.sale = new.sale))
+        """,
+      message: "A return has to follow its sale, and can't take back more than is left of it.",
+    ),
   ]
 }

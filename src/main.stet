@@ -14,6 +14,7 @@ import ./accounts
 import ./branches
 import ./database
 import ./items
+import ./movements
 
 fn add_routes(edit router: http.Router<Text>) {
   // What a write saves has a key of its own, such as a SKU, so a repeat is already harmless.
@@ -22,6 +23,7 @@ fn add_routes(edit router: http.Router<Text>) {
   accounts.add_routes(edit router)
   items.add_routes(edit router)
   branches.add_routes(edit router)
+  movements.add_routes(edit router)
   router.health("/healthz", () => true)
 }
 

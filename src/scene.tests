@@ -7,6 +7,8 @@ import server/scenarios { Reply, TestClient, as_user }
 import server/test_db
 import ./database
 import ./main
+import ./movement { Kind, Movement, Quantity }
+import ./names { Code }
 
 const admin_token: Str = "the admin's token for tests"
 
@@ -60,3 +62,33 @@ pub fn add_branches() {
   expect admin().put("/branches/bristol", branch_body(150)).status() == 200
   expect admin().put("/branches/truro", branch_body(600, ("bristol", 200))).status() == 200
 }
+
+// The server has the branches of `add_branches`, and an item called PSU.
+pub fn with_network(scene: fn()) {
+  with_server(() => {
+    add_branches()
+    expect admin().put("/items/PSU", item_body()).status() == 200
+    scene()
+  })
+}
+
+// Noon, where day 1 is 2027-01-01.
+pub fn noon_of(day: Int) -> Moment { Moment.from_seconds(1_798_804_800) + 24h * (day - 1) }
+
+pub fn entry(kind: Kind, ref: Code, site: Code, day: Int, quantity: Quantity = 1) -> Movement {
+  Movement { item: "PSU", ref, kind, site, quantity, at: noon_of(day) }
+}
+
+pub fn return_of(sale: Code, ref: Code, site: Code, day: Int) -> Movement {
+  Movement { ..entry(:customer_return, ref, site, day), sale }
+}
+
+pub fn transfer(ref: Code, from: Code, to: Code, day: Int, serves: Code? = none) -> Movement {
+  Movement { ..entry(:transfer, ref, from, day), to_site: to, serves }
+}
+
+pub fn post_entries(client: TestClient, movements: [Movement]) -> Reply {
+  client.post("/movements", json.object().put("movements", movements).finish())
+}
+
+pub fn record_all(movements: [Movement]) { expect post_entries(admin(), movements).status() == 200 }

@@ -1,0 +1,102 @@
+import keys
+import tasks
+import server/scenarios
+import server/test_db
+import ./scene {
+  add_clerk, admin, entry, post_entries, record_all, return_of, server_keys, transfer, with_network,
+}
+
+with scenarios, keys.Keys, keys.KeyChecks = server_keys()
+
+fn stored_count() -> Text? { test_db.rows("select count(*) from movement")[0][0] }
+
+test "a movement that's sent again is recorded once, and its reference can't be reused" {
+  with_network(() => {
+    sale = Movement {
+      ..entry(:sale, "S1", "york", day: 1),
+      at: Moment.from_ms(1_790_000_000_123) + 7us,
+    }
+
+    expect post_entries(admin(), [sale, sale]).body == `{"added":1,"repeated":1}`
+    expect post_entries(admin(), [sale]).body == `{"added":0,"repeated":1}`
+
+    refused =
+      post_entries(admin(), [entry(:sale, "S2", "york", 1), Movement { ..sale, quantity: 2 }])
+    expect refused.text_at("code") == "ref_taken" and refused.text_at("field") == "movements[1]"
+    expect stored_count() == "1"
+  })
+}
+
+test "a sale isn't recorded twice when a reply is lost, or when two send it at once" {
+  with_network(() => {
+    _ = simulate(only: [:lost_reply], () => post_entries(admin(), [entry(:sale, "S1", "york", 1)]))
+    record_all([entry(:sale, "S1", "york", 1)])
+    added = tasks.map_index(
+      2,
+      _ => post_entries(admin(), [entry(:sale, "S2", "york", 1)]).int_at("added"),
+    )
+    expect added.sum() == 1 and stored_count() == "2"
+  })
+}
+
+test "a clerk records their own site's movements, and either end of its transfers" {
+  with_network(() => {
+    york = add_clerk("york")
+    own = [
+      entry(:sale, "S1", "york", 1),
+      transfer("T1", "york", "leeds", 1),
+      transfer("T2", "leeds", "york", 1),
+    ]
+    expect post_entries(york, own).int_at("added") == 3
+    expect post_entries(york, [entry(:sale, "S2", "leeds", 1)]).status() == 403
+    expect post_entries(york, [transfer("T3", "leeds", "truro", 1)]).status() == 403
+  })
+}
+
+test "a movement that makes no sense is refused" {
+  with_network(() => {
+    (sale, sent) = (entry(:sale, "S", "york", 1), transfer("T", "york", "leeds", 2))
+    for bad in [
+      Movement { ..sale, quantity: 0 },
+      Movement { ..sale, site: "warehouse" },
+      Movement { ..sale, at: Clock.now() + 1h },
+      Movement { ..sale, at: Moment.epoch() - 1s },
+      Movement { ..sale, kind: :customer_return },
+      Movement { ..sale, kind: :transfer },
+      Movement { ..sale, serves: "S0" },
+      Movement { ..sent, to_site: "york" },
+      Movement { ..sent, arrived_at: sale.at },
+    ] {
+      expect post_entries(admin(), [bad]).status() == 400
+    }
+
+    expect post_entries(admin(), [Movement { ..sale, item: "FAN" }]).text_at("code")
+      == "unknown_item"
+    expect post_entries(admin(), [Movement { ..sent, to_site: "hull" }]).text_at("code")
+      == "unknown_site"
+    expect stored_count() == "0"
+  })
+}
+
+test "a return comes from an earlier sale, and no more is returned than was sold" {
+  with_network(() => {
+    record_all([
+      return_of("S", "R1", "leeds", 3),
+      entry(:sale, "S", "york", 2, quantity: 2),
+      transfer("T", "york", "leeds", 1),
+    ])
+    for bad in [
+      return_of("X", "R2", "york", 3),
+      return_of("T", "R2", "york", 3),
+      return_of("S", "R2", "york", 1),
+    ] {
+      expect post_entries(admin(), [bad]).status() == 409
+    }
+
+    statuses = tasks.map_index(
+      2,
+      i => post_entries(admin(), [return_of("S", "last{i}", "york", 4)]).status(),
+    )
+    expect statuses.sorted() == [200, 409]
+  })
+}
