@@ -81,7 +81,7 @@ pub Migrations is db.Schema {
           foreign key (item, sale) references movement (item, ref) deferrable initially deferred,
           check ((kind = 'return') = (sale is not null)),
           check ((kind = 'transfer') = (to_site is not null)));
-        create index movement_by_time on movement (item, at, id);
+        create index movement_by_time on movement (item, at, ref);
         create index return_by_sale on movement (item, sale) where sale is not null
         """,
     ),

@@ -1,14 +1,21 @@
-// The routes that record movements.
+// The routes that record movements, show them and correct them.
 import error
 import json { Json }
-import server/db { Tx }
+import server/db { Page, Tx }
 import server/http
+import server/owned
 import server/verbs { Verbs }
 import ./access { Worker }
+import ./items
 import ./movement { Movement }
+import ./names { Code }
 
 pub fn add_routes(edit router: http.Router<Text>) {
   router.with(http.Options { max_body: 1 << 20 }, group => group.change("POST /movements", record))
+  router.query("GET /items/:sku/movements", list_movements)
+  router.query("GET /items/:sku/movements/:ref", show_movement)
+  router.change("PUT /items/:sku/movements/:ref/arrival", record_arrival)
+  router.change("DELETE /items/:sku/movements/:ref", delete_movement)
 }
 
 data Batch is Json { movements: List<Movement> }
@@ -27,19 +34,19 @@ fn record(worker: Worker, edit tx: Tx, batch: Batch) -> Recorded {
 fn check_batch(worker: Worker, edit tx: Tx, movements: [Movement]) {
   now = Clock.now()
   skus: List<Text> = movements.map(sent => copy sent.item)
-  items = Set.of(tx.all<Text>("select sku from {access.items()} where sku = any({skus})"))
-  sites = Set.of(tx.all<Text>("select code from {access.sites()}"))
+  known_skus = Set.of(tx.all<Text>("select sku from {access.items()} where sku = any({skus})"))
+  known_sites = Set.of(tx.all<Text>("select code from {access.sites()}"))
   for index, sent in movements {
     if not worker.may_record(sent) {
       fail about(index, error.forbidden("That's another site's movement."))
     }
 
     if sent.fault(now) is some(reason) { fail about(index, error.bad_request(reason)) }
-    if not items.has(sent.item) {
+    if not known_skus.has(sent.item) {
       fail about(index, error.conflict("There's no such item.", code: "unknown_item"))
     }
 
-    if not sites.has(sent.site) or not sites.has(sent.to_site else sent.site) {
+    if not known_sites.has(sent.site) or not known_sites.has(sent.to_site else sent.site) {
       fail about(index, error.conflict("There's no such site.", code: "unknown_site"))
     }
   }
@@ -66,4 +73,37 @@ fn check_repeats(worker: Worker, edit tx: Tx, movements: [Movement]) {
 
 fn about(index: Int, take refusal: error.Error) -> error.Error {
   error.with_field(refusal, "movements[{index}]")
+}
+
+fn list_movements(
+  worker: Worker,
+  edit tx: Tx,
+  sku: Code,
+  paging: owned.Wanted<500>,
+) -> Page<Movement> {
+  _ = items.get(edit tx, sku)
+  tx.page<Movement>(access.movements(worker).where("item = {sku}"), "at, ref", paging.page())
+}
+
+fn show_movement(worker: Worker, edit tx: Tx, sku: Code, ref: Code) -> Movement {
+  error.found(
+    tx.one<Movement>("select * from {access.movements(worker)} where item = {sku} and ref = {ref}")
+  )
+}
+
+data Arrival is Json { arrived_at: Moment }
+
+fn record_arrival(worker: Worker, edit tx: Tx, sku: Code, ref: Code, arrival: Arrival) -> Movement {
+  arrived = Movement { ..show_movement(worker, edit tx, sku, ref), arrived_at: arrival.arrived_at }
+  if arrived.fault(Clock.now()) is some(reason) { fail error.bad_request(reason) }
+  tx.must_change("""
+    update {access.movements(worker)} set arrived_at = {arrival.arrived_at}
+    where item = {sku} and ref = {ref}
+    """)
+  arrived
+}
+
+// A foreign key refuses this with 409 for a sale that has a return.
+fn delete_movement(worker: Worker, edit tx: Tx, sku: Code, ref: Code) {
+  tx.must_change("delete from {access.movements(worker)} where item = {sku} and ref = {ref}")
 }

@@ -3,7 +3,8 @@ import tasks
 import server/scenarios
 import server/test_db
 import ./scene {
-  add_clerk, admin, entry, post_entries, record_all, return_of, server_keys, transfer, with_network,
+  add_clerk, admin, entry, noon_of, post_entries, record_all, return_of, server_keys, transfer,
+  with_network,
 }
 
 with scenarios, keys.Keys, keys.KeyChecks = server_keys()
@@ -98,5 +99,48 @@ test "a return comes from an earlier sale, and no more is returned than was sold
       i => post_entries(admin(), [return_of("S", "last{i}", "york", 4)]).status(),
     )
     expect statuses.sorted() == [200, 409]
+  })
+}
+
+test "a clerk sees and corrects only their own site's movements" {
+  with_network(() => {
+    york = add_clerk("york")
+    record_all([
+      entry(:sale, "S1", "york", 3),
+      entry(:sale, "S2", "leeds", 1),
+      transfer("T1", "leeds", "york", 2),
+      transfer("T2", "leeds", "truro", 2),
+    ])
+    listed = york.get("/items/PSU/movements")
+    expect listed.int_at("items.size") == 2 and listed.text_at("items.0.ref") == "T1"
+    expect admin().get("/items/PSU/movements").int_at("items.size") == 4
+
+    expect york.get("/items/PSU/movements/S2").status() == 404
+    expect york.delete("/items/PSU/movements/S2").status() == 404
+    expect york.put("/items/PSU/movements/T2/arrival", arrival_on(3)).status() == 404
+    expect york.delete("/items/PSU/movements/S1").status() == 204
+    expect stored_count() == "3"
+  })
+}
+
+fn arrival_on(day: Int) -> Text { json.encode(Arrival { arrived_at: noon_of(day) }) }
+
+test "a transfer arrives after it left, and can still be sent again as it first was" {
+  with_network(() => {
+    sent = [transfer("T", "leeds", "york", 2), entry(:sale, "S", "york", 2)]
+    record_all(sent)
+    expect admin().put("/items/PSU/movements/T/arrival", arrival_on(1)).status() == 400
+    expect admin().put("/items/PSU/movements/S/arrival", arrival_on(3)).status() == 400
+    expect admin().put("/items/PSU/movements/T/arrival", arrival_on(3)).status() == 200
+    expect post_entries(admin(), sent).int_at("repeated") == 2
+    expect admin().get("/items/PSU/movements/T").text_at("arrived_at") == "2027-01-03T12:00:00.000Z"
+  })
+}
+
+test "a sale can't be deleted before its return" {
+  with_network(() => {
+    record_all([entry(:sale, "S", "york", 1), return_of("S", "R", "york", 2)])
+    expect ["S", "R", "S"].map(ref => admin().delete("/items/PSU/movements/{ref}").status())
+      == [409, 204, 204]
   })
 }
