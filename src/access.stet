@@ -102,3 +102,5 @@ pub fn movements(worker: Worker) -> sql.Writable<Movements, sql.Everyone> {
   own = worker.site else return Movements.rows()
   Movements.rows().restrict_to("site = {own} or to_site = {own}")
 }
+
+pub fn all_movements(_: Planner) -> sql.Rows<Movements> { Movements.rows().read_only() }

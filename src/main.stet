@@ -15,6 +15,7 @@ import ./branches
 import ./database
 import ./items
 import ./movements
+import ./stock
 
 fn add_routes(edit router: http.Router<Text>) {
   // What a write saves has a key of its own, such as a SKU, so a repeat is already harmless.
@@ -24,6 +25,7 @@ fn add_routes(edit router: http.Router<Text>) {
   items.add_routes(edit router)
   branches.add_routes(edit router)
   movements.add_routes(edit router)
+  stock.add_routes(edit router)
   router.health("/healthz", () => true)
 }
 
