@@ -99,5 +99,11 @@ pub Migrations is db.Schema {
         """,
       message: "A return has to follow its sale, and can't take back more than is left of it.",
     ),
+    db.step(
+      "index_transfers_by_what_they_serve",
+      """
+        create index transfer_by_served on movement (item, serves) where serves is not null
+        """,
+    ),
   ]
 }

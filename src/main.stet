@@ -13,6 +13,7 @@ import ./access { Role }
 import ./accounts
 import ./branches
 import ./database
+import ./history
 import ./items
 import ./movements
 import ./stock
@@ -26,6 +27,7 @@ fn add_routes(edit router: http.Router<Text>) {
   branches.add_routes(edit router)
   movements.add_routes(edit router)
   stock.add_routes(edit router)
+  history.add_routes(edit router)
   router.health("/healthz", () => true)
 }
 
