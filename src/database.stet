@@ -105,5 +105,12 @@ pub Migrations is db.Schema {
         create index transfer_by_served on movement (item, serves) where serves is not null
         """,
     ),
+    db.step(
+      "index_journeys",
+      """
+        create index journey_by_lane on movement (site, to_site, arrived_at, at)
+        where arrived_at is not null
+        """,
+    ),
   ]
 }

@@ -17,6 +17,7 @@ import ./history
 import ./items
 import ./movements
 import ./stock
+import ./travel
 
 fn add_routes(edit router: http.Router<Text>) {
   // What a write saves has a key of its own, such as a SKU, so a repeat is already harmless.
@@ -28,6 +29,7 @@ fn add_routes(edit router: http.Router<Text>) {
   movements.add_routes(edit router)
   stock.add_routes(edit router)
   history.add_routes(edit router)
+  travel.add_routes(edit router)
   router.health("/healthz", () => true)
 }
 

@@ -87,6 +87,10 @@ pub fn transfer(ref: Code, from: Code, to: Code, day: Int, serves: Code? = none)
   Movement { ..entry(:transfer, ref, from, day), to_site: to, serves }
 }
 
+pub fn journey(from: Code, to: Code, day: Int, takes: Duration) -> Movement {
+  Movement { ..transfer("{from}-{to}-{day}", from, to, day), arrived_at: noon_of(day) + takes }
+}
+
 pub fn post_entries(client: TestClient, movements: [Movement]) -> Reply {
   client.post("/movements", json.object().put("movements", movements).finish())
 }

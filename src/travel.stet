@@ -1,0 +1,97 @@
+// Loads the network, with the times that journeys really take.
+import json { Json }
+import sql { Row }
+import server/db { Tx }
+import server/http
+import server/verbs { Verbs }
+import ./access { Planner }
+import ./names { warehouse_code }
+import ./planning/network { Site }
+import ./planning/terms { Minutes }
+
+pub fn add_routes(edit router: http.Router<Text>) { router.query("GET /travel-times", list_lanes) }
+
+const recent_journeys = 15
+
+// With fewer than this, one courier's dash could make a lane look quick.
+const fewest_journeys = 3
+
+// The way to a branch from the warehouse, or from its hub.
+data Lane is Json {
+  from_site: Text,
+  to_site: Text,
+  planned_minutes: Minutes,
+  journeys: Size,
+  minutes: Minutes,
+}
+
+data LaneRow is Row {
+  from_site: Text,
+  to_site: Text,
+  planned_minutes: Minutes,
+  recent: List<Minutes>,
+}
+
+// A lane takes the median of its recent journeys, or the slower of the two middle ones.
+fn real_minutes(planned: Minutes, recent: [Minutes]) -> Minutes {
+  if recent.size < fewest_journeys { planned } else { recent.sorted()[recent.size / 2] }
+}
+
+// Transfers of any items that left and arrived together are one journey. One that took no time, or
+// over a year, wasn't really timed.
+fn lanes(planner: Planner, edit tx: Tx, until: Moment) -> List<Lane> {
+  rows = tx.all<LaneRow>("""
+    select lane.*, array(
+      select ceil(extract(epoch from arrived_at - at) / 60)::bigint from (
+        select distinct arrived_at, at from {access.all_movements(planner)}
+        where movement.site = lane.from_site and movement.to_site = lane.to_site
+          and arrived_at < {until} and arrived_at > at and arrived_at - at <= interval '365 days'
+        order by arrived_at desc, at desc limit {recent_journeys}) journey) as recent
+    from (
+      select {warehouse_code}::text as from_site, code as to_site, minutes_from_warehouse as planned_minutes
+      from {access.sites()} where code <> {warehouse_code}
+      union all
+      select hub, code, minutes_from_hub from {access.sites()} where hub <> code) lane
+    order by to_site, from_site
+    """)
+  rows.map(row => Lane {
+    from_site: row.from_site,
+    to_site: row.to_site,
+    planned_minutes: row.planned_minutes,
+    journeys: row.recent.size,
+    minutes: real_minutes(row.planned_minutes, row.recent),
+  })
+}
+
+data Lanes is Json { items: List<Lane> }
+
+fn list_lanes(planner: Planner, edit tx: Tx) -> Lanes {
+  Lanes { items: lanes(planner, edit tx, Clock.now()) }
+}
+
+data SiteRow is Row { code: Text, hub: Text }
+
+// Returns the sites, with the warehouse first, timed by the journeys that ended before `until`.
+pub fn load_sites(planner: Planner, edit tx: Tx, until: Moment) -> List<Site> {
+  rows = tx.all<SiteRow>(
+    "select code, hub from {access.sites()} order by code <> {warehouse_code}, code"
+  )
+  minutes = Map.of(
+    lanes(planner, edit tx, until),
+    lane => ((copy lane.from_site, copy lane.to_site), lane.minutes),
+  )
+  rows.map(row => Site {
+    code: row.code,
+    hub: rows.find_where(other => other.code == row.hub) else panic("a hub is a site"),
+    minutes_from_warehouse: minutes_between(minutes, warehouse_code, row.code),
+    minutes_from_hub: minutes_between(minutes, row.hub, row.code),
+  })
+}
+
+fn minutes_between(minutes: Map<(Text, Text), Minutes>, from: Text, to: Text) -> Minutes {
+  if from == to {
+    0
+  } else {
+    minutes.get((from, to)) else panic("each branch has its lanes")
+  }
+}
