@@ -104,3 +104,8 @@ pub fn movements(worker: Worker) -> sql.Writable<Movements, sql.Everyone> {
 }
 
 pub fn all_movements(_: Planner) -> sql.Rows<Movements> { Movements.rows().read_only() }
+
+pub type Replays {}
+Replays is tables.Shared { name = "replay" }
+
+pub fn replays(_: Planner) -> sql.Writable<Replays, sql.Everyone> { Replays.rows() }

@@ -112,5 +112,20 @@ pub Migrations is db.Schema {
         where arrived_at is not null
         """,
     ),
+    db.step(
+      "create_replay",
+      """
+        create table replay (
+          id bigserial primary key,
+          item text not null references item,
+          first_day date not null,
+          last_day date not null,
+          created_at timestamptz not null default now(),
+          recommended text,
+          findings jsonb not null,
+          fingerprint bytea not null);
+        create index replay_by_item on replay (item, id)
+        """,
+    ),
   ]
 }

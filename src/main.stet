@@ -16,6 +16,7 @@ import ./database
 import ./history
 import ./items
 import ./movements
+import ./replays
 import ./stock
 import ./travel
 
@@ -30,6 +31,7 @@ fn add_routes(edit router: http.Router<Text>) {
   stock.add_routes(edit router)
   history.add_routes(edit router)
   travel.add_routes(edit router)
+  replays.add_routes(edit router)
   router.health("/healthz", () => true)
 }
 

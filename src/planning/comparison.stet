@@ -12,6 +12,7 @@ pub data Trial is Json {
   met_target: Bool,
   stock_units: Size,
   stock_value: Money,
+  mean_wait_minutes: Int?,
   service: Tally,
   sites: List<SiteTrial>,
 }
@@ -95,6 +96,7 @@ fn try_policy(scenario: Scenario, policy: Policy) -> Trial {
     met_target: scenario.terms.is_target_met(service.total.filled, service.total.units()),
     stock_units,
     stock_value: scenario.terms.unit_cost * stock_units,
+    mean_wait_minutes: service.total.mean_wait_minutes(),
     service: service.total,
     sites,
   }

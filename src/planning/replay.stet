@@ -1,4 +1,6 @@
 // Replays an item's requests under one policy, with given stock levels.
+import json { Json }
+import ./demand { CustomerRequest }
 import ./network { Policy, Site, SiteIndex }
 import ./shelf { Shelf, Tally }
 import ./terms { Terms }
@@ -7,7 +9,25 @@ import ./terms { Terms }
 pub data Request { branch: SiteIndex, minute: Size, units: Size }
 
 // All that a replay depends on. The requests are in order of time.
-pub data Scenario { terms: Terms, sites: List<Site>, requests: List<Request> }
+pub data Scenario is Json { terms: Terms, sites: List<Site>, requests: List<Request> }
+
+pub fn Scenario.of(terms: Terms, sites: [Site], asked: [CustomerRequest]) -> Scenario {
+  claim result.terms == terms and result.sites == sites and result.requests.size == asked.size
+  claim every i, request in result.requests {
+    request.units == asked[i].units and sites.get(request.branch)?.code == asked[i].branch
+  }
+
+  var positions = Map<Text, SiteIndex>()
+  for position, site in sites { positions[site.code] = position }
+
+  requests = asked.map(request => Request {
+    branch: positions.get(request.branch) else panic("a sale's branch is a site"),
+    minute: request.asked_at.seconds() / 60,
+    units: request.units,
+  })
+
+  Scenario { terms, sites, requests }
+}
 
 pub data Service { total: Tally, by_site: List<Tally> }
 

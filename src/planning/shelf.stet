@@ -24,6 +24,12 @@ pub data Tally is Json {
 
 pub fn Tally.units(self) -> Int { @filled + @delayed + @missed }
 
+// Rounded up. It's none if nobody was served.
+pub fn Tally.mean_wait_minutes(self) -> Int? {
+  served = @filled + @delayed
+  if served == 0 { none } else { @total_wait_minutes.ceil_div(served) }
+}
+
 pub fn Tally.plus(self, other: Tally) -> Tally {
   Tally {
     filled: @filled + other.filled,

@@ -1,0 +1,69 @@
+import keys
+import server/scenarios { kill, start }
+import ./scene {
+  admin, entry, item_body, journey, record_all, replay_january, server_keys, transfer, with_network,
+  with_server,
+}
+
+with scenarios, keys.Keys, keys.KeyChecks = server_keys()
+
+test "a replay sets stock value beside waiting time, and is kept" {
+  with_network(() => {
+    record_all([entry(:sale, "S1", "york", 2), entry(:sale, "S2", "truro", 20)])
+    reply = replay_january()
+    expect reply.status() == 201 and reply.text_at("recommended") == "regional"
+    for i, (value, filled, mean_wait) in [
+      ("480.00", 2, 0),
+      ("240.00", 2, 123),
+      ("120.00", 1, 420),
+    ] {
+      expect reply.text_at("policies.{i}.stock_value") == value
+      expect reply.int_at("policies.{i}.service.filled") == filled
+      expect reply.int_at("policies.{i}.mean_wait_minutes") == mean_wait
+    }
+
+    expect reply.text_at("policies.1.sites.3.site") == "truro"
+    expect reply.text_at("policies.1.sites.3.supplied_from") == "bristol"
+
+    _ = admin().put("/items/PSU", item_body(promised_minutes: 0))
+    kill()
+    start([])
+    expect admin().get("/replays/{reply.int_at("id")}").body == reply.body
+  })
+}
+
+test "transfers add nothing to what's replayed" {
+  with_network(() => {
+    record_all([entry(:sale, "S", "york", 9)])
+    before = replay_january().json_at("policies")
+    record_all([
+      transfer("T1", "truro", "leeds", 7, serves: "T2"),
+      transfer("T2", "leeds", "york", 8, serves: "S"),
+      transfer("T3", "leeds", "truro", 9),
+    ])
+    expect replay_january().json_at("policies") == before
+  })
+}
+
+test "a replay uses the travel times that were seen by the end of its period" {
+  with_network(() => {
+    record_all([entry(:sale, "S", "york", 2)])
+    record_all([32, 33, 34].map(day => journey("warehouse", "york", day, 1h)))
+    expect replay_january().text_at("recommended") == "central"
+
+    record_all([3, 4, 5].map(day => journey("warehouse", "york", day, 5h)))
+    slower = replay_january()
+    expect slower.text_at("recommended") == "regional"
+    expect slower.int_at("policies.2.service.longest_wait_minutes") == 300
+  })
+}
+
+test "a replay needs an item and branches, and recommends nothing without demand" {
+  with_server(() => {
+    expect replay_january().status() == 404
+    _ = admin().put("/items/PSU", item_body())
+    expect replay_january().text_at("code") == "no_branches"
+    scene.add_branches()
+    expect replay_january().json_at("recommended") == "null"
+  })
+}
