@@ -44,6 +44,10 @@ pub fn sign_in(request: http.SignInRequest, admin_token: keys.Key) -> auth.SignI
   })
 }
 
+pub fn account_id(caller_id: Str) -> Int {
+  caller_id.to_int() else panic("sign_in gives an account's id")
+}
+
 // Anyone who's signed in, with the site that they're limited to if they're a clerk.
 pub check Worker { site: Text? }
 
@@ -52,8 +56,7 @@ data Posting is Row { id: Int, site: Text? }
 pub Worker is verbs.Caller<Text> {
   checks = ["site"]
   fn admit(take by: SignedIn<Text>, _: (), edit tx: Tx) -> Worker {
-    id = by.id.to_int() else panic("sign_in gives an account's id")
-    Worker { site: row.required(tx.find<Posting>(Accounts.rows(), id)).site }
+    Worker { site: row.required(tx.find<Posting>(Accounts.rows(), account_id(by.id))).site }
   }
 }
 
@@ -109,3 +112,8 @@ pub type Replays {}
 Replays is tables.Shared { name = "replay" }
 
 pub fn replays(_: Planner) -> sql.Writable<Replays, sql.Everyone> { Replays.rows() }
+
+pub type Approvals {}
+Approvals is tables.Shared { name = "approval" }
+
+pub fn approvals(_: Planner) -> sql.Writable<Approvals, sql.Everyone> { Approvals.rows() }

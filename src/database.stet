@@ -127,5 +127,19 @@ pub Migrations is db.Schema {
         create index replay_by_item on replay (item, id)
         """,
     ),
+    db.step(
+      "create_approval",
+      """
+        create table approval (
+          replay_id bigint primary key references replay,
+          item text not null references item,
+          policy text not null,
+          met_target boolean not null,
+          approved_by bigint not null references account,
+          approved_at timestamptz not null default now(),
+          adoption jsonb not null);
+        create index approval_by_item on approval (item, replay_id)
+        """,
+    ),
   ]
 }

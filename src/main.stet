@@ -11,6 +11,7 @@ import server/db { Db, Tx }
 import server/http
 import ./access { Role }
 import ./accounts
+import ./approvals
 import ./branches
 import ./database
 import ./history
@@ -32,6 +33,7 @@ fn add_routes(edit router: http.Router<Text>) {
   history.add_routes(edit router)
   travel.add_routes(edit router)
   replays.add_routes(edit router)
+  approvals.add_routes(edit router)
   router.health("/healthz", () => true)
 }
 

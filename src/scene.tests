@@ -101,3 +101,17 @@ pub fn replay_january() -> Reply {
   admin()
     .post("/items/PSU/replays", `{"period":{"first_day":"2027-01-01","last_day":"2027-01-31"}}`)
 }
+
+// York and Truro each sell one unit in January, which only local and regional stock can supply in
+// time. Afterward they hold one each, and the other branches two.
+pub fn record_slow_seller() {
+  for branch in ["leeds", "york", "bristol", "truro"] {
+    record_all([entry(:count, "C-{branch}", branch, 1, quantity: 2)])
+  }
+
+  record_all([entry(:sale, "S1", "york", 2), entry(:sale, "S2", "truro", 20)])
+}
+
+pub fn approve_as(client: TestClient, replay_id: Int, policy: Str) -> Reply {
+  client.put("/replays/{replay_id}/approval", json.object().put("policy", policy).finish())
+}

@@ -1,0 +1,184 @@
+// A planner approves one of a replay's policies, and receives the moves that adopt it.
+import error
+import format
+import json { Json }
+import sql { Row }
+import server/db { Tx }
+import server/http
+import server/row
+import server/verbs { Verbs }
+import ./access { Planner }
+import ./history
+import ./names { Code }
+import ./planning/comparison { Trial }
+import ./planning/moves
+import ./planning/network { Policy, Site }
+import ./planning/replay { Scenario }
+import ./planning/terms { Money }
+import ./replays { Replay }
+import ./stock
+
+pub fn add_routes(edit router: http.Router<Text>) {
+  router.with(history.whole_history, group => group.change("PUT /replays/:id/approval", approve))
+  router.query("GET /replays/:id/approval", show_approval)
+  router.query("GET /items/:sku/policy", show_policy)
+}
+
+data Transfer { from_site: Text, to_site: Text, quantity: Size }
+data Purchase { to_site: Text, quantity: Size }
+
+// The moves, as they were when the policy was approved. The surplus is what's then at the warehouse
+// beyond the policy's needs.
+data Adoption {
+  transfers: List<Transfer>,
+  purchases: List<Purchase>,
+  surplus_units: Size,
+  surplus_value: Money,
+}
+
+Adoption is Json { is_saved = true }
+
+data Approval is Row {
+  replay_id: Int,
+  item: Text,
+  policy: Policy,
+  met_target: Bool,
+  approved_by: Int,
+  approved_at: Moment,
+  adoption: json.AsText<Adoption>,
+}
+
+data Choice is Json { policy: Policy, accept_missed_target: Bool = false }
+
+// A replay is approved once. Sending the same choice again returns the same moves.
+fn approve(planner: Planner, edit tx: Tx, id: Int, choice: Choice) -> ApprovalView {
+  replay = replays.get(planner, edit tx, id)
+  if find_approval(planner, edit tx, id) is some(earlier) {
+    if earlier.policy == choice.policy { return view(planner, edit tx, earlier) }
+    fail error.conflict(
+      "This replay has another policy approved. Run a new one.",
+      code: "already_approved",
+    )
+  }
+
+  trial = replay.findings.value.policies.first_where(each => each.policy == choice.policy)
+    else panic("a replay tries every policy")
+  if not trial.met_target and not choice.accept_missed_target {
+    fail error.conflict(
+      "That policy didn't meet the target. To approve it anyway, set accept_missed_target.",
+      code: "target_missed",
+    )
+  }
+
+  scenario = current_scenario(planner, edit tx, replay)
+  adoption = adopt(scenario, trial, units_held(planner, edit tx, replay.item, scenario.sites))
+  saved = row.required(tx.execute_one<Approval>("""
+    insert into {access.approvals(planner)} (replay_id, item, policy, met_target, approved_by, adoption)
+    values ({id}, {replay.item}, {choice.policy}, {trial.met_target}, {access.account_id(planner.id)}, {json.AsText(adoption)})
+    returning *
+    """))
+  view(planner, edit tx, saved)
+}
+
+// Returns the replay's scenario, and fails unless the replay still speaks for it.
+fn current_scenario(planner: Planner, edit tx: Tx, replay: Replay) -> Scenario {
+  if approved_replay(planner, edit tx, replay.item) is some(approved) and approved > replay.id {
+    fail error.conflict("A later replay of this item has been approved.", code: "superseded")
+  }
+
+  scenario = replays.load_scenario(planner, edit tx, replay.item, replay.period)
+  if replays.fingerprint_of(scenario) != replay.fingerprint {
+    fail error.conflict(
+      "The item's terms, the network or the period's demand have changed. Run a new replay.",
+      code: "out_of_date",
+    )
+  }
+
+  scenario
+}
+
+// Returns each site's stock, in the order of `sites`.
+fn units_held(planner: Planner, edit tx: Tx, sku: Str, sites: [Site]) -> List<Size> {
+  held =
+    Map.of(stock.holdings(planner, edit tx, sku), holding => (copy holding.site, holding.units))
+  sites.map(site => {
+    units = held.get(site.code) else panic("every site has a holding")
+    Size.of(units) else fail error.with_field(
+      error.conflict(
+        "A site's stock is below zero. Record a count there first.",
+        code: "count_needed",
+      ),
+      site.code,
+    )
+  })
+}
+
+fn adopt(scenario: Scenario, trial: Trial, held: [Size]) -> Adoption {
+  sites = scenario.sites
+  planned = moves.plan(sites, held, trial.sites.map(site => site.level))
+  transfers = planned.shipments.map(shipment => Transfer {
+    from_site: sites[shipment.from].code,
+    to_site: sites[shipment.to].code,
+    quantity: shipment.units,
+  })
+
+  var purchases = List<Purchase>()
+  for site, quantity in planned.purchases {
+    if quantity > 0 {
+      purchases.push(Purchase { to_site: sites[site].code, quantity })
+    }
+  }
+
+  surplus_units = held.sum() + planned.purchases.sum() - trial.stock_units
+  Adoption {
+    transfers,
+    purchases,
+    surplus_units,
+    surplus_value: scenario.terms.unit_cost * surplus_units,
+  }
+}
+
+fn find_approval(planner: Planner, edit tx: Tx, replay_id: Int) -> Approval? {
+  tx.one<Approval>("select * from {access.approvals(planner)} where replay_id = {replay_id}")
+}
+
+// The replay that the item's policy comes from.
+fn approved_replay(planner: Planner, edit tx: Tx, sku: Str) -> Int? {
+  tx.one<Int>(
+    "select replay_id from {access.approvals(planner)} where item = {sku} order by replay_id desc limit 1"
+  )
+}
+
+data ApprovalView is Json {
+  replay_id: Int,
+  item: Text,
+  policy: Policy,
+  met_target: Bool,
+  is_current: Bool,  // False once a later replay has been approved.
+  approved_by: Int,
+  approved_at: Moment,
+  adoption: format.Flat<Adoption>,
+}
+
+fn view(planner: Planner, edit tx: Tx, approval: Approval) -> ApprovalView {
+  Approval { replay_id, item, policy, met_target, approved_by, approved_at, adoption } = approval
+  is_current = approved_replay(planner, edit tx, item) == replay_id
+  ApprovalView {
+    replay_id,
+    item,
+    policy,
+    met_target,
+    is_current,
+    approved_by,
+    approved_at,
+    adoption: format.Flat(adoption.value),
+  }
+}
+
+fn show_approval(planner: Planner, edit tx: Tx, id: Int) -> ApprovalView {
+  view(planner, edit tx, error.found(find_approval(planner, edit tx, id)))
+}
+
+fn show_policy(planner: Planner, edit tx: Tx, sku: Code) -> ApprovalView {
+  show_approval(planner, edit tx, error.found(approved_replay(planner, edit tx, sku)))
+}
