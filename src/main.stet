@@ -14,6 +14,7 @@ import ./accounts
 import ./approvals
 import ./branches
 import ./database
+import ./decisions
 import ./history
 import ./items
 import ./movements
@@ -34,6 +35,7 @@ fn add_routes(edit router: http.Router<Text>) {
   travel.add_routes(edit router)
   replays.add_routes(edit router)
   approvals.add_routes(edit router)
+  decisions.add_routes(edit router)
   router.health("/healthz", () => true)
 }
 
