@@ -1,6 +1,10 @@
 // Tests of the whole server. Each module of routes has its own tests beside it.
+import server/access_test { Customer }
 import server/scenarios { anonymous }
-import ./scene { add_clerk, add_planner, admin, item_body, server_keys, with_server }
+import ./scene {
+  add_clerk, add_planner, admin, approve_as, branch_body, entry, item_body, post_entries, journey,
+  record_all, return_of, replay_january, server_keys, transfer, with_network, with_server,
+}
 
 with scenarios, Keys, KeyChecks = server_keys()
 
@@ -27,4 +31,51 @@ test "a clerk works at a known site, until their token is revoked" {
     expect admin().delete("/accounts/{listed.int_at("items.1.id")}/token").status() == 204
     expect clerk.get("/items").status() == 401
   })
+}
+
+// Each branch is a customer, whose clerk records its movements.
+fn set_up_branch(name: Str) -> Customer {
+  expect admin().put("/branches/{name}", branch_body(60)).status() == 200
+  clerk = add_clerk(name)
+  _ = add_planner("{name}'s planner")
+  record_all([entry(:receipt, "receipt-{name}", "warehouse", 1, quantity: 9)])
+  recorded = [
+    entry(:sale, "sale-{name}", name, 30, quantity: 2),
+    return_of("sale-{name}", "return-{name}", name, 41),
+    transfer("transfer-{name}", "warehouse", name, 29, serves: "sale-{name}"),
+    journey("warehouse", name, 42, 1h),
+  ]
+  expect post_entries(clerk, recorded).status() == 200
+  _ = clerk.get("/items/PSU/movements/sale-{name}")
+  _ = clerk.get(
+    "/items/PSU/movements?after={clerk.get("/items/PSU/movements?limit=1").text_at("next")}"
+  )
+  _ = clerk.put(
+    "/items/PSU/movements/transfer-{name}/arrival",
+    `{"arrived_at":"2027-02-20T00:00:00Z"}`,
+  )
+  expect approve_as(admin(), replay_january().int_at("id"), "local").status() == 200
+  Customer {
+    people: [clerk],
+    staff: [admin()],
+    staff_only: [
+      "/accounts/*",
+      "/replays/*",
+      "/decisions",
+      "/travel-times",
+      "/items/:sku/stock",
+      "/items/:sku/demand",
+      "/items/:sku/replays",
+      "/items/:sku/policy",
+      "PUT /items/:sku",
+      "PUT /branches/:code",
+      "DELETE /branches/:code",
+    ],
+  }
+}
+
+// This finds each route by itself, including any that's added later.
+test "each route keeps branches apart, and planning from clerks" {
+  set_time_limit(5m)
+  access_test.run(with_network, set_up_branch, [:shared_reply("GET /branches")])
 }
