@@ -1,0 +1,125 @@
+#!/usr/bin/env python3
+"""Takes the built server through the largest replay that its limits allow, up to its moves."""
+import json
+import os
+import random
+import subprocess
+import time
+import urllib.error
+import urllib.request
+from datetime import datetime, timedelta, timezone
+
+TOKEN = "a-token-for-this-script"
+BRANCHES = [f"B{number:04}".ljust(64, "x") for number in range(1000)]
+PERIOD = {"first_day": "2020-01-01", "last_day": "2020-12-31"}
+START = datetime(2020, 1, 1, tzinfo=timezone.utc)
+
+
+def call(method, path, body=None, status=200):
+    data = None if body is None else json.dumps(body).encode()
+    headers = {"Authorization": f"Bearer {TOKEN}", "Content-Type": "application/json"}
+    request = urllib.request.Request(os.environ["URL"] + path, data, headers, method=method)
+    try:
+        reply = urllib.request.urlopen(request, timeout=150)
+    except urllib.error.HTTPError as refusal:
+        reply = refusal
+    text = reply.read()
+    assert reply.status == status, (method, path, reply.status, text[:300])
+    return json.loads(text)
+
+
+def timed(method, path, body=None, status=200):
+    began = time.monotonic()
+    reply = call(method, path, body, status)
+    print(f"{time.monotonic() - began:5.1f} s  {method} {path}", flush=True)
+    return reply
+
+
+def wait_until_up():
+    for _ in range(600):
+        try:
+            return urllib.request.urlopen(os.environ["URL"] + "/healthz", timeout=5)
+        except OSError:
+            time.sleep(0.1)
+    raise TimeoutError("the server didn't start")
+
+
+def add_network():
+    for number, code in enumerate(BRANCHES):
+        branch = {"name": "A branch", "minutes_from_warehouse": 60 + number}
+        if number % 20:
+            branch |= {"hub": BRANCHES[number - number % 20], "minutes_from_hub": 10 * (number % 20)}
+        call("PUT", f"/branches/{code}", branch)
+    call("PUT", "/branches/extra", {"name": "One too many", "minutes_from_warehouse": 1}, 409)
+
+
+def movement(kind, ref, site, quantity, minute, **rest):
+    at = (START + timedelta(minutes=minute)).isoformat()
+    return dict(item="PSU", kind=kind, ref=ref.ljust(64, "x"), site=site, quantity=quantity, at=at, **rest)
+
+
+def history():
+    """Returns 100,000 sales and transfers, with some returns and a count at each branch."""
+    rng = random.Random(1)
+    for number in range(80_000):
+        branch, minute = rng.choice(BRANCHES), rng.randrange(2000, 500_000)
+        sale = movement("sale", f"S{number}", branch, rng.choice([1, 2, 100_000]), minute)
+        yield sale
+        if number % 4 == 0:
+            yield movement("transfer", f"T{number}", "warehouse", 1, minute - 900, to_site=branch,
+                           serves=sale["ref"], arrived_at=sale["at"])
+        if number % 20 == 0:
+            yield movement("return", f"R{number}", branch, 1, minute + 60, sale=sale["ref"])
+    for number, site in enumerate(BRANCHES + ["warehouse"]):
+        yield movement("count", f"C{number}", site, rng.randrange(100_001), 600_000)
+
+
+def check():
+    add_network()
+    terms = {"unit_cost": 1_000_000, "supplier_days": 365, "target_percent": 100,
+             "promised_minutes": 240, "patience_minutes": 525_600}
+    call("PUT", "/items/PSU", {"name": "Power supply", "terms": terms})
+    movements = list(history())
+    began = time.monotonic()
+    for first in range(0, len(movements), 1000):
+        call("POST", "/movements", {"movements": movements[first:first + 1000]})
+    print(f"{time.monotonic() - began:5.1f} s  recording {len(movements)} movements")
+    assert timed("POST", "/movements", {"movements": movements[:1000]})["repeated"] == 1000
+
+    kept = sum({"sale": 1, "return": -1}.get(each["kind"], 0) * each["quantity"] for each in movements)
+    demand = timed("GET", "/items/PSU/demand?first_day=2020-01-01&last_day=2020-12-31")
+    assert demand["units"] == kept
+    assert [each["purpose"] for each in demand["transfers"]] == ["customer"] * 20_000
+
+    replay = timed("POST", "/items/PSU/replays", {"period": PERIOD}, 201)
+    for policy in replay["policies"]:
+        assert sum(policy["service"][outcome] for outcome in ["filled", "delayed", "missed"]) == kept
+    assert [policy["met_target"] for policy in replay["policies"]] == [True, True, False]
+
+    held = {each["site"]: each["units"] for each in timed("GET", "/items/PSU/stock")["sites"]}
+    approval = timed("PUT", f"/replays/{replay['id']}/approval", {"policy": "regional"})
+    for move in approval["transfers"]:
+        held[move["from_site"]] -= move["quantity"]
+    for move in approval["transfers"] + approval["purchases"]:
+        held[move["to_site"]] += move["quantity"]
+    held["warehouse"] -= approval["surplus_units"]
+    assert held == {each["site"]: each["level"] for each in replay["policies"][1]["sites"]}
+
+    for path in ["/decisions", "/travel-times", "/branches", "/items/PSU/movements"]:
+        timed("GET", path)
+
+    call("POST", "/movements", {"movements": [movement("sale", "extra", BRANCHES[0], 1, 5)]})
+    assert timed("POST", "/items/PSU/replays", {"period": PERIOD}, 422)["code"] == "period_too_busy"
+
+
+with open("server.log", "w") as log:
+    server = subprocess.Popen([os.environ["PROGRAM"]], env=os.environ | {"ADMIN_TOKEN": TOKEN}, stderr=log)
+try:
+    wait_until_up()
+    check()
+except BaseException:
+    print("".join(open("server.log").readlines()[-10:]))
+    raise
+finally:
+    server.terminate()
+    server.wait()
