@@ -27,3 +27,31 @@
    and never buy what could be moved.
 6. A movement that's sent twice is recorded once, and no more is returned than was sold.
 7. Branch staff see and record only their own branch's movements, and only planners approve.
+
+## Other rules
+- **Stock levels.** Each site that holds stock is sized to fill the same share of the units that it
+  can reach in time. If travel alone rules out the target, the policy is sized as if the promise
+  were its longest journey, and is still judged by the real promise.
+- **Ties.** Between policies with the same stock value, the one that filled more is recommended,
+  then the one that missed fewer, then the shorter total wait, then the one nearer the customer.
+- **Time.** A replay runs in whole minutes, day and night, with no opening hours. Requests from the
+  same moment are served in the order of their sales. A movement may be up to 5 minutes ahead of the
+  server's clock, and no earlier than 1970.
+- **Periods.** A sale belongs to the period of its own time, even if a transfer shows that the
+  customer asked before it began. A return comes off its sale whenever it was made.
+- **Chains.** A chain of over 32 transfers is shown as `circular`. A transfer that isn't traced to a
+  customer changes no request.
+- **Returns.** Any site can take one, for any branch's sale. A sale can't be deleted before its
+  returns. A return whose sale was never recorded goes in as a receipt.
+- **Stock.** A count covers all that happened up to and including its time. A transfer with no
+  arrival is taken to have arrived as it left. Orders that a supplier hasn't delivered aren't known,
+  so an approval may list a purchase that an earlier one did.
+- **Journeys.** Transfers that left and arrived together are one journey. One that took no time, or
+  over a year, is ignored. A replay uses those that had arrived by the end of its period.
+- **Moves.** A shortage is met from its own region, then from other branches, then from the
+  warehouse, and only then bought. An approval changes no stock: staff record each move as it's made.
+- **Approvals.** A replay is approved once. One that's older than the item's approved replay is
+  refused. A period that includes today goes out of date with the next sale in it.
+- **Branches.** Every branch takes part in every replay. One can be deleted only while no movement,
+  account or other branch refers to it, so there's no way yet to close one that has a history.
+- **Repeats.** The `idempotency-key` header is ignored. Posting a replay twice makes two.

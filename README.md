@@ -1,4 +1,103 @@
 # Keep It Here or Centrally
 
-An HTTP service on Postgres that replays a parts distributor's demand under local, regional and
-central stocking. SPEC.md is its brief, and NOTES.md has its rules.
+An HTTP service on Postgres that tells a parts distributor where to hold each item. Branch staff
+record movements. The service traces transfers back to the customer's branch, and replays that demand
+under local, regional and central stocking. A planner compares stock value with waiting time,
+approves a policy, and gets the moves that adopt it. NOTES.md has the open questions and finer rules.
+
+## Running it
+
+    stet build
+    export ADMIN_TOKEN=$(openssl rand -hex 16)
+    kit/bin/with-database tmp/main &
+
+That serves http://127.0.0.1:8080 on a development database, and needs Postgres 14 or later to be
+installed. For your own database, set `DATABASE_URL` and run `tmp/main`. `HOST`, `PORT` and `HOSTS`
+(the names that it answers to) are optional. Once it's up:
+
+    api() { curl -s -X "$1" "127.0.0.1:8080$2" -H "Authorization: Bearer $ADMIN_TOKEN" ${3:+--json "$3"}; echo; }
+
+    api PUT /branches/leeds '{"name": "Leeds", "minutes_from_warehouse": 180}'
+    api PUT /branches/york '{"name": "York", "minutes_from_warehouse": 240, "hub": "leeds", "minutes_from_hub": 45}'
+    api PUT /branches/bristol '{"name": "Bristol", "minutes_from_warehouse": 150}'
+    api PUT /items/PSU '{"name": "Power supply", "terms": {"unit_cost": 120.00, "supplier_days": 5,
+      "target_percent": 95, "promised_minutes": 240, "patience_minutes": 4320}}'
+    api POST /movements '{"movements": [
+      {"item": "PSU", "ref": "C1", "kind": "count", "site": "leeds", "quantity": 3, "at": "2026-01-02T09:00:00Z"},
+      {"item": "PSU", "ref": "T1", "kind": "transfer", "site": "leeds", "to_site": "york", "serves": "S1",
+       "quantity": 1, "at": "2026-03-02T10:00:00Z"},
+      {"item": "PSU", "ref": "S1", "kind": "sale", "site": "york", "quantity": 1, "at": "2026-03-02T11:00:00Z"}]}'
+    api GET '/items/PSU/demand?first_day=2026-01-01&last_day=2026-12-31'
+    api POST /items/PSU/replays '{"period": {"first_day": "2026-01-01", "last_day": "2026-12-31"}}'
+    api PUT /replays/1/approval '{"policy": "central"}'
+
+The demand is one unit, asked for in York at 10:00. The replay recommends `central`, with stock worth
+120.00 where `local` needs 360.00, and the approval moves Leeds's other two units to the warehouse.
+
+## How it decides
+
+- **Demand** is sales, less what was returned. A transfer's `serves` names the sale that it's for, or
+  the transfer that takes it onward, and they can be recorded in any order. The customer is taken to
+  have asked by the time that the first of those transfers left.
+- **Policies.** `local` holds stock in every branch, `regional` in each hub, and `central` at the site
+  called `warehouse`. Each such site gets at least one unit, and more if the target needs them. A unit
+  that's sold is reordered at once, and takes `supplier_days` plus the journey from the warehouse.
+- **Travel** takes the median of a lane's last 15 timed journeys, or the planned time until it has 3.
+- **A unit** is *filled* if it reaches the customer within `promised_minutes`, *delayed* if within
+  `patience_minutes`, and otherwise *missed*. Waiting times leave out the missed units.
+- **The recommendation** is the policy with the least stock value among those that filled
+  `target_percent` of the units. It's null if none did, or if there was no demand.
+
+## Routes
+
+Callers send a bearer token. A *clerk* works at one site, and reaches only the movements at, from or
+to it. A *planner* can do everything but manage accounts, which takes an *admin*.
+
+| Route | Who | What |
+|-|-|-|
+| `GET`, `POST /accounts` | admin | `name`, `role`, and a clerk's `site` |
+| `POST`, `DELETE /accounts/:id/token` | admin | Issues a token, or revokes it |
+| `GET /branches`, `/items`, `/items/:sku` | clerk | The network and the catalog |
+| `PUT`, `DELETE /branches/:code` | planner | A branch with no `hub` is a hub |
+| `PUT /items/:sku` | planner | Adds an item, or replaces its terms |
+| `POST /movements` | clerk | Records all of a batch, or none of it |
+| `GET /items/:sku/movements` | clerk | In order of time |
+| `GET`, `DELETE /items/:sku/movements/:ref` | clerk | Delete a mistake, and record it again |
+| `PUT /items/:sku/movements/:ref/arrival` | clerk | A transfer's `arrived_at` |
+| `GET /items/:sku/stock` | planner | Each site's last count, and what's changed since |
+| `GET /items/:sku/demand` | planner | The requests, and where each transfer was traced to |
+| `GET /travel-times` | planner | Each lane's planned and real minutes |
+| `POST /items/:sku/replays`, `GET /replays/:id` | planner | Each policy's stock and service, in all and by site |
+| `GET /decisions` | planner | Each item's latest replay and approved policy. Takes `?recommended=central` |
+| `PUT`, `GET /replays/:id/approval` | planner | `policy`, and `accept_missed_target` if it missed |
+| `GET /items/:sku/policy` | planner | The approval that's in force, with its moves |
+
+A movement's `kind` is `sale`, `return` (which names its `sale`), `transfer`, `receipt` (from a
+supplier) or `count`. Its `ref` is unique for the item across all sites, so sending it again is safe.
+An approval gets 409 if what was replayed has since changed (`out_of_date`), or if a site's stock is
+below zero (`count_needed`). Paged lists take `limit` and `after`. Errors are `{"error", "code", "field"}`.
+
+The limits are 1,000 branches, 1,000 movements in a batch, 100,000 units in a movement, and 100,000
+sales and transfers in one item's replay, which takes a second or two.
+
+## What's proved, and what's tested
+
+These are proved of the functions in src/planning/, for every input on which they return:
+
+- A branch's demand is exactly the units sold there in the period, less those returned, whatever the
+  transfers are.
+- Every policy is replayed against the same requests, and its filled, delayed and missed units add up
+  to those asked for.
+- A policy never fills more units than were asked for within the promised time's travel of its stock.
+- A recommended policy filled the target's share, and no other that did has a lower stock value. If
+  any did, one is recommended.
+- The moves leave each branch at exactly its level, and the warehouse with at least its own. No site
+  sends more than it has to spare, and nothing is bought if stock would be left over.
+
+The database checks on every write that a reference is used once, that no more is returned than was
+sold, and that a replay is approved once.
+
+The rest is only tested: loading, saving and showing those functions' data, tracing and the time that
+a customer asked, each unit's exact wait (against a model), choosing stock levels, travel times, stock
+on hand, out-of-date replays, and who may do what. The levels are found by a search, and aren't proved
+to be the lowest possible.

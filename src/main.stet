@@ -24,6 +24,7 @@ import ./travel
 
 fn add_routes(edit router: http.Router<Text>) {
   // What a write saves has a key of its own, such as a SKU, so a repeat is already harmless.
+  // The exception is a replay, whose repeat only adds a second copy of the same findings.
   router.ignore_idempotency_keys()
 
   accounts.add_routes(edit router)
