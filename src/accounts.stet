@@ -24,7 +24,7 @@ fn list_accounts(admin: Admin, paging: owned.Wanted<200>) -> Page<Account> {
 }
 
 data NewAccount is Json { name: Name, role: Role, site: Code? = none }
-  where (role is :clerk) == (site is not none), "a clerk needs a site, and nobody else has one"
+  where (role is :clerk) == (site is not none), "must have a site for a clerk, and for nobody else"
 
 fn add_account(admin: Admin, edit tx: Tx, new: NewAccount) -> Created<Account> {
   Created(

@@ -22,7 +22,7 @@ const max_movements = 100_000
 
 // Whole days in UTC, with both ends included.
 pub data Dates is Json, Row, http.Query { first_day: Date, last_day: Date }
-  where first_day <= last_day, "first_day can't be after last_day"
+  where first_day <= last_day, "can't have first_day after last_day"
 
 pub fn Dates.period(self) -> Period {
   Period { start: @first_day.start_of_day(), end: @last_day.start_of_day() + 24h }

@@ -56,6 +56,8 @@ test "a period is whole days, and only its sales count, less any later returns" 
       entry(:count, "C", "york", 2),
     ])
     expect demand_in_january(2, 3).int_at("units") == 108
-    expect demand_in_january(3, 2).status() == 400
+    backward = demand_in_january(3, 2)
+    expect backward.status() == 400
+    expect backward.text_at("error") == "it can't have first_day after last_day"
   })
 }

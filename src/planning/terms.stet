@@ -16,7 +16,7 @@ pub data Terms is Json, Row {
   target_percent: Percent,    // The share of units that have to be filled.
   promised_minutes: Minutes,  // A unit that takes no longer than this is filled.
   patience_minutes: Minutes,  // One that would take longer than this is missed.
-} where promised_minutes <= patience_minutes, "promised_minutes can't be over patience_minutes"
+} where promised_minutes <= patience_minutes, "can't have promised_minutes over patience_minutes"
 
 // If nothing was asked for, nothing shows that the target can be met.
 pub fn Terms.is_target_met(self, filled: Size, requested: Size) -> Bool {
