@@ -37,8 +37,12 @@ spec fn is_enough(units: Int, scenario: Scenario) -> Bool {
 }
 
 pub fn compare(scenario: Scenario) -> Comparison {
+  // Each policy's figures are those of this one scenario, at the levels that it shows.
   claim result.trials.map(trial => trial.policy) == [:local, :regional, :central]
   claim every trial in result.trials { trial.service.units() == requested(scenario) }
+  claim every trial in result.trials {
+    trial.service == replay.run(scenario, trial.policy, trial.sites.map(site => site.level)).total
+  }
 
   // The recommended policy filled the target's share, and none that also did needs less stock.
   claim if result.recommended is some(policy) {
