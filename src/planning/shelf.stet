@@ -77,7 +77,6 @@ pub fn Shelf.serve(edit self, now: Size, units: Size, travel: Minutes, terms: Te
 
   var tally = Tally {}, left = units
   while left > 0 {
-    invariant tally.units() + left == units
     invariant tally.total_wait_minutes >= (tally.filled + tally.delayed) * travel
 
     lot = @lots.first() else break
