@@ -36,12 +36,44 @@ spec fn is_enough(units: Int, scenario: Scenario) -> Bool {
     and units * 10_000 >= requested(scenario) * scenario.terms.target_percent.units
 }
 
+// The figures that sum a trial up follow from its levels and its service.
+spec fn is_summed_up(trial: Trial, scenario: Scenario) -> Bool {
+  served = trial.service.filled + trial.service.delayed
+  trial.met_target == is_enough(trial.service.filled, scenario)
+    and trial.stock_units == trial.sites.sum(site => site.level)
+    and trial.stock_value.units == scenario.terms.unit_cost.units * trial.stock_units
+    and match trial.mean_wait_minutes {
+      some(mean) => (mean - 1) * served < trial.service.total_wait_minutes <= mean * served
+      none => served == 0
+    }
+}
+
+// Less stock comes first, then more filled, fewer missed, less waiting and nearer the customer.
+spec fn ranks_above(one: Trial, other: Trial) -> Bool {
+  (ours, theirs) = (one.service, other.service)
+  if one.stock_value != other.stock_value { return one.stock_value < other.stock_value }
+  if ours.filled != theirs.filled { return ours.filled > theirs.filled }
+  if ours.missed != theirs.missed { return ours.missed < theirs.missed }
+  if ours.total_wait_minutes != theirs.total_wait_minutes {
+    return ours.total_wait_minutes < theirs.total_wait_minutes
+  }
+
+  one.policy == :local or other.policy == :central
+}
+
 pub fn compare(scenario: Scenario) -> Comparison {
   // Each policy's figures are those of this one scenario, at the levels that it shows.
   claim result.trials.map(trial => trial.policy) == [:local, :regional, :central]
   claim every trial in result.trials { trial.service.units() == requested(scenario) }
   claim every trial in result.trials {
     trial.service == replay.run(scenario, trial.policy, trial.sites.map(site => site.level)).total
+  }
+
+  claim every trial in result.trials { is_summed_up(trial, scenario) }
+  claim every trial in result.trials {
+    trial.sites.map(site => site.site) == scenario.sites.map(site => site.code)
+      and trial.sites.map(site => site.service)
+        == replay.run(scenario, trial.policy, trial.sites.map(site => site.level)).by_site
   }
 
   // The recommended policy filled the target's share, and none that also did needs less stock.
@@ -52,6 +84,16 @@ pub fn compare(scenario: Scenario) -> Comparison {
         and every other in result.trials {
           if is_enough(other.service.filled, scenario) { chosen.stock_value <= other.stock_value }
         }
+    }
+  }
+
+  claim every chosen in result.trials {
+    every other in result.trials {
+      if result.recommended == chosen.policy
+          and other.policy != chosen.policy
+          and other.met_target {
+        ranks_above(chosen, other)
+      }
     }
   }
 
@@ -77,9 +119,10 @@ fn try_policy(scenario: Scenario, policy: Policy) -> Trial {
   claim result.service == replay.run(scenario, policy, result.sites.map(site => site.level)).total
   claim result.service.units() == requested(scenario)
   claim result.service.filled <= replay.units_in_reach(scenario, policy)
-  claim result.met_target == is_enough(result.service.filled, scenario)
-  claim result.stock_value.units
-    == scenario.terms.unit_cost.units * result.sites.sum(site => site.level)
+  claim is_summed_up(result, scenario)
+  claim result.sites.map(site => site.site) == scenario.sites.map(site => site.code)
+  claim result.sites.map(site => site.service)
+    == replay.run(scenario, policy, result.sites.map(site => site.level)).by_site
 
   levels = sizing.levels(scenario, policy)
   service = replay.run(scenario, policy, levels)
