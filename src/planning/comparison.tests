@@ -69,7 +69,7 @@ test "stock value decides, and then more filled, fewer missed and less waiting" 
 test "when all else is equal, the policy nearer the customer wins" {
   // Leeds is the only branch, and is its own hub, so local and regional stock are the same thing.
   sites = sample_sites().first_items(2)
-  comparison = compare(Scenario { terms: sample_terms(0), sites, requests: [on_day(1, leeds)] })
+  comparison = compare(sample_scenario([on_day(1, leeds)], sample_terms(0), sites))
   expect comparison.trials[0].service == comparison.trials[1].service
   expect comparison.recommended == :local
 }

@@ -76,6 +76,12 @@ pub spec fn kept_at(sales: [Sale], period: Period, branch: Str) -> Int {
   })
 }
 
+pub spec fn is_in_order(asked: [CustomerRequest]) -> Bool {
+  every later in 0..asked.size {
+    every earlier in 0..later { asked[earlier].asked_at <= asked[later].asked_at }
+  }
+}
+
 // Returns a request for each of the period's sales that wasn't wholly returned, in order of time.
 //
 // A customer whose part had to be sent for had asked by the time that it first left, so a transfer
@@ -86,6 +92,8 @@ pub fn requests(history: History, period: Period) -> List<CustomerRequest> {
     result.sum(request => if request.branch == branch { request.units } else { 0 })
       == kept_at(history.sales, period, branch)
   }
+
+  claim is_in_order(result)
 
   departures = first_departures(history)
   var found = List<CustomerRequest>()

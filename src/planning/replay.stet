@@ -8,13 +8,31 @@ import ./terms { Terms }
 // A customer asked for `units` at `branch`. Minutes count from 1970.
 pub data Request { branch: SiteIndex, minute: Size, units: Size }
 
-// All that a replay depends on. The requests are in order of time.
-pub data Scenario is Json { terms: Terms, sites: List<Site>, requests: List<Request> }
+// All that a replay depends on.
+pub type Scenario {
+  pub readonly terms: Terms,
+  pub readonly sites: List<Site>,
+  pub readonly requests: List<Request>,
+}
+  // The requests are in order of time.
+  // allow(slow-guard): a scenario is written as JSON for its fingerprint, and is never read.
+  claim every later in 0..@requests.size {
+    every earlier in 0..later { @requests[earlier].minute <= @requests[later].minute }
+  }
+
+pub Scenario is Json
 
 pub fn Scenario.of(terms: Terms, sites: [Site], asked: [CustomerRequest]) -> Scenario {
+  proved require demand.is_in_order(asked)
+
   claim result.terms == terms and result.sites == sites and result.requests.size == asked.size
   claim every i, request in result.requests {
     request.units == asked[i].units and sites.get(request.branch)?.code == asked[i].branch
+  }
+
+  // Each request is in the minute in which the customer asked.
+  claim every i, request in result.requests {
+    request.minute * 60 <= asked[i].asked_at.seconds() < (request.minute + 1) * 60
   }
 
   var positions = Map<Text, SiteIndex>()
@@ -22,7 +40,7 @@ pub fn Scenario.of(terms: Terms, sites: [Site], asked: [CustomerRequest]) -> Sce
 
   requests = asked.map(request => Request {
     branch: positions.get(request.branch) else panic("a sale's branch is a site"),
-    minute: request.asked_at.seconds() / 60,
+    minute: request.asked_at.seconds().floor_div(60),
     units: request.units,
   })
 
@@ -68,7 +86,11 @@ pub fn run(scenario: Scenario, policy: Policy, levels: [Size]) -> Service {
   var shelves =
     List.filled_by(sites.size, site => Shelf.new(levels[site], sites[site].restock_minutes(terms)))
   var total = Tally {}, by_site = List.filled(sites.size, Tally {})
-  for request in requests {
+  for at, request in requests {
+    invariant every shelf in shelves {
+      every later in requests[at..] { shelf.minute <= later.minute }
+    }
+
     route = network.route(sites, policy, request.branch)
     tally = shelves[route.source].serve(request.minute, request.units, route.travel, terms)
     total = total.plus(tally)

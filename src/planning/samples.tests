@@ -1,4 +1,5 @@
 // Values that the tests in this folder share.
+import ./demand { CustomerRequest }
 import ./network { Site }
 import ./replay { Request, Scenario }
 import ./terms { Days, Minutes, Percent, Terms }
@@ -32,8 +33,19 @@ pub fn on_day(day: Size, branch: Size, units: Size = 1) -> Request {
   Request { branch, minute: day * 24 * 60, units }
 }
 
-pub fn sample_scenario(requests: [Request], terms: Terms = sample_terms()) -> Scenario {
-  Scenario { terms, sites: sample_sites(), requests }
+pub fn sample_scenario(
+  requests: [Request],
+  terms: Terms = sample_terms(),
+  sites: List<Site> = sample_sites(),
+) -> Scenario {
+  asked = requests.map(request => CustomerRequest {
+    sale: "S",
+    branch: sites[request.branch].code,
+    asked_at: Moment.epoch() + 1m * request.minute,
+    units: request.units,
+  })
+
+  Scenario.of(terms, sites, asked)
 }
 
 type Branch = Int where leeds <= it <= truro

@@ -54,20 +54,25 @@ fn tally_of(units: Size, wait: Int, terms: Terms) -> Tally {
 data Lot { ready_at: Int, units: Size }
 
 pub type Shelf {
-  lots: Deque<Lot>,       // The soonest is first.
-  restock_minutes: Size,  // From an order to its arrival here.
+  lots: Deque<Lot>,                      // The soonest is first.
+  restock_minutes: Size,                 // From an order to its arrival here.
+  pub readonly minute: ProofOnly<Size>,  // When the latest customer asked.
 }
 
 // The shelf starts full. Minutes count from 1970.
 pub fn Shelf.new(level: Size, restock_minutes: Size) -> Shelf {
+  claim result.minute == 0
+
   var lots = Deque<Lot>()
   lots.push_back(Lot { ready_at: 0, units: level })
-  Shelf { lots, restock_minutes }
+  Shelf { lots, restock_minutes, minute: proof_only(0) }
 }
 
-// Serves a customer who asks at the minute `now`, at a branch that's `travel` away. Call it in
-// order of time.
+// Serves a customer who asks at the minute `now`, at a branch that's `travel` away.
 pub fn Shelf.serve(edit self, now: Size, units: Size, travel: Minutes, terms: Terms) -> Tally {
+  proved require now >= @minute  // Customers are served in order of time.
+
+  claim @minute == now
   claim result.units() == units
 
   // No unit gets to the customer sooner than the journey allows.
@@ -75,6 +80,7 @@ pub fn Shelf.serve(edit self, now: Size, units: Size, travel: Minutes, terms: Te
   claim if travel > terms.promised_minutes { result.filled == 0 }
   claim if travel > terms.patience_minutes { result.missed == units }
 
+  @minute = proof_only(now)
   var tally = Tally {}, left = units
   while left > 0 {
     invariant tally.total_wait_minutes >= (tally.filled + tally.delayed) * travel

@@ -8,12 +8,25 @@ import ./terms { Minutes, Terms, hundred_percent }
 // A request, as the site that serves it sees it.
 data Ask { minute: Size, units: Size, travel: Minutes }
 
+spec fn is_in_order(asks: [Ask]) -> Bool {
+  every later in 0..asks.size {
+    every earlier in 0..later { asks[earlier].minute <= asks[later].minute }
+  }
+}
+
 // Returns a level for each site. One that holds stock under the policy gets at least one unit,
 // since its next customer may be its first.
 pub fn levels(scenario: Scenario, policy: Policy) -> List<Size> {
   sites = scenario.sites
   var asks_at = List.filled(sites.size, List<Ask>())
-  for request in scenario.requests {
+  for at, request in scenario.requests {
+    invariant every asks in asks_at { is_in_order(asks) }
+    invariant every asks in asks_at {
+      every ask in asks {
+        every later in scenario.requests[at..] { ask.minute <= later.minute }
+      }
+    }
+
     route = network.route(sites, policy, request.branch)
     asks_at[route.source].push(Ask {
       minute: request.minute,
@@ -56,6 +69,8 @@ fn share_of_target(in_reach_here: Size, in_reach: Size, requested: Size, terms: 
 
 // Returns a level that fills `goal` units, where one unit less wouldn't, or 1.
 fn level_to_fill(goal: Size, asks: [Ask], restock_minutes: Size, terms: Terms) -> Size {
+  proved require is_in_order(asks)
+
   var too_few: Size = 0, enough: Size = 1
   while filled_with(enough, asks, restock_minutes, terms) < goal {
     too_few = enough
@@ -75,8 +90,12 @@ fn level_to_fill(goal: Size, asks: [Ask], restock_minutes: Size, terms: Terms) -
 }
 
 fn filled_with(level: Size, asks: [Ask], restock_minutes: Size, terms: Terms) -> Size {
+  proved require is_in_order(asks)
+
   var shelf = Shelf.new(level, restock_minutes), filled: Size = 0
-  for ask in asks {
+  for at, ask in asks {
+    invariant every later in asks[at..] { shelf.minute <= later.minute }
+
     filled += shelf.serve(ask.minute, ask.units, ask.travel, terms).filled
   }
 
