@@ -48,6 +48,14 @@ spec fn is_summed_up(trial: Trial, scenario: Scenario) -> Bool {
     }
 }
 
+// Each site shows the policy's journey to it, and a service that's no quicker than that allows.
+spec fn allows_for_travel(trial: Trial, scenario: Scenario) -> Bool {
+  trial.sites.size == scenario.sites.size and every i, site in trial.sites {
+    site.travel_minutes == replay.journey_to(scenario.sites[i], trial.policy)
+      and replay.allows_for(site.travel_minutes, site.service, scenario.terms)
+  }
+}
+
 // Less stock comes first, then more filled, fewer missed, less waiting and nearer the customer.
 spec fn ranks_above(one: Trial, other: Trial) -> Bool {
   (ours, theirs) = (one.service, other.service)
@@ -75,6 +83,8 @@ pub fn compare(scenario: Scenario) -> Comparison {
       and trial.sites.map(site => site.service)
         == replay.run(scenario, trial.policy, trial.sites.map(site => site.level)).by_site
   }
+
+  claim every trial in result.trials { allows_for_travel(trial, scenario) }
 
   // The recommended policy filled the target's share, and none that also did needs less stock.
   claim if result.recommended is some(policy) {
@@ -120,6 +130,7 @@ fn try_policy(scenario: Scenario, policy: Policy) -> Trial {
   claim result.service.units() == requested(scenario)
   claim result.service.filled <= replay.units_in_reach(scenario, policy)
   claim is_summed_up(result, scenario)
+  claim allows_for_travel(result, scenario)
   claim result.sites.map(site => site.site) == scenario.sites.map(site => site.code)
   claim result.sites.map(site => site.service)
     == replay.run(scenario, policy, result.sites.map(site => site.level)).by_site

@@ -49,16 +49,26 @@ pub fn Scenario.of(terms: Terms, sites: [Site], asked: [CustomerRequest]) -> Sce
 
 pub data Service { total: Tally, by_site: List<Tally> }
 
-// Whether the policy's stock can get to the branch in the promised time.
-spec fn is_in_reach(scenario: Scenario, policy: Policy, branch: SiteIndex) -> Bool {
-  site = scenario.sites.get(branch) else return false
-  travel = match policy {
+// How far the policy's stock is from the site's customers.
+pub spec fn journey_to(site: Site, policy: Policy) -> Int {
+  match policy {
     :local => 0
     :regional => site.minutes_from_hub
     :central => site.minutes_from_warehouse
   }
+}
 
-  travel <= scenario.terms.promised_minutes
+// Whether the policy's stock can get to the branch in the promised time.
+spec fn is_in_reach(scenario: Scenario, policy: Policy, branch: SiteIndex) -> Bool {
+  site = scenario.sites.get(branch) else return false
+  journey_to(site, policy) <= scenario.terms.promised_minutes
+}
+
+// Whether customers who are `travel` from their stock could have had this service.
+pub spec fn allows_for(travel: Int, tally: Tally, terms: Terms) -> Bool {
+  tally.total_wait_minutes >= (tally.filled + tally.delayed) * travel
+    and (travel <= terms.promised_minutes or tally.filled == 0)
+    and (travel <= terms.patience_minutes or tally.filled + tally.delayed == 0)
 }
 
 pub spec fn units_in_reach(scenario: Scenario, policy: Policy) -> Int {
@@ -79,8 +89,16 @@ pub fn run(scenario: Scenario, policy: Policy, levels: [Size]) -> Service {
       == scenario.requests.sum(request => if request.branch == site { request.units } else { 0 })
   }
 
+  // The total is the branches' figures, added up.
+  claim result.total.filled == result.by_site.sum(tally => tally.filled)
+  claim result.total.missed == result.by_site.sum(tally => tally.missed)
+  claim result.total.total_wait_minutes == result.by_site.sum(tally => tally.total_wait_minutes)
+
   // No amount of stock makes up for a journey that's too long.
   claim result.total.filled <= units_in_reach(scenario, policy)
+  claim every site, tally in result.by_site {
+    allows_for(journey_to(scenario.sites[site], policy), tally, scenario.terms)
+  }
 
   Scenario { terms, sites, requests } = scenario
   var shelves =
@@ -91,8 +109,15 @@ pub fn run(scenario: Scenario, policy: Policy, levels: [Size]) -> Service {
       every later in requests[at..] { shelf.minute <= later.minute }
     }
 
+    invariant by_site.size == sites.size
+      and every site, tally in by_site { allows_for(journey_to(sites[site], policy), tally, terms) }
+
     route = network.route(sites, policy, request.branch)
     tally = shelves[route.source].serve(request.minute, request.units, route.travel, terms)
+
+    // The branch's figures still allow for its journey once this request's are added.
+    prove route.travel == journey_to(sites[request.branch], policy)
+    prove allows_for(route.travel, by_site[request.branch].plus(tally), terms)
     total = total.plus(tally)
     by_site[request.branch] = by_site[request.branch].plus(tally)
   }
