@@ -76,6 +76,17 @@ pub spec fn kept_at(sales: [Sale], period: Period, branch: Str) -> Int {
   })
 }
 
+spec fn is_demand(sale: Sale, period: Period) -> Bool {
+  period.start <= sale.at < period.end and sale.returned < sale.sold
+}
+
+spec fn is_for(request: CustomerRequest, sale: Sale) -> Bool {
+  request.sale == sale.ref
+    and request.branch == sale.branch
+    and request.units == sale.sold - sale.returned
+    and request.asked_at <= sale.at
+}
+
 pub spec fn is_in_order(asked: [CustomerRequest]) -> Bool {
   every later in 0..asked.size {
     every earlier in 0..later { asked[earlier].asked_at <= asked[later].asked_at }
@@ -91,6 +102,16 @@ pub fn requests(history: History, period: Period) -> List<CustomerRequest> {
   claim every branch: Text {
     result.sum(request => if request.branch == branch { request.units } else { 0 })
       == kept_at(history.sales, period, branch)
+  }
+
+  // Each of those sales is requested once, and no request is anything but such a sale.
+  claim every ref: Text {
+    result.count(request => request.sale == ref)
+      == history.sales.count(sale => sale.ref == ref and is_demand(sale, period))
+  }
+
+  claim every request in result {
+    any sale in history.sales { is_demand(sale, period) and is_for(request, sale) }
   }
 
   claim is_in_order(result)

@@ -61,3 +61,41 @@ test "returned units aren't demand" {
   expect requests(History { sales, transfers: [] }, hours(0, 10)).map(request => request.units)
     == [2]
 }
+
+// The transfers go to and fro between Bath and York, an hour apart, and the last ends in York.
+fn chain_of(legs: Size, last_serves: Text?) -> History {
+  transfers = List.filled_by(legs, leg => {
+    (from, to) = if (legs - leg) % 2 == 1 { ("bath", "york") } else { ("york", "bath") }
+    leg_of("T{leg}", from, to, leg, if leg + 1 < legs { "T{leg + 1}" } else { copy last_serves })
+  })
+
+  History { sales: [sale_of("S", "york", 50)], transfers }
+}
+
+fn purposes(history: History) -> List<Purpose> {
+  trace_transfers(history).map(traced => traced.purpose)
+}
+
+test "a chain of 32 transfers is followed to its end" {
+  expect purposes(chain_of(32, "S")) == List.filled(32, Purpose.customer)
+  expect purposes(chain_of(32, none)) == List.filled(32, Purpose.restock)
+  expect requests(chain_of(32, "S"), hours(0, 99))[0].asked_at == hour(0)
+}
+
+test "the first of 33 transfers is shown as circular, and changes no request" {
+  expect purposes(chain_of(33, "S")) == [Purpose.circular] + List.filled(32, Purpose.customer)
+  expect purposes(chain_of(33, none)) == [Purpose.circular] + List.filled(32, Purpose.restock)
+  expect requests(chain_of(33, "S"), hours(0, 99))
+    == [CustomerRequest { sale: "S", branch: "york", asked_at: hour(1), units: 1 }]
+}
+
+test "customers who asked at the same moment are in the order of their sales" {
+  history = History {
+    sales: [sale_of("B", "york", 2), sale_of("C", "bath", 2), sale_of("A", "york", 5)],
+    transfers: [leg_of("T1", "hull", "york", 2, "A"), leg_of("T2", "bath", "york", 3, "A")],
+  }
+
+  asked = requests(history, hours(0, 10))
+  expect asked.map(request => copy request.sale) == ["B", "C", "A"]
+  expect asked.all(request => request.asked_at == hour(2))
+}
