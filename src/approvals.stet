@@ -10,11 +10,10 @@ import server/verbs { Verbs }
 import ./access { Planner }
 import ./history
 import ./names { Code }
+import ./planning/adoption { Adoption, CountNeeded, adopt }
 import ./planning/comparison { Trial }
-import ./planning/moves
-import ./planning/network { Policy, Site }
+import ./planning/network { Policy }
 import ./planning/replay { Scenario }
-import ./planning/terms { Money }
 import ./replays { Replay }
 import ./stock
 
@@ -23,20 +22,6 @@ pub fn add_routes(edit router: http.Router<Text>) {
   router.query("GET /replays/:id/approval", show_approval)
   router.query("GET /items/:sku/policy", show_policy)
 }
-
-data Transfer { from_site: Text, to_site: Text, quantity: Size }
-data Purchase { to_site: Text, quantity: Size }
-
-// The moves, as they were when the policy was approved. The surplus is what's then at the warehouse
-// beyond the policy's needs.
-data Adoption {
-  transfers: List<Transfer>,
-  purchases: List<Purchase>,
-  surplus_units: Size,
-  surplus_value: Money,
-}
-
-Adoption is Json { is_saved = true }
 
 data Approval is Row {
   replay_id: Int,
@@ -71,7 +56,7 @@ fn approve(planner: Planner, edit tx: Tx, id: Int, choice: Choice) -> ApprovalVi
   }
 
   scenario = current_scenario(planner, edit tx, replay)
-  adoption = adopt(scenario, trial, units_held(planner, edit tx, replay.item, scenario.sites))
+  adoption = plan_moves(planner, edit tx, replay.item, scenario, trial)
   saved = row.required(tx.execute_one<Approval>("""
     insert into {access.approvals(planner)} (replay_id, item, policy, met_target, approved_by, adoption)
     values ({id}, {replay.item}, {choice.policy}, {trial.met_target}, {access.account_id(planner.id)}, {json.AsText(adoption)})
@@ -97,44 +82,23 @@ fn current_scenario(planner: Planner, edit tx: Tx, replay: Replay) -> Scenario {
   scenario
 }
 
-// Returns each site's stock, in the order of `sites`.
-fn units_held(planner: Planner, edit tx: Tx, sku: Str, sites: [Site]) -> List<Size> {
+fn plan_moves(
+  planner: Planner,
+  edit tx: Tx,
+  sku: Str,
+  scenario: Scenario,
+  trial: Trial,
+) -> Adoption {
   held =
     Map.of(stock.holdings(planner, edit tx, sku), holding => (copy holding.site, holding.units))
-  sites.map(site => {
-    units = held.get(site.code) else panic("every site has a holding")
-    Size.of(units) else fail error.with_field(
+  adopt(scenario, trial, held) catch CountNeeded(needed) {
+    fail error.with_field(
       error.conflict(
         "A site's stock is below zero. Record a count there first.",
         code: "count_needed",
       ),
-      site.code,
+      needed.site,
     )
-  })
-}
-
-fn adopt(scenario: Scenario, trial: Trial, held: [Size]) -> Adoption {
-  sites = scenario.sites
-  planned = moves.plan(sites, held, trial.sites.map(site => site.level))
-  transfers = planned.shipments.map(shipment => Transfer {
-    from_site: sites[shipment.from].code,
-    to_site: sites[shipment.to].code,
-    quantity: shipment.units,
-  })
-
-  var purchases = List<Purchase>()
-  for site, quantity in planned.purchases {
-    if quantity > 0 {
-      purchases.push(Purchase { to_site: sites[site].code, quantity })
-    }
-  }
-
-  surplus_units = held.sum() + planned.purchases.sum() - trial.stock_units
-  Adoption {
-    transfers,
-    purchases,
-    surplus_units,
-    surplus_value: scenario.terms.unit_cost * surplus_units,
   }
 }
 

@@ -6,11 +6,11 @@ pub data Shipment { from: SiteIndex, to: SiteIndex, units: Size }
 // `purchases` has the units to order from the supplier for each site.
 pub data Moves { shipments: List<Shipment>, purchases: List<Size> }
 
-spec fn sent(shipments: [Shipment], site: Int) -> Int {
+pub spec fn sent(shipments: [Shipment], site: Int) -> Int {
   shipments.sum(shipment => if shipment.from == site { shipment.units } else { 0 })
 }
 
-spec fn received(shipments: [Shipment], site: Int) -> Int {
+pub spec fn received(shipments: [Shipment], site: Int) -> Int {
   shipments.sum(shipment => if shipment.to == site { shipment.units } else { 0 })
 }
 
@@ -36,11 +36,19 @@ pub fn plan(sites: [Site], held: [Size], levels: [Size]) -> Moves {
     held[warehouse] + gained(result, warehouse) == levels[warehouse]
   }
 
+  // Just the network's shortfall is bought, and the warehouse gets all that's left over.
+  claim result.purchases.size == sites.size
+  claim result.purchases.sum() == max(levels.sum() - held.sum(), 0)
+  claim held[warehouse] + gained(result, warehouse)
+    == levels[warehouse] + max(held.sum() - levels.sum(), 0)
+
+  claim every shipment in result.shipments { shipment.units > 0 and shipment.from != shipment.to }
+
   // Below zero, a site is short.
   var spare = List.filled_by(sites.size, site => held[site] - levels[site])
   var shipments = List<Shipment>()
   while next_shipment(sites, spare) is some(shipment) {
-    invariant spare.size == sites.size
+    invariant spare.size == sites.size and spare.sum() == held.sum() - levels.sum()
     invariant every site in 0..sites.size {
       spare[site] == held[site] - levels[site] + received(shipments, site) - sent(shipments, site)
     }
@@ -60,6 +68,9 @@ pub fn plan(sites: [Site], held: [Size], levels: [Size]) -> Moves {
     shipments.push(shipment)
   }
 
+  // No branch has stock to spare, and if the warehouse has, no branch is short.
+  prove spare.sum() == spare[warehouse] + spare[1..].sum()
+  prove if spare[warehouse] > 0 { spare[1..].sum() == 0 } else { spare[1..].sum() <= 0 }
   Moves { shipments, purchases: spare.map(units => max(-units, 0)) }
 }
 
