@@ -43,9 +43,10 @@
   customer changes no request.
 - **Returns.** Any site can take one, for any branch's sale. A sale can't be deleted before its
   returns. A return whose sale was never recorded goes in as a receipt.
-- **Stock.** A count covers all that happened up to and including its time. A transfer with no
-  arrival is taken to have arrived as it left. Orders that a supplier hasn't delivered aren't known,
-  so an approval may list a purchase that an earlier one did.
+- **Stock.** A count covers all that happened up to and including its time. Of two at the same
+  moment, the one recorded later stands. A transfer with no arrival is taken to have arrived as it
+  left. Orders that a supplier hasn't delivered aren't known, so an approval may list a purchase that
+  an earlier one did.
 - **Journeys.** Transfers that left and arrived together are one journey. One that took no time, or
   over a year, is ignored. A replay uses those that had arrived by the end of its period.
 - **Moves.** A shortage is met from its own region, then from other branches, then from the

@@ -1,5 +1,7 @@
 import keys
+import random
 import server/scenarios
+import ./model
 import ./movement { Movement }
 import ./scene { admin, entry, noon_of, record_all, return_of, server_keys, transfer, with_network }
 
@@ -41,5 +43,37 @@ test "the last count covers what happened up to its time, whenever that's record
     // This one was on the road during the count.
     record_all([Movement { ..transfer("T", "leeds", "york", 4), arrived_at: noon_of(6) }])
     expect units_held()[4] == 7
+  })
+}
+
+test "of two counts at the same moment, the one recorded later stands" {
+  // The later count is neither always the larger, nor always the later by its reference.
+  (first, second) = each((3, 8), (8, 3))
+  (first_ref, second_ref) = each(("A", "B"), ("B", "A"))
+  with_network(() => {
+    record_all([entry(:count, first_ref, "york", 5, quantity: first)])
+    record_all([entry(:count, second_ref, "york", 5, quantity: second)])
+    record_all([
+      entry(:count, "{first_ref}2", "leeds", 5, quantity: first),
+      entry(:count, "{second_ref}2", "leeds", 5, quantity: second),
+    ])
+    expect units_held() == [0, second, 0, 0, second]
+
+    expect admin().delete("/items/PSU/movements/{second_ref}").status() == 204
+    expect units_held()[4] == first
+  })
+}
+
+test "stock agrees with playing each site's movements in order" (seed: u64) {
+  set_time_limit(120s)
+  var rng = random.new(seed)
+  with_network(() => {
+    for item in model.record_histories(edit rng, items: 6) {
+      shown = json.decode<Stock>(admin().get("/items/{item.sku}/stock").body)
+      expected =
+        model.site_codes.map(site => Holding { site, units: model.units_at(site, item.history) })
+      expect shown.sites == expected
+      expect shown.stock_units == expected.sum(holding => holding.units)
+    }
   })
 }

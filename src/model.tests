@@ -1,0 +1,117 @@
+// Generated histories, and slow, plain answers about them for the server's to be compared with.
+// They're written from README.md and NOTES.md, and use none of the code that they check.
+import random { Rng }
+import ./movement { Kind, Movement }
+import ./names { Code }
+import ./scene { admin, entry, item_body, noon_of, record_all }
+
+// The sites of `with_network`, in order of code.
+pub const site_codes: List<Code> = ["bristol", "leeds", "truro", "warehouse", "york"]
+
+pub fn pick<T: Copy>(edit rng: Rng, choices: [T]) -> T {
+  rng.choice(choices) else panic("there's something to pick")
+}
+
+// Few times are used, so that many are equal, and half of them are the start of a day.
+pub fn any_time(edit rng: Rng) -> Moment { noon_of(1) + 12h * rng.below(10) }
+
+fn site_other_than(edit rng: Rng, code: Str) -> Code {
+  pick(edit rng, site_codes.filter(site => site != code))
+}
+
+const kinds: List<Kind> = [:sale, :sale, :transfer, :transfer, :transfer, :receipt, :count]
+
+// Returns movements in the order to record them, which isn't that of time. Every item has the same
+// references.
+fn any_history(edit rng: Rng, item: Code) -> List<Movement> {
+  var history = List.filled_by(1 + rng.below(24), number => {
+    kind = pick(edit rng, kinds)
+    site = site_other_than(edit rng, if kind == :sale { "warehouse" } else { "" })
+    quantity = rng.below(5) + if kind == :count { 0 } else { 1 }
+    Movement { item, ref: "M{number}", kind, site, quantity, at: any_time(edit rng) }
+  })
+
+  for at in 0..history.size {
+    made = copy history[at]
+    if made.kind == :transfer {
+      history[at] = routed(edit rng, made, pick(edit rng, history))
+    }
+
+    if made.kind == :sale { history.append(any_returns(edit rng, made)) }
+  }
+
+  history
+}
+
+// A transfer usually goes to where `onward` happened, so that chains and circles form.
+fn routed(edit rng: Rng, transfer: Movement, onward: Movement) -> Movement {
+  is_on_course = onward.site != transfer.site and rng.below(8) > 0
+  Movement {
+    ..transfer,
+    to_site: if is_on_course { copy onward.site } else { site_other_than(edit rng, transfer.site) },
+    serves: match rng.below(8) {
+      0 => none
+      1 => "unrecorded"
+      else => copy onward.ref
+    },
+    arrived_at: if rng.below(3) == 0 {
+      none
+    } else {
+      transfer.at + pick(edit rng, [0h, 1h, 3h, 12h, 24h])
+    },
+  }
+}
+
+fn any_returns(edit rng: Rng, sale: Movement) -> List<Movement> {
+  List.filled_by(min(rng.below(3), sale.quantity), number => Movement {
+    item: sale.item,
+    ref: "{sale.ref}-back{number}",
+    kind: :customer_return,
+    site: pick(edit rng, site_codes),
+    quantity: 1,
+    at: max(sale.at, any_time(edit rng)),
+    sale: sale.ref,
+  })
+}
+
+pub data Recorded { sku: Code, history: List<Movement> }
+
+// Adds some items to the server, and records a history for each.
+pub fn record_histories(edit rng: Rng, items: Size) -> List<Recorded> {
+  List.filled_by(items, number => {
+    sku: Code = "item{number}"
+    expect admin().put("/items/{sku}", item_body()).status() == 200
+    history = any_history(edit rng, sku)
+    for batch in history.chunks(1 + rng.below(30)) { record_all(batch) }
+    Recorded { sku, history }
+  })
+}
+
+// ## Stock
+
+// What happens to a site's shelf. At one moment, counts come last.
+data Event { at: Moment, is_count: Bool, units: Int }
+
+pub fn units_at(site: Str, history: [Movement]) -> Int {
+  var events = List<Event>()
+  for made in history {
+    if made.to_site == site {
+      events.push(Event { at: made.arrived_at else made.at, is_count: false, units: made.quantity })
+    }
+
+    if made.site != site { continue }
+    units = match made.kind {
+      :sale | :transfer => -made.quantity
+      :receipt | :customer_return | :count => made.quantity
+    }
+
+    events.push(Event { at: made.at, is_count: made.kind == :count, units })
+  }
+
+  var held = 0
+  for event in events.sorted_by(each => (each.at, each.is_count)) {
+    held = if event.is_count { event.units } else { held + event.units }
+  }
+
+  held
+}
