@@ -1,5 +1,7 @@
 import keys
+import random
 import server/scenarios { Reply }
+import ./model
 import ./movement { Movement }
 import ./scene { admin, entry, noon_of, record_all, return_of, server_keys, transfer, with_network }
 
@@ -59,5 +61,45 @@ test "a period is whole days, and only its sales count, less any later returns" 
     backward = demand_in_january(3, 2)
     expect backward.status() == 400
     expect backward.text_at("error") == "it can't have first_day after last_day"
+  })
+}
+
+test "a period's demand agrees with a model that has the whole history" (seed: u64) {
+  set_time_limit(120s)
+  var rng = random.new(seed)
+  with_network(() => {
+    for item in model.record_histories(edit rng, items: 6) {
+      for _ in 0..3 {
+        days = model.any_days(edit rng)
+        reply = admin()
+          .get("/items/{item.sku}/demand?first_day={days.first_day()}&last_day={days.last_day()}")
+        shown = json.decode<Demand>(reply.body)
+        expect shown.requests == model.requests_in(days, item.history)
+        expect shown.units == shown.requests.sum(request => request.units)
+        expect shown.transfers == model.traces_in(days, item.history)
+      }
+    }
+  })
+}
+
+test "chains of 32 and of 33 transfers are loaded whole, from either end" {
+  legs = each(32, 33)
+  with_network(() => {
+    // They go to and fro, a day apart from 1 January, and the last takes the part to York.
+    record_all(List.filled_by(legs, leg => {
+      (from, to) = if (legs - leg) % 2 == 1 { ("leeds", "york") } else { ("york", "leeds") }
+      transfer("T{leg}", from, to, 1 + leg, serves: if leg + 1 < legs { "T{leg + 1}" } else { "S" })
+    }))
+
+    record_all([entry(:sale, "S", "york", 40)])
+
+    from_start = demand_in_january(1, 1)
+    expect from_start.int_at("transfers.size") == legs and from_start.int_at("units") == 0
+    expect from_start.text_at("transfers.0.purpose")
+      == if legs == 32 { "customer" } else { "circular" }
+
+    from_sale = admin().get("/items/PSU/demand?first_day=2027-02-09&last_day=2027-02-09")
+    expect json.decode<Demand>(from_sale.body).requests
+      == [CustomerRequest { sale: "S", branch: "york", asked_at: noon_of(legs - 31), units: 1 }]
   })
 }

@@ -3,6 +3,7 @@
 import random { Rng }
 import ./movement { Kind, Movement }
 import ./names { Code }
+import ./planning/demand { CustomerRequest, Trace }
 import ./scene { admin, entry, item_body, noon_of, record_all }
 
 // The sites of `with_network`, in order of code.
@@ -114,4 +115,78 @@ pub fn units_at(site: Str, history: [Movement]) -> Int {
   }
 
   held
+}
+
+// ## Demand
+
+// The days of January 2027 from `first` to `last`.
+pub data Days { first: Int, last: Int }
+
+pub fn any_days(edit rng: Rng) -> Days {
+  first = 1 + rng.below(5)
+  Days { first, last: first + rng.below(4) }
+}
+
+pub fn Days.first_day(self) -> Text { "2027-01-{@first.zero_pad(2)}" }
+pub fn Days.last_day(self) -> Text { "2027-01-{@last.zero_pad(2)}" }
+fn Days.end(self) -> Moment { noon_of(@last) + 12h }
+fn Days.has(self, at: Moment) -> Bool { noon_of(@first) - 12h <= at < @end() }
+
+// Works back from a sale, through the transfers that brought its part.
+fn first_sign_of(made: Movement, history: [Movement]) -> Moment {
+  var earliest = made.at
+  for leg in history {
+    if leg.serves == made.ref and leg.to_site == made.site {
+      earliest = min(earliest, first_sign_of(leg, history))
+    }
+  }
+
+  earliest
+}
+
+pub fn requests_in(days: Days, history: [Movement]) -> List<CustomerRequest> {
+  sales = history.filter(made => made.kind == :sale and days.has(made.at))
+  requests = sales.sorted_by(sale => sale.at).map(sale => CustomerRequest {
+    sale: sale.ref,
+    branch: sale.site,
+    asked_at: first_sign_of(sale, history),
+    units: sale.quantity - history.filter(back => back.sale == sale.ref).sum(back => back.quantity),
+  })
+
+  requests.filter(request => request.units > 0).sorted_by(request => request.asked_at)
+}
+
+// The period's transfers, and any that are joined to its movements by what serves what.
+pub fn traces_in(days: Days, history: [Movement]) -> List<Trace> {
+  var linked = history.filter(made => made.kind is :sale | :transfer and days.has(made.at))
+  for _ in history {
+    linked = history.filter(
+      made => linked.any(
+        other => made.ref == other.ref or made.serves == other.ref or other.serves == made.ref
+      )
+    )
+  }
+
+  linked
+    .filter(made => made.kind == :transfer)
+    .sorted_by(made => made.at)
+    .map(made => trace_of(made, history))
+}
+
+fn trace_of(first: Movement, history: [Movement]) -> Trace {
+  circle = Trace { transfer: first.ref, left_at: first.at, purpose: :circular }
+  var leg = copy first, seen = Set<Text>()
+  while seen.add(leg.ref) {
+    if leg.serves is none { return Trace { ..circle, purpose: :restock } }
+    next = history.first_where(made => leg.serves == made.ref and made.kind is :sale | :transfer)
+      else return Trace { ..circle, purpose: :not_recorded }
+    if leg.to_site != next.site { return Trace { ..circle, purpose: :wrong_site } }
+    if next.kind == :sale {
+      return Trace { ..circle, purpose: :customer, sale: next.ref, branch: next.site }
+    }
+
+    leg = copy next
+  }
+
+  circle
 }
