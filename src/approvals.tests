@@ -1,6 +1,8 @@
 import keys
+import random { Rng }
 import tasks
-import server/scenarios
+import server/scenarios { Reply }
+import ./model { Recorded }
 import ./movement { Movement }
 import ./scene {
   add_planner, admin, approve_as, branch_body, entry, item_body, record_all, record_slow_seller,
@@ -100,5 +102,75 @@ test "when two planners choose differently at once, only one gets moves" {
     expect statuses.sorted() == [200, 409]
     expect admin().get("/replays/{id}/approval").text_at("policy")
       == policies[if statuses[0] == 200 { 0 } else { 1 }]
+  })
+}
+
+fn approve_anyway(replay_id: Int, policy: Policy) -> Reply {
+  admin().put("/replays/{replay_id}/approval", json.encode(Choice {
+    policy,
+    accept_missed_target: true,
+  }))
+}
+
+// Counts each site that's below zero, as it's asked to, and returns what every site then holds.
+fn count_where_needed(
+  edit rng: Rng,
+  item: Recorded,
+  replay_id: Int,
+  trial: Trial,
+) -> Map<Text, Int> {
+  var held = Map<Text, Int>()
+  for site in trial.sites {
+    held[site.site] = model.units_at(site.site, item.history)
+    if held[site.site] >= 0 { continue }
+
+    refused = approve_anyway(replay_id, trial.policy)
+    expect refused.text_at("code") == "count_needed" and refused.text_at("field") == site.site
+    held[site.site] = rng.below(4)
+    record_all([
+      Movement { ..entry(:count, "C-{site.site}", site.site, 40, held[site.site]), item: item.sku },
+    ])
+  }
+
+  held
+}
+
+test "an approval's moves take the model's stock to the chosen policy's levels" (seed: u64) {
+  set_time_limit(120s)
+  var rng = random.new(seed)
+  with_network(() => {
+    for item in model.record_histories(edit rng, items: 6) {
+      replayed = model.any_days(edit rng).replay(item.sku)
+      id = replayed.int_at("id")
+      trial = model.pick(edit rng, json.decode<replays.Findings>(replayed.body).policies)
+      requested = replayed.int_at("requested_units")
+      has_met_target = requested > 0 and trial.service.filled * 100 >= requested * 95
+      if not has_met_target {
+        expect approve_as(admin(), id, trial.policy.name).text_at("code") == "target_missed"
+      }
+
+      var held = count_where_needed(edit rng, item, id, trial)
+      approved = if has_met_target {
+        approve_as(admin(), id, trial.policy.name)
+      } else {
+        approve_anyway(id, trial.policy)
+      }
+
+      expect approved.text_at("policy") == trial.policy.name
+        and approved.text_at("item") == item.sku
+      expect approved.json_at("met_target") == "{has_met_target}"
+      expect admin().get("/items/{item.sku}/policy").body == approved.body
+
+      // Everything is sent before anything arrives.
+      moves = json.decode<Adoption>(approved.body)
+      for sent in moves.transfers { held[sent.from_site] -= sent.quantity }
+      expect held.all((_, units) => units >= 0)
+      for sent in moves.transfers { held[sent.to_site] += sent.quantity }
+      for bought in moves.purchases { held[bought.to_site] += bought.quantity }
+      held["warehouse"] -= moves.surplus_units
+      expect held == Map.of(trial.sites, site => (copy site.site, Int(site.level)))
+      expect moves.purchases.is_empty() or moves.surplus_units == 0
+      expect "{moves.surplus_value}" == "{120 * moves.surplus_units}.00"
+    }
   })
 }

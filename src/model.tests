@@ -1,9 +1,13 @@
 // Generated histories, and slow, plain answers about them for the server's to be compared with.
 // They're written from README.md and NOTES.md, and use none of the code that they check.
+import json
 import random { Rng }
+import server/scenarios { Reply }
 import ./movement { Kind, Movement }
 import ./names { Code }
 import ./planning/demand { CustomerRequest, Trace }
+import ./planning/network { Site }
+import ./planning/terms { Minutes }
 import ./scene { admin, entry, item_body, noon_of, record_all }
 
 // The sites of `with_network`, in order of code.
@@ -129,6 +133,12 @@ pub fn any_days(edit rng: Rng) -> Days {
 
 pub fn Days.first_day(self) -> Text { "2027-01-{@first.zero_pad(2)}" }
 pub fn Days.last_day(self) -> Text { "2027-01-{@last.zero_pad(2)}" }
+
+pub fn Days.replay(self, sku: Str) -> Reply {
+  period = json.object().put("first_day", @first_day()).put("last_day", @last_day())
+  admin().post("/items/{sku}/replays", json.object().object("period", period).finish())
+}
+
 fn Days.end(self) -> Moment { noon_of(@last) + 12h }
 fn Days.has(self, at: Moment) -> Bool { noon_of(@first) - 12h <= at < @end() }
 
@@ -189,4 +199,39 @@ fn trace_of(first: Movement, history: [Movement]) -> Trace {
   }
 
   circle
+}
+
+// ## The network
+
+fn lane_minutes(from: Str, to: Str, planned: Minutes, days: Days, all: [Movement]) -> Minutes {
+  var journeys = Set<(Moment, Moment)>()
+  for made in all {
+    arrival = made.arrived_at else continue
+    if made.site == from and made.to_site == to and made.at < arrival < days.end() {
+      journeys.add((arrival, made.at))
+    }
+  }
+
+  recent = journeys.keys()
+    .sorted()
+    .last_items(15)
+    .map(((arrival, left)) => (arrival - left).seconds() / 60)
+  if recent.size < 3 { planned } else { recent.sorted()[recent.size / 2] }
+}
+
+// The sites of `with_network`, timed by every item's journeys up to the period's end.
+pub fn sites_in(days: Days, all: [Movement]) -> List<Site> {
+  planned = [
+    ("warehouse", 0, 0, 0),
+    ("bristol", 1, 150, 0),
+    ("leeds", 2, 180, 0),
+    ("truro", 1, 600, 200),
+    ("york", 2, 240, 45),
+  ]
+  planned.map(((code, hub, from_warehouse, from_hub)) => Site {
+    code,
+    hub,
+    minutes_from_warehouse: lane_minutes("warehouse", code, from_warehouse, days, all),
+    minutes_from_hub: lane_minutes(planned[hub].0, code, from_hub, days, all),
+  })
 }

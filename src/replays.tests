@@ -1,5 +1,8 @@
 import keys
+import random
 import server/scenarios { kill, start }
+import ./model
+import ./planning/samples
 import ./scene {
   admin, entry, item_body, journey, record_all, replay_january, server_keys, transfer, with_network,
   with_server,
@@ -65,5 +68,30 @@ test "a replay needs an item and branches, and recommends nothing without demand
     expect replay_january().text_at("code") == "no_branches"
     scene.add_branches()
     expect replay_january().json_at("recommended") == "null"
+  })
+}
+
+// `compare` is proved. This is about what it's given, and what's kept of its answer.
+test "a saved replay is the comparison of the model's requests and travel times" (seed: u64) {
+  set_time_limit(120s)
+  var rng = random.new(seed)
+  with_network(() => {
+    recorded = model.record_histories(edit rng, items: 6)
+    all = recorded.flat_map(item => item.history)
+    terms = samples.sample_terms()
+    for item in recorded {
+      days = model.any_days(edit rng)
+      asked = model.requests_in(days, item.history)
+      expected = comparison.compare(Scenario.of(terms, model.sites_in(days, all), asked))
+
+      saved = admin().get("/replays/{days.replay(item.sku).int_at("id")}")
+      expect json.decode<Policy?>(saved.json_at("recommended")) == expected.recommended
+      expect json.decode<Findings>(saved.body) == Findings {
+        terms,
+        requests: asked.size,
+        requested_units: asked.sum(request => request.units),
+        policies: expected.trials,
+      }
+    }
   })
 }
