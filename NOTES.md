@@ -1,6 +1,10 @@
 # Notes
 
 ## Open questions about the spec
+- **May a clerk take back another branch's sale?** Here they may, so that a customer can return a
+  part anywhere. The price is that a clerk who guesses a sale's reference can find its time and
+  quantity by trial, and can lower that branch's demand with a false return. If branches have to be
+  secret from each other, leave such returns to planners.
 - **Does a return cancel demand?** Here it does: returned units come off the sale's request, as if
   they had never been asked for. If engineers often take parts on trial, that understates the stock
   that they need.
@@ -26,7 +30,8 @@
 5. The moves leave every branch with the approved stock. They never send what a site doesn't have,
    and never buy what could be moved.
 6. A movement that's sent twice is recorded once, and no more is returned than was sold.
-7. Branch staff see and record only their own branch's movements, and only planners approve.
+7. Branch staff see and record only their own branch's movements, and only planners approve. A
+   refusal tells them no more of another site than README.md lists.
 
 ## Other rules
 - **Stock levels.** Each site that holds stock is sized to fill the same share of the units that it

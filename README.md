@@ -80,6 +80,19 @@ below zero (`count_needed`). Paged lists take `limit` and `after`. Errors are `{
 The limits are 1,000 branches, 1,000 movements in a batch, 100,000 units in a movement, and 100,000
 sales and transfers in one item's replay, which takes a second or two.
 
+## What a clerk can learn of other sites
+
+A clerk is never shown another site's movement. But a reference is unique across all sites, and any
+site can take a return, so what's accepted or refused tells them three things:
+
+- That a reference is in use for an item (`ref_taken`).
+- Whether a return fits. One that doesn't gets the same refusal whether there's no such sale, it's too
+  early or it's for too many units. A clerk who knows or guesses a sale's reference can still find its
+  time, and how many units are left to return, by trying returns until one is accepted.
+- That one of their own sales has a return elsewhere, since it then can't be deleted.
+
+They can't learn which site has the movement, or anything more of one that isn't a sale.
+
 ## What's proved, and what's tested
 
 These are proved of the functions in src/planning/, for every input on which they return:

@@ -106,6 +106,22 @@ pub fn movements(worker: Worker) -> sql.Writable<Movements, sql.Everyone> {
   Movements.rows().restrict_to("site = {own} or to_site = {own}")
 }
 
+// Whether each return among these names a movement, at any site. Nothing else that a clerk's
+// handler reads is another site's, so give them no more than this one answer.
+pub fn are_sales_recorded(edit tx: Tx, sent: [Movement]) -> Bool {
+  returns = sent.filter(each => each.sale is not none)
+  if returns.is_empty() { return true }
+  skus: List<Text> = returns.map(each => copy each.item)
+  sales: List<Text> = returns.filter_map(each => copy each.sale)
+  tx.one<Text>("""
+    select named.sale from unnest({skus}::text[], {sales}::text[]) named (item, sale)
+    where not exists (
+      select 1 from {Movements.rows()} where movement.item = named.item and movement.ref = named.sale)
+    limit 1
+    """)
+    is none
+}
+
 pub fn all_movements(_: Planner) -> sql.Rows<Movements> { Movements.rows().read_only() }
 
 pub type Replays {}

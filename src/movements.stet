@@ -28,6 +28,15 @@ fn record(worker: Worker, edit tx: Tx, batch: Batch) -> Recorded {
   check_batch(worker, edit tx, batch.movements)
   added = tx.insert_all(access.movements(worker), batch.movements, "(item, ref) do nothing")
   if added < batch.movements.size { check_repeats(worker, edit tx, batch.movements) }
+
+  // The foreign key would refuse this too, but its words would tell a clerk that there's no such
+  // sale. These are the words of the rule return_fits_its_sale.
+  if not access.are_sales_recorded(edit tx, batch.movements) {
+    fail error.conflict(
+      "A return has to follow its sale, and can't take back more than is left of it."
+    )
+  }
+
   Recorded { added, repeated: batch.movements.size - added }
 }
 

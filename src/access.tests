@@ -1,0 +1,71 @@
+// What a clerk can learn of other sites' movements. README.md says what they may.
+import keys
+import server/scenarios { Reply, TestClient }
+import server/two_worlds
+import ./scene {
+  add_clerk, add_planner, admin, branch_body, entry, item_body, post_entries, record_all, return_of,
+  server_keys, transfer, with_network, with_server,
+}
+
+with scenarios, keys.Keys, keys.KeyChecks = server_keys()
+
+fn take_back(clerk: TestClient, sale: Str, day: Int, quantity: movement.Quantity) -> Reply {
+  post_entries(clerk, [Movement { ..return_of(sale, "R-york", "york", day), quantity }])
+}
+
+fn leeds_history() -> List<Movement> {
+  [
+    entry(:sale, "S", "leeds", 5, quantity: 3),
+    return_of("S", "R", "truro", 6),
+    transfer("T", "truro", "leeds", 4, serves: "S"),
+    entry(:receipt, "G", "leeds", 2),
+    entry(:count, "C", "leeds", 1),
+  ]
+}
+
+test "a return that doesn't fit gets one refusal, whatever the reason" {
+  with_network(() => {
+    york = add_clerk("york")
+    record_all(leeds_history())
+    no_such_sale = take_back(york, "X", day: 9, quantity: 1)
+    expect no_such_sale.status() == 409
+    for (sale, day, quantity) in [("S", 4, 1), ("S", 9, 3), ("T", 9, 1), ("R", 9, 1), ("G", 9, 1)] {
+      refused = take_back(york, sale, day, quantity)
+      expect refused.status() == 409 and refused.body == no_such_sale.body
+    }
+
+    // One that just fits is taken, though the sale stays out of sight.
+    expect take_back(york, "S", day: 5, quantity: 2).int_at("added") == 1
+    expect york.get("/items/PSU/movements/S").status() == 404
+  })
+}
+
+// The search tries each word that it has seen in each input, so a small network is much quicker.
+fn with_two_branches(scene: fn()) {
+  with_server(() => {
+    for code in ["york", "leeds"] { _ = admin().put("/branches/{code}", branch_body(5)) }
+    _ = admin().put("/items/PSU", item_body(5, 5))
+    scene()
+  })
+}
+
+// This finds each route by itself. Recording is left out of that search, since it's meant to tell
+// when a reference is taken or a return fits.
+test "a clerk can't tell that another branch has made a sale" {
+  set_time_limit(10m)
+  two_worlds.run(
+    with_two_branches,
+    worlds => {
+      (york, leeds) = (add_clerk("york"), add_clerk("leeds"))
+      _ = worlds.secretly(owner: leeds, outsiders: [york], () => post_entries(leeds, [
+        entry(:sale, "S", "leeds", 5),
+      ]))
+
+      _ = take_back(york, "S", day: 4, quantity: 1)
+      _ = take_back(york, "S", day: 5, quantity: 2)
+      _ = york.put("/items/PSU/movements/S/arrival", `{"arrived_at":"2027-01-06T00:00:00Z"}`)
+      _ = york.delete("/items/PSU/movements/S")
+    },
+    except: ["POST /movements"],
+  )
+}
