@@ -1,0 +1,175 @@
+// Clerks record and correct movements at random, beside a plain list. Each reply has to be exactly
+// the list's, which asks only three questions about other sites: README.md's three.
+import json
+import keys
+import random { Rng }
+import server/scenarios { TestClient }
+import ./model { any_time, pick }
+import ./movement { Kind, Movement }
+import ./names { Code }
+import ./scene { add_clerk, admin, post_entries, server_keys, with_network }
+
+with scenarios, keys.Keys, keys.KeyChecks = server_keys()
+
+type Ledger { rows: List<Movement> = [] }
+
+fn Ledger.is_taken(self, ref: Str) -> Bool { @rows.any(row => row.ref == ref) }
+fn Ledger.has_return(self, ref: Str) -> Bool { @rows.any(row => row.sale == ref) }
+
+fn Ledger.do_returns_fit(self) -> Bool {
+  @rows.all(
+    back => back.sale is none
+      or @rows.any(
+        sale => sale.kind == :sale
+          and back.sale == sale.ref
+          and sale.at <= back.at
+          and @rows.filter(row => row.sale == sale.ref).sum(row => row.quantity) <= sale.quantity
+      )
+  )
+}
+
+fn is_at(site: Str, row: Movement) -> Bool { row.site == site or row.to_site == site }
+
+fn Ledger.find(self, site: Str, ref: Str) -> Size? {
+  @rows.find_where(row => row.ref == ref and is_at(site, row))
+}
+
+// A status and a body.
+type Answer = (Int, Text)
+
+fn refusal(status: Int, words: Str) -> Answer {
+  (status, json.object().put("error", words).finish())
+}
+
+fn not_found() -> Answer { refusal(404, "it wasn't found") }
+
+fn Ledger.record(edit self, site: Str, batch: [Movement]) -> Answer {
+  if batch.find_where(sent => not is_at(site, sent)) is some(index) {
+    body = json.object().put("error", "movements[{index}]: That's another site's movement.")
+    return (403, body.put("field", "movements[{index}]").finish())
+  }
+
+  var after = copy self
+  for index, sent in batch {
+    if not after.is_taken(sent.ref) { after.rows.push(sent) }
+    if after.find(site, sent.ref) is some(at) {
+      stored = after.rows[at]
+      if sent == stored or sent == Movement { ..stored, arrived_at: none } { continue }
+    }
+
+    body = json.object()
+      .put("error", "movements[{index}]: Another of the item's movements has that reference.")
+    return (409, body.put("code", "ref_taken").put("field", "movements[{index}]").finish())
+  }
+
+  if not after.do_returns_fit() {
+    return refusal(
+      409,
+      "A return has to follow its sale, and can't take back more than is left of it.",
+    )
+  }
+
+  added = after.rows.size - @rows.size
+  self = after
+  (200, json.object().put("added", added).put("repeated", batch.size - added).finish())
+}
+
+fn Ledger.delete(edit self, site: Str, ref: Str) -> Answer {
+  at = @find(site, ref) else return not_found()
+  if @has_return(ref) {
+    return refusal(409, "a link to another record doesn't allow this change")
+  }
+
+  @rows.remove(at)
+  (204, "")
+}
+
+fn Ledger.arrive(edit self, site: Str, ref: Str, arrival: Moment) -> Answer {
+  edit row = @rows[@find(site, ref) else return not_found()]
+  if row.kind != :transfer {
+    return refusal(400, "Only a transfer has `serves` or `arrived_at`.")
+  }
+
+  if arrival < row.at {
+    return refusal(400, "`arrived_at` has to be between `at` and now.")
+  }
+
+  row.arrived_at = arrival
+  (200, json.encode(row))
+}
+
+fn Ledger.show(self, site: Str, ref: Str) -> Answer {
+  (200, json.encode(@rows[@find(site, ref) else return not_found()]))
+}
+
+const branches: List<Code> = ["leeds", "truro", "york"]
+const kinds: List<Kind> = [:sale, :sale, :customer_return, :customer_return, :transfer, :count]
+
+fn any_ref(edit rng: Rng) -> Code { "M{rng.below(12)}" }
+
+// It's usually a new movement at the clerk's site, and sometimes one that anyone has recorded.
+fn any_movement(edit rng: Rng, own: Code, ledger: Ledger) -> Movement {
+  if rng.below(5) == 0 and rng.choice(ledger.rows) is some(row) {
+    return if rng.below(2) == 0 { copy row } else { Movement { ..row, arrived_at: none } }
+  }
+
+  kind = pick(edit rng, kinds)
+  site = if rng.below(8) == 0 { pick(edit rng, branches) } else { copy own }
+  Movement {
+    item: "PSU",
+    ref: any_ref(edit rng),
+    kind,
+    site,
+    quantity: 1 + rng.below(if kind == :sale { 4 } else { 2 }),
+    at: any_time(edit rng),
+    sale: if kind == :customer_return { any_ref(edit rng) } else { none },
+    to_site: if kind == :transfer {
+      pick(edit rng, branches.filter(other => other != site))
+    } else {
+      none
+    },
+    serves: if kind == :transfer { any_ref(edit rng) } else { none },
+  }
+}
+
+fn take_a_step(edit rng: Rng, edit ledger: Ledger, site: Code, clerk: TestClient) {
+  ref = any_ref(edit rng)
+  path = "/items/PSU/movements/{ref}"
+  (reply, expected) = match rng.below(10) {
+    0 => (clerk.get(path), ledger.show(site, ref))
+    1 => {
+      arrival = any_time(edit rng)
+      body = json.object().put("arrived_at", "{arrival}").finish()
+      (clerk.put("{path}/arrival", body), ledger.arrive(site, ref, arrival))
+    }
+    2 | 3 | 4 => (clerk.delete(path), ledger.delete(site, ref))
+    else => {
+      batch = List.filled_by(1 + rng.below(4) / 3, _ => any_movement(edit rng, site, ledger))
+      (post_entries(clerk, batch), ledger.record(site, batch))
+    }
+  }
+
+  expect (reply.status(), copy reply.body) == expected
+}
+
+fn listed_for(client: TestClient) -> List<Movement> {
+  json.decode<List<Movement>>(client.get("/items/PSU/movements").json_at("items"))
+}
+
+test "every reply to a clerk is a plain list's" (seed: u64) {
+  set_time_limit(120s)
+  var rng = random.new(seed), ledger = Ledger {}
+  with_network(() => {
+    clerks = branches.map(site => add_clerk(site))
+    for _ in 0..80 {
+      turn = rng.below(branches.size)
+      take_a_step(edit rng, edit ledger, branches[turn], clerks[turn])
+    }
+
+    rows = ledger.rows.sorted_by(row => (row.at, row.ref[..]))
+    expect listed_for(admin()) == rows
+    for turn, site in branches {
+      expect listed_for(clerks[turn]) == rows.filter(row => is_at(site, row))
+    }
+  })
+}
