@@ -141,5 +141,21 @@ pub Migrations is db.Schema {
         create index approval_by_item on approval (item, replay_id)
         """,
     ),
+    // A return is checked just when it's added, so neither it nor its sale may change afterward.
+    db_rules.on_update(
+      "only_an_arrival_changes",
+      "movement",
+      """
+        (new.item, new.ref, new.kind, new.site, new.quantity, new.at, new.sale, new.to_site, new.serves)
+          is not distinct from
+          (old.item, old.ref, old.kind, old.site, old.quantity, old.at, old.sale, old.to_site, old.serves)
+        """,
+    ),
+    // The foreign key alone would let one transaction delete a sale and add a smaller one.
+    db_rules.on_delete(
+      "sale_outlasts_its_returns",
+      "movement",
+      "not exists (select 1 from movement back where back.item = old.item and back.sale = old.ref)",
+    ),
   ]
 }

@@ -1,0 +1,59 @@
+// No route sends these statements. They show that the database would refuse one that did.
+import error
+import keys
+import sql { Statement }
+import server/scenarios
+import server/test_db
+import ./scene { replay_january, server_keys, with_network }
+
+with scenarios, keys.Keys, keys.KeyChecks = server_keys()
+
+// Runs the statements in one transaction, and says why it was refused if it was.
+fn refusal_of(statements: [Statement]) -> error.Cause? {
+  with db.Pool = db.new_pool(), db.Db = test_db.of_scene() {
+    db.transaction(tx => for statement in statements { tx.execute(statement) }) catch e {
+      return e.cause
+    }
+
+    none
+  }
+}
+
+fn new_row(ref: Str, kind: Str, quantity: Int, sale: Str? = none) -> Statement {
+  """
+    insert into movement (item, ref, kind, site, quantity, at, sale)
+    values ('PSU', {ref}, {kind}, 'york', {quantity}, '2027-01-05T00:00:00Z', {sale})
+    """
+}
+
+test "no statement records a reference twice, or leaves more returned than was sold" {
+  with_network(() => {
+    expect refusal_of([new_row("S", "sale", 3), new_row("R", "return", 2, sale: "S")]) is none
+
+    expect refusal_of([new_row("S", "sale", 3)]) == :duplicate("recorded_once")
+    expect refusal_of([new_row("R2", "return", 2, sale: "S")]) == :rejected
+    expect refusal_of([new_row("R2", "return", 1, sale: "X")])
+      == :foreign_key("movement_item_sale_fkey")
+    expect refusal_of(["update movement set quantity = 1 where ref = 'S'"]) == :rejected
+    expect refusal_of(["update movement set quantity = 4 where ref = 'R'"]) == :rejected
+    expect refusal_of(["delete from movement where ref = 'S'", new_row("S", "sale", 1)])
+      == :rejected
+
+    expect refusal_of(["delete from movement"]) is none
+  })
+}
+
+fn new_approval(replay_id: Int, policy: Str) -> Statement {
+  """
+    insert into approval (replay_id, item, policy, met_target, approved_by, adoption)
+    values ({replay_id}, 'PSU', {policy}, true, 1, 'null')
+    """
+}
+
+test "no statement approves a replay twice" {
+  with_network(() => {
+    id = replay_january().int_at("id")
+    expect refusal_of([new_approval(id, "local")]) is none
+    expect refusal_of([new_approval(id, "central")]) == :duplicate("approval_pkey")
+  })
+}
