@@ -1,9 +1,11 @@
 // Tests of the whole server. Each module of routes has its own tests beside it.
 import server/access_test { Customer }
+import server/request_search
 import server/scenarios { anonymous }
 import ./scene {
-  add_clerk, add_planner, admin, approve_as, branch_body, entry, item_body, post_entries, journey,
-  record_all, return_of, replay_january, server_keys, transfer, with_network, with_server,
+  add_admin, add_clerk, add_planner, admin, approve_as, branch_body, entry, item_body, post_entries,
+  journey, record_all, record_slow_seller, return_of, replay_january, server_keys, transfer,
+  with_network, with_server,
 }
 
 with scenarios, Keys, KeyChecks = server_keys()
@@ -33,11 +35,44 @@ test "a clerk works at a known site, until their token is revoked" {
   })
 }
 
+test "an admin can add another, who manages accounts and approves in their own name" {
+  with_network(() => {
+    ada = add_admin("ada")
+    expect ada.get("/accounts").json_at("items.1") == `{"id":2,"name":"ada","role":"admin"}`
+    record_slow_seller()
+    expect approve_as(ada, replay_january().int_at("id"), "local").int_at("approved_by") == 2
+
+    expect ada.post("/accounts", `{"name":"abe","role":"admin"}`).status() == 201
+    expect ada.post("/accounts", `{"name":"admin","role":"admin"}`).text_at("code") == "name_taken"
+    expect ada.post("/accounts", `{"name":"al","role":"admin","site":"york"}`).status() == 400
+
+    // The first admin's token is a setting, so it can't be revoked, but Ada's can.
+    expect ada.delete("/accounts/1/token").status() == 204
+    expect admin().delete("/accounts/2/token").status() == 204
+    expect ada.get("/accounts").status() == 401
+  })
+}
+
+test "neither a planner nor a clerk can add an admin, or take an admin's token" {
+  with_server(() => {
+    _ = add_admin("ada")
+    for caller in [add_planner("pat"), add_clerk("warehouse")] {
+      expect caller.post("/accounts", `{"name":"eve","role":"admin"}`).status() == 403
+      expect caller.post("/accounts/2/token", "").status() == 403
+      expect caller.delete("/accounts/2/token").status() == 403
+      expect caller.get("/accounts").status() == 403
+    }
+
+    expect admin().get("/accounts").int_at("items.size") == 4
+  })
+}
+
 // Each branch is a customer, whose clerk records its movements.
 fn set_up_branch(name: Str) -> Customer {
   expect admin().put("/branches/{name}", branch_body(60)).status() == 200
   clerk = add_clerk(name)
   _ = add_planner("{name}'s planner")
+  _ = add_admin("{name}'s admin")
   record_all([entry(:receipt, "receipt-{name}", "warehouse", 1, quantity: 9)])
   recorded = [
     entry(:sale, "sale-{name}", name, 30, quantity: 2),
@@ -54,7 +89,10 @@ fn set_up_branch(name: Str) -> Customer {
     "/items/PSU/movements/transfer-{name}/arrival",
     `{"arrived_at":"2027-02-20T00:00:00Z"}`,
   )
-  expect approve_as(admin(), replay_january().int_at("id"), "local").status() == 200
+  for policy in ["local", "regional", "central"] {
+    expect approve_as(admin(), replay_january().int_at("id"), policy).status() == 200
+  }
+
   Customer {
     people: [clerk],
     staff: [admin()],
@@ -78,4 +116,9 @@ fn set_up_branch(name: Str) -> Customer {
 test "each route keeps branches apart, and planning from clerks" {
   set_time_limit(5m)
   access_test.run(with_network, set_up_branch, [:shared_reply("GET /branches")])
+}
+
+test "no request panics, or breaks one of the database's rules" (seed: request_search.Seed) {
+  set_time_limit(5m)
+  request_search.run(with_network, seed, set_up_branch)
 }
