@@ -97,20 +97,41 @@ They can't learn which site has the movement, or anything more of one that isn't
 
 These are proved of the functions in src/planning/, for every input on which they return:
 
-- A branch's demand is exactly the units sold there in the period, less those returned, whatever the
-  transfers are.
-- Every policy is replayed against the same requests, and its filled, delayed and missed units add up
-  to those asked for.
-- A policy never fills more units than were asked for within the promised time's travel of its stock.
-- A recommended policy filled the target's share, and no other that did has a lower stock value. If
-  any did, one is recommended.
-- The moves leave each branch at exactly its level, and the warehouse with at least its own. No site
-  sends more than it has to spare, and nothing is bought if stock would be left over.
+- **Demand.** Each of the period's sales that wasn't wholly returned is exactly one request, at the
+  sale's branch, for the units that were kept, and no later than the sale. There are no others,
+  whatever the transfers are. Tracing, and so how much earlier a customer asked, is only tested.
+- **Time.** Requests are in order of time, each keeps its minute in a replay, and every shelf serves
+  them in that order.
+- **A shelf** fills exactly the units that it can deliver within the promise, and misses exactly those
+  that it can't within the customer's patience. A unit that's gone can't be used again until its
+  replacement arrives. Which shelf serves a branch, its starting level and its time to restock are
+  only tested.
+- **A replay.** Every policy is replayed against the same requests, and its filled, delayed and missed
+  units add up to those asked for, in all and at each branch.
+- **Travel.** A branch that's too far from its stock has nothing filled, and its customers' total wait
+  is at least the journey for each unit that they got. Each unit's exact wait is only tested.
+- **A policy's figures.** `met_target` is true exactly if there was demand and the target's share was
+  filled. `stock_units` is the sum of its sites' levels, `stock_value` is what those cost, and
+  `mean_wait_minutes` is the total wait over the units served, rounded up.
+- **The recommendation** met the target, and no other policy that did has a lower stock value, or
+  would win a tie as NOTES.md ranks them. If any did, one is recommended.
+- **An approval's moves,** by the site codes that it returns, leave each site at exactly its level,
+  with the surplus at the warehouse. No site sends more than it has to spare, and just what the
+  network lacks is bought. Planning them fails exactly if a site's stock is below zero. The stock
+  that they start from, and which site supplies which, are only tested.
 
-The database checks on every write that a reference is used once, that no more is returned than was
-sold, and that a replay is approved once.
+These are checked at run time:
 
-The rest is only tested: loading, saving and showing those functions' data, tracing and the time that
-a customer asked, each unit's exact wait (against a model), choosing stock levels, travel times, stock
-on hand, out-of-date replays, and who may do what. The levels are found by a search, and aren't proved
-to be the lowest possible.
+- The database checks on every write that a reference is used once, that no more is returned than was
+  sold, that only a movement's arrival changes, and that a replay is approved once.
+- Each approval checks that the saved replay has the network's sites, and that their codes differ.
+
+The proofs stop at the SQL and the routes, which are only tested:
+
+- On generated histories, the server has to agree with plain models (src/model.tests) on stock, a
+  period's requests and traces, a saved replay with its travel times, and an approval's moves.
+- Each reply to clerks who act at random has to be exactly a plain list's (src/ledger.tests). Another
+  test looks through the routes for any sign of another branch's sale (src/access.tests). Neither
+  looks at how long a reply takes.
+- Who may use each route, out-of-date replays, and choosing stock levels have tests of their own. The
+  levels are found by a search, and aren't proved to be the lowest possible.
