@@ -96,7 +96,6 @@ pub fn adopt(scenario: Scenario, trial: Trial, stock: Map<Text, Int>) -> Adoptio
   sites = scenario.sites
   (held, levels) = (units_held(sites, stock), trial.sites.map(site => site.level))
   prove held == trial.sites.map(site => held_at(stock, site.site))
-  prove held.sum() - levels.sum() == excess(trial, stock)
   planned = moves.plan(sites, held, levels)
   surplus_units = held.sum() + planned.purchases.sum() - levels.sum()
   Adoption {

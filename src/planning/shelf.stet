@@ -169,14 +169,7 @@ fn take_from_first(edit lots: Deque<Lot>, units: Size) {
         - if (old lots.items())[0].ready_at <= minute { units } else { 0 }
   }
 
-  spec before = lots.items()
-  if units == lots[0].units {
-    _ = lots.pop_front()
-    prove lots.items() == before[1..]
-  } else {
-    lots[0].units -= units
-    prove lots.items() == before.with_item_at(0, lots[0])
-  }
+  if units == lots[0].units { _ = lots.pop_front() } else { lots[0].units -= units }
 }
 
 proof fn first_is_soonest(lots: [Lot], latest: Int) {

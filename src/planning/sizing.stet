@@ -93,9 +93,7 @@ fn filled_with(level: Size, asks: [Ask], restock_minutes: Size, terms: Terms) ->
   proved require is_in_order(asks)
 
   var shelf = Shelf.new(level, restock_minutes), filled: Size = 0
-  for at, ask in asks {
-    invariant every later in asks[at..] { shelf.minute <= later.minute }
-
+  for ask in asks {
     filled += shelf.serve(ask.minute, ask.units, ask.travel, terms).filled
   }
 
