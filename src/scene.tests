@@ -34,9 +34,7 @@ pub fn add_planner(name: Str) -> TestClient {
   add_account(name, json.object().put("role", "planner"))
 }
 
-pub fn add_admin(name: Str) -> TestClient {
-  add_account(name, json.object().put("role", "admin"))
-}
+pub fn add_admin(name: Str) -> TestClient { add_account(name, json.object().put("role", "admin")) }
 
 pub fn add_clerk(site: Str) -> TestClient {
   add_account("{site}'s clerk", json.object().put("role", "clerk").put("site", site))
