@@ -120,5 +120,5 @@ test "each route keeps branches apart, and planning from clerks" {
 
 test "no request panics, or breaks one of the database's rules" (seed: request_search.Seed) {
   set_time_limit(5m)
-  request_search.run(with_network, seed, set_up_branch)
+  request_search.run(with_network, seed, set_up_branch, requests: 250)
 }
