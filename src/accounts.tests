@@ -3,7 +3,7 @@ import keys
 import tasks
 import server/scenarios { Call, Reply, TestClient }
 import server/test_db
-import ./scene { add_admin, admin, server_keys, with_server }
+import ./scene { add_admin, admin, server_keys, with_server, with_token }
 
 with scenarios, keys.Keys, keys.KeyChecks = server_keys()
 
@@ -25,5 +25,22 @@ test "an admin whose token has been revoked can't finish asking for a new one" {
     expect send_slowly(add_admin("ada"), "POST", "/accounts/2/token", "\{   }", revoke).status()
       == 401
     expect test_db.rows("select count(token_hash) from account") == [["0"]]
+  })
+}
+
+// This finds each route by itself. The caller is admitted before the inputs are read, so any will
+// do.
+test "no route serves a token that has been revoked or replaced since the request began" {
+  ending = each("DELETE", "POST")
+  with_server(() => {
+    _ = add_admin("ada")
+    end_token = admin().new_request(ending, "/accounts/2/token", "")
+    served = scenarios.served_routes().filter(((method, pattern)) => {
+      ada = with_token("ada", admin().post("/accounts/2/token", "").text_at("token"))
+      path = scenarios.fill_in_path(pattern, ["2"])[0]
+      send_slowly(ada, method, path, "\{   }", end_token).status() != 401
+    })
+
+    expect served == [("GET", "/healthz")]
   })
 }
