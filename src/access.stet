@@ -1,13 +1,13 @@
 // Who is calling, and which rows they may reach. A statement takes each table from one of these
 // functions, and the library adds the owner's condition, so a handler can't forget it.
 
+import error
 import json { Json }
 import keys
 import sql { Row }
 import server/auth
 import server/db { Tx }
-import server/http { SignedIn, Staff }
-import server/row
+import server/http { SignedIn }
 import server/tables
 import server/verbs
 import ./movement { Movement }
@@ -20,43 +20,76 @@ pub type Role = clerk | planner | admin
 pub Role is Json
 pub Role is Row
 
-pub type Planner = Staff<Text>  // A planner or an admin.
-pub type Admin = verbs.HasRole<Text, 2>
+// Whom a request's token named when its headers arrived. ADMIN_TOKEN is a setting, and has no hash.
+pub type Bearer { account: Int, token_hash: List<u8>? }
 
 // The first migration adds this account, which is an admin.
-const admin_id: Str = "1"
+const first_admin = 1
 
-data TokenOwner is Row { id: Int, role: Role }
+data TokenOwner is Row { id: Int, role: Role, site: Text? }
 
-// The admin's token is a setting. Every other is stored, as its hash.
-pub fn sign_in(request: http.SignInRequest, admin_token: keys.Key) -> auth.SignIn<Text> {
+pub fn sign_in(request: http.SignInRequest, admin_token: keys.Key) -> auth.SignIn<Bearer> {
   proof = auth.verify_key("ADMIN_TOKEN", request.bearer(), admin_token) catch e {
     return auth.key_unavailable(e)
   }
 
   if proof is not none {
-    return auth.by_proof_lookup(proof, _ => :found(copy admin_id, Int(Role.admin)))
+    return auth.by_proof_lookup_with_id(
+      proof,
+      _ => :found(Bearer { account: first_admin, token_hash: none }, Int(Role.admin)),
+      bearer => "{bearer.account}",
+    )
   }
 
-  auth.by_hash(request.bearer(), hash => {
-    owner = Accounts.whole().find_by_token<TokenOwner>("token_hash", hash) else return :unknown
-    :found("{owner.id}", Int(owner.role))
-  })
+  auth.by_hash_with_id(
+    request.bearer(),
+    hash => {
+      owner = Accounts.whole().find_by_token<TokenOwner>("token_hash", hash) else return :unknown
+      :found(Bearer { account: owner.id, token_hash: copy hash[..] }, Int(owner.role))
+    },
+    bearer => "{bearer.account}",
+  )
 }
 
-pub fn account_id(caller_id: Str) -> Int {
-  caller_id.to_int() else panic("sign_in gives an account's id")
+// A token can be revoked while a request's body is on its way. So each kind of caller looks it up
+// again, in the transaction of the handler if that has one.
+fn Bearer.owner(self, edit tx: Tx) -> TokenOwner {
+  tx.one<TokenOwner>("""
+    select id, role, site from {Accounts.rows()}
+    where id = {@account} and ({@token_hash is none} or token_hash = {@token_hash})
+    """)
+    else fail error.new(401, "sign in to do this")
+}
+
+pub check Admin {}
+
+pub Admin is verbs.Caller<Bearer> {
+  checks = ["token"]
+  role = Int(Role.admin)
+  fn admit(take by: SignedIn<Bearer>, _: (), edit tx: Tx) -> Admin {
+    _ = by.id.owner(edit tx)
+    Admin {}
+  }
+}
+
+// A planner or an admin.
+pub check Planner { pub account: Int }
+
+pub Planner is verbs.Caller<Bearer> {
+  checks = ["token"]
+  role = Int(Role.planner)
+  fn admit(take by: SignedIn<Bearer>, _: (), edit tx: Tx) -> Planner {
+    Planner { account: by.id.owner(edit tx).id }
+  }
 }
 
 // Anyone who's signed in, with the site that they're limited to if they're a clerk.
 pub check Worker { site: Text? }
 
-data Posting is Row { id: Int, site: Text? }
-
-pub Worker is verbs.Caller<Text> {
-  checks = ["site"]
-  fn admit(take by: SignedIn<Text>, _: (), edit tx: Tx) -> Worker {
-    Worker { site: row.required(tx.find<Posting>(Accounts.rows(), account_id(by.id))).site }
+pub Worker is verbs.Caller<Bearer> {
+  checks = ["token", "site"]
+  fn admit(take by: SignedIn<Bearer>, _: (), edit tx: Tx) -> Worker {
+    Worker { site: by.id.owner(edit tx).site }
   }
 }
 

@@ -7,7 +7,7 @@ import server/db { Tx }
 import server/http
 import server/row
 import server/verbs { Verbs }
-import ./access { Planner }
+import ./access { Bearer, Planner }
 import ./history
 import ./names { Code }
 import ./planning/adoption { Adoption, CountNeeded, adopt }
@@ -17,7 +17,7 @@ import ./planning/replay { Scenario }
 import ./replays { Replay }
 import ./stock
 
-pub fn add_routes(edit router: http.Router<Text>) {
+pub fn add_routes(edit router: http.Router<Bearer>) {
   router.with(history.whole_history, group => group.change("PUT /replays/:id/approval", approve))
   router.query("GET /replays/:id/approval", show_approval)
   router.query("GET /items/:sku/policy", show_policy)
@@ -59,7 +59,7 @@ fn approve(planner: Planner, edit tx: Tx, id: Int, choice: Choice) -> ApprovalVi
   adoption = plan_moves(planner, edit tx, replay.item, scenario, trial)
   saved = row.required(tx.execute_one<Approval>("""
     insert into {access.approvals(planner)} (replay_id, item, policy, met_target, approved_by, adoption)
-    values ({id}, {replay.item}, {choice.policy}, {trial.met_target}, {access.account_id(planner.id)}, {json.AsText(adoption)})
+    values ({id}, {replay.item}, {choice.policy}, {trial.met_target}, {planner.account}, {json.AsText(adoption)})
     returning *
     """))
   view(planner, edit tx, saved)

@@ -3,14 +3,14 @@ import error
 import json { Json }
 import sql { Row }
 import server/db { Tx }
-import server/http { SignedIn }
+import server/http
 import server/row
 import server/verbs { Verbs }
-import ./access { Planner }
+import ./access { Bearer, Planner, Worker }
 import ./names { Code, Name, warehouse_code }
 import ./planning/terms { Minutes }
 
-pub fn add_routes(edit router: http.Router<Text>) {
+pub fn add_routes(edit router: http.Router<Bearer>) {
   router.read("GET /branches", list_branches)
   router.change("PUT /branches/:code", put_branch)
   router.change("DELETE /branches/:code", delete_branch)
@@ -28,7 +28,7 @@ data Branch is Json, Row {
 
 data Branches is Json { items: List<Branch> }
 
-fn list_branches(_: SignedIn<Text>) -> Branches {
+fn list_branches(_: Worker) -> Branches {
   Branches {
     items: db.all<Branch>(
       "select * from {access.sites()} where code <> {warehouse_code} order by code"

@@ -5,11 +5,13 @@ import server/db { Page }
 import server/http
 import server/owned
 import server/verbs { Verbs }
-import ./access { Planner }
+import ./access { Bearer, Planner }
 import ./planning/network { Policy }
 import ./planning/terms { Money }
 
-pub fn add_routes(edit router: http.Router<Text>) { router.read("GET /decisions", list_decisions) }
+pub fn add_routes(edit router: http.Router<Bearer>) {
+  router.read("GET /decisions", list_decisions)
+}
 
 // The part of a saved trial that the overview shows.
 data Summary { policy: Policy, met_target: Bool, stock_value: Money, mean_wait_minutes: Int? }

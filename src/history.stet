@@ -6,12 +6,12 @@ import time { Date }
 import server/db { Tx }
 import server/http
 import server/verbs { Verbs }
-import ./access { Planner }
+import ./access { Bearer, Planner }
 import ./items
 import ./names { Code }
 import ./planning/demand { CustomerRequest, History, Period, Sale, Trace, Transfer }
 
-pub fn add_routes(edit router: http.Router<Text>) {
+pub fn add_routes(edit router: http.Router<Bearer>) {
   router.with(whole_history, group => group.query("GET /items/:sku/demand", show_demand))
 }
 

@@ -3,14 +3,14 @@ import error
 import json { Json }
 import sql { Row }
 import server/db { Page, Tx }
-import server/http { SignedIn }
+import server/http
 import server/owned
 import server/verbs { Verbs }
-import ./access { Planner }
+import ./access { Bearer, Planner, Worker }
 import ./names { Code, Name }
 import ./planning/terms { Terms }
 
-pub fn add_routes(edit router: http.Router<Text>) {
+pub fn add_routes(edit router: http.Router<Bearer>) {
   router.read("GET /items", list_items)
   router.query("GET /items/:sku", show_item)
   router.change("PUT /items/:sku", put_item)
@@ -23,11 +23,11 @@ pub fn get(edit tx: Tx, sku: Str) -> Item {
   error.found(tx.one<Item>("select * from {access.items()} where sku = {sku}"))
 }
 
-fn list_items(_: SignedIn<Text>, paging: owned.Wanted<200>) -> Page<Item> {
+fn list_items(_: Worker, paging: owned.Wanted<200>) -> Page<Item> {
   db.page<Item>(access.items(), "sku", paging.page())
 }
 
-fn show_item(_: SignedIn<Text>, edit tx: Tx, sku: Code) -> Item { get(edit tx, sku) }
+fn show_item(_: Worker, edit tx: Tx, sku: Code) -> Item { get(edit tx, sku) }
 
 data ItemBody is Json { name: Name, terms: Terms }
 

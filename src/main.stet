@@ -9,7 +9,7 @@ import system
 import server/config
 import server/db { Db, Tx }
 import server/http
-import ./access { Role }
+import ./access { Bearer, Role }
 import ./accounts
 import ./approvals
 import ./branches
@@ -22,7 +22,7 @@ import ./replays
 import ./stock
 import ./travel
 
-fn add_routes(edit router: http.Router<Text>) {
+fn add_routes(edit router: http.Router<Bearer>) {
   // What a write saves has a key of its own, such as a SKU, so a repeat is already harmless.
   // The exception is a replay, whose repeat only adds a second copy of the same findings.
   router.ignore_idempotency_keys()

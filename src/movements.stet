@@ -5,12 +5,12 @@ import server/db { Page, Tx }
 import server/http
 import server/owned
 import server/verbs { Verbs }
-import ./access { Worker }
+import ./access { Bearer, Worker }
 import ./items
 import ./movement { Movement }
 import ./names { Code }
 
-pub fn add_routes(edit router: http.Router<Text>) {
+pub fn add_routes(edit router: http.Router<Bearer>) {
   router.with(http.Options { max_body: 1 << 20 }, group => group.change("POST /movements", record))
   router.query("GET /items/:sku/movements", list_movements)
   router.query("GET /items/:sku/movements/:ref", show_movement)

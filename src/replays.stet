@@ -8,7 +8,7 @@ import server/db { Tx }
 import server/http { Created }
 import server/row
 import server/verbs { Verbs }
-import ./access { Planner }
+import ./access { Bearer, Planner }
 import ./history { Dates }
 import ./items
 import ./names { Code }
@@ -19,7 +19,7 @@ import ./planning/replay { Scenario }
 import ./planning/terms { Terms }
 import ./travel
 
-pub fn add_routes(edit router: http.Router<Text>) {
+pub fn add_routes(edit router: http.Router<Bearer>) {
   router.with(history.whole_history, group => group.write("POST /items/:sku/replays", run_replay))
   router.query("GET /replays/:id", show_replay)
 }

@@ -4,12 +4,14 @@ import sql { Row }
 import server/db { Tx }
 import server/http
 import server/verbs { Verbs }
-import ./access { Planner }
+import ./access { Bearer, Planner }
 import ./names { warehouse_code }
 import ./planning/network { Site }
 import ./planning/terms { Minutes }
 
-pub fn add_routes(edit router: http.Router<Text>) { router.query("GET /travel-times", list_lanes) }
+pub fn add_routes(edit router: http.Router<Bearer>) {
+  router.query("GET /travel-times", list_lanes)
+}
 
 const recent_journeys = 15
 
