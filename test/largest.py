@@ -1,31 +1,14 @@
 #!/usr/bin/env python3
 """Takes the built server through the largest replay that its limits allow, up to its moves."""
-import json
-import os
 import random
-import subprocess
 import time
-import urllib.error
-import urllib.request
 from datetime import datetime, timedelta, timezone
 
-TOKEN = "a-token-for-this-script"
+from harness import call, with_server
+
 BRANCHES = [f"B{number:04}".ljust(64, "x") for number in range(1000)]
 PERIOD = {"first_day": "2020-01-01", "last_day": "2020-12-31"}
 START = datetime(2020, 1, 1, tzinfo=timezone.utc)
-
-
-def call(method, path, body=None, status=200):
-    data = None if body is None else json.dumps(body).encode()
-    headers = {"Authorization": f"Bearer {TOKEN}", "Content-Type": "application/json"}
-    request = urllib.request.Request(os.environ["URL"] + path, data, headers, method=method)
-    try:
-        reply = urllib.request.urlopen(request, timeout=150)
-    except urllib.error.HTTPError as refusal:
-        reply = refusal
-    text = reply.read()
-    assert reply.status == status, (method, path, reply.status, text[:300])
-    return json.loads(text)
 
 
 def timed(method, path, body=None, status=200):
@@ -33,15 +16,6 @@ def timed(method, path, body=None, status=200):
     reply = call(method, path, body, status)
     print(f"{time.monotonic() - began:5.1f} s  {method} {path}", flush=True)
     return reply
-
-
-def wait_until_up():
-    for _ in range(600):
-        try:
-            return urllib.request.urlopen(os.environ["URL"] + "/healthz", timeout=5)
-        except OSError:
-            time.sleep(0.1)
-    raise TimeoutError("the server didn't start")
 
 
 def add_network():
@@ -112,14 +86,4 @@ def check():
     assert timed("POST", "/items/PSU/replays", {"period": PERIOD}, 422)["code"] == "period_too_busy"
 
 
-with open("server.log", "w") as log:
-    server = subprocess.Popen([os.environ["PROGRAM"]], env=os.environ | {"ADMIN_TOKEN": TOKEN}, stderr=log)
-try:
-    wait_until_up()
-    check()
-except BaseException:
-    print("".join(open("server.log").readlines()[-10:]))
-    raise
-finally:
-    server.terminate()
-    server.wait()
+with_server(check)
