@@ -32,46 +32,97 @@ def record(movements):
         call("POST", "/movements", {"movements": movements[first:first + 1000]})
 
 
+def sale(item, number):
+    return movement(item, "sale", f"S{number}", 10 * number + 9, quantity=100)
+
+
 def add_item(item, sales):
     """Every fourth sale is sent for, and every tenth has a return."""
     call("PUT", f"/items/{item}", {"name": "A part", "terms": TERMS})
-    movements = [movement(item, "count", "C", 500_000)]
+    movements = [movement(item, "count", site, 500_000, site=site) for site in ["leeds", "york"]]
     for number in range(sales):
-        sale = movement(item, "sale", f"S{number}", 10 * number + 9, quantity=100)
-        movements.append(sale)
+        sold = sale(item, number)
+        movements.append(sold)
         if number % 4 == 0:
             movements.append(movement(item, "transfer", f"T{number}", 10 * number, site="leeds", to_site="york",
-                                      serves=sale["ref"], arrived_at=sale["at"]))
+                                      serves=sold["ref"], arrived_at=sold["at"]))
         if number % 10 == 0:
-            movements.append(movement(item, "return", f"R{number}", 400_000, sale=sale["ref"]))
+            movements.append(movement(item, "return", f"R{number}", 400_000, sale=sold["ref"]))
     record(movements)
 
 
-def replay(item):
-    return call("POST", f"/items/{item}/replays", {"period": PERIOD}, 201)
+def work_on(item, sales):
+    """Returns each request that reads or writes an item's movements, by name."""
+    def replay_and_approve():
+        replay = call("POST", f"/items/{item}/replays", {"period": PERIOD}, 201)
+        call("PUT", f"/replays/{replay['id']}/approval", {"policy": "local"})
+
+    def take_back():
+        record([movement(item, "return", f"back{next(numbers)}", 400_000, sale=f"S{sales - 1 - number}")
+                for number in range(min(sales, 1000))])
+
+    def send_again():
+        record([sale(item, number) for number in range(min(sales, 1000))])
+
+    def read(path):
+        return lambda: call("GET", path)
+
+    return {
+        "a replay and its approval": replay_and_approve,
+        "a batch of returns": take_back,
+        "a repeated batch": send_again,
+        "the demand": read(f"/items/{item}/demand?first_day=2020-01-01&last_day=2020-12-31"),
+        "the stock": read(f"/items/{item}/stock"),
+        "a page of movements": read(f"/items/{item}/movements"),
+        "the travel times": read("/travel-times"),
+    }
 
 
 def seconds(work):
-    """The best of three tries, since the machine may be busy."""
+    """The best of two tries, since the machine may be busy."""
     def once():
         began = time.monotonic()
         work()
         return time.monotonic() - began
-    return min(once() for _ in range(3))
+    return min(once(), once())
+
+
+def slow_on_a_new_item(known):
+    """Records a long history while Postgres's statistics and plans are those of the table before it."""
+    small, large = f"small{next(numbers)}", f"large{next(numbers)}"
+    add_item(small, sales=2)
+    run_sql("analyze movement")
+    for _ in range(30):  # After a few calls, a connection may keep one plan for every item.
+        for work in work_on(small, sales=2).values():
+            work()
+
+    add_item(large, sales=20_000)
+    works = work_on(large, sales=20_000)
+    unseen = {name: seconds(work) for name, work in works.items()}
+    run_sql("analyze movement")
+    seen = {name: seconds(work) for name, work in works.items()}
+    return [f"after {known}, {name} took {unseen[name]:.2f} s, and {seen[name]:.2f} s with new statistics"
+            for name in works if unseen[name] > 4 * seen[name] + 0.25]
+
+
+def add_many_small_items():
+    run_sql("""
+        insert into item select 'tiny' || n, 'A part', 1, 5, 95, 240, 4320 from generate_series(1, 10000) n;
+        insert into movement (item, ref, kind, site, quantity, at)
+        select 'tiny' || n, ref, 'sale', 'york', 1, '2020-01-01'
+        from generate_series(1, 10000) n, unnest(array['S0', 'S1', 'S2']) ref""")
 
 
 def check():
-    for code in ["leeds", "york"]:
-        call("PUT", f"/branches/{code}", {"name": "A branch", "minutes_from_warehouse": 60})
+    call("PUT", "/branches/leeds", {"name": "A hub", "minutes_from_warehouse": 60})
+    call("PUT", "/branches/york", {"name": "A branch", "minutes_from_warehouse": 60, "hub": "leeds", "minutes_from_hub": 9})
     run_sql("alter table movement set (autovacuum_enabled = false)")
-    add_item("known", sales=2000)
-    run_sql("analyze movement")
 
-    add_item("new", sales=20_000)
-    unseen = seconds(lambda: replay("new"))
-    run_sql("analyze movement")
-    seen = seconds(lambda: replay("new"))
-    assert unseen < 4 * seen + 0.25, f"a replay took {unseen:.2f} s, and {seen:.2f} s with new statistics"
+    slow = slow_on_a_new_item("a few movements")
+    slow += slow_on_a_new_item("one large item")
+    add_many_small_items()
+    slow += slow_on_a_new_item("many small items")
+    assert not slow, "\n".join(slow)
 
 
 with_server(check)
