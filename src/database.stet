@@ -1,6 +1,15 @@
 // The tables. `stet test` checks every statement in the program against them.
+import sql
 import server/db
 import server/db_rules
+
+// This is true of every movement. A statement says it to use the index of an item's movements by
+// time.
+//
+// Each index that begins with the item is partial, so that only the statements that it's for can
+// use it. If an item is newer than Postgres's statistics, they all look as quick as each other, and
+// it would find one reference by reading the item's whole history.
+pub const by_time: Sql = "at >= '1970-01-01T00:00:00Z'"
 
 pub type Migrations {}
 
@@ -157,5 +166,31 @@ pub Migrations is db.Schema {
       "movement",
       "not exists (select 1 from movement back where back.item = old.item and back.sale = old.ref)",
     ),
+    db.step(
+      "index_movements_by_time_on_request",
+      """
+        create index concurrently if not exists movement_in_time_order on movement (item, at, ref)
+        where at >= '1970-01-01T00:00:00Z'
+        """,
+    ),
+    db.step("drop_movement_by_time", "drop index concurrently if exists movement_by_time")
+      .ignorable(),
+    db.step(
+      "index_movements_by_ref",
+      "create unique index concurrently if not exists movement_by_ref on movement (ref, item)",
+    ),
+    db.step(
+      "begin_recorded_once_with_ref",
+      """
+        alter table movement drop constraint movement_item_sale_fkey, drop constraint recorded_once;
+        alter table movement add constraint recorded_once unique using index movement_by_ref;
+        alter table movement add constraint movement_item_sale_fkey
+          foreign key (item, sale) references movement (item, ref) deferrable initially deferred not valid
+        """,
+    ).ignorable(),
+    db.step(
+      "validate_returns_sales",
+      "alter table movement validate constraint movement_item_sale_fkey",
+    ).ignorable(),
   ]
 }

@@ -7,7 +7,9 @@ import server/db { Tx }
 import server/http
 import server/verbs { Verbs }
 import ./access { Bearer, Planner }
+import ./database { by_time }
 import ./items
+import ./movement { Kind }
 import ./names { Code }
 import ./planning/demand { CustomerRequest, History, Period, Sale, Trace, Transfer }
 
@@ -28,21 +30,38 @@ pub fn Dates.period(self) -> Period {
   Period { start: @first_day.start_of_day(), end: @last_day.start_of_day() + 24h }
 }
 
+data Linked is Row {
+  ref: Text,
+  kind: Kind,
+  site: Text,
+  to_site: Text?,
+  at: Moment,
+  quantity: Size,
+  serves: Text?,
+  returned: Size,
+}
+
 // Returns the period's sales and transfers, and those outside it that they're linked with.
+//
+// Each link is looked up in an index. A join would be quadratic for an item that's newer than
+// Postgres's statistics, since it then expects a single row.
 pub fn load(planner: Planner, edit tx: Tx, sku: Str, period: Period) -> History {
   movements = access.all_movements(planner).where("item = {sku}")
-  refs = tx.all<Text>("""
+  rows = tx.all<Linked>("""
     with recursive linked as (
-      select ref, serves from {movements}
-      where kind in ('sale', 'transfer') and at >= {period.start} and at < {period.end}
+      select movement.* from {movements}
+      where kind in ('sale', 'transfer') and {by_time} and at >= {period.start} and at < {period.end}
       union
-      select neighbor.ref, neighbor.serves from linked, lateral (
-        select ref, serves from {movements} where movement.ref = linked.serves
+      select neighbor.* from linked, lateral (
+        select movement.* from {movements} where movement.ref = linked.serves
         union all
-        select ref, serves from {movements} where movement.serves = linked.ref) neighbor)
-    select ref from linked limit {max_movements + 1}
+        select movement.* from {movements} where movement.serves = linked.ref) neighbor)
+    select ref, kind, site, to_site, at, quantity, serves,
+      coalesce((select sum(movement.quantity) from {movements} where movement.sale = found.ref), 0) as returned
+    from (select * from linked limit {max_movements + 1}) found
+    order by at, id
     """)
-  if refs.size > max_movements {
+  if rows.size > max_movements {
     fail error.new(
       422,
       "That period has over 100,000 sales and transfers.",
@@ -50,20 +69,17 @@ pub fn load(planner: Planner, edit tx: Tx, sku: Str, period: Period) -> History 
     )
   }
 
-  sales = tx.all<Sale>("""
-    select ref, site as branch, at, quantity as sold, coalesce(returns.units, 0) as returned
-    from {movements} left join (
-      select sale as of_sale, sum(quantity) as units from {movements} where sale is not null group by sale
-    ) returns on returns.of_sale = ref
-    where kind = 'sale' and ref = any({refs})
-    order by at, id
-    """)
-  transfers = tx.all<Transfer>("""
-    select ref, site as from_site, to_site, at, serves from {movements}
-    where kind = 'transfer' and ref = any({refs})
-    order by at, id
-    """)
-  History { sales, transfers }
+  var history = History { sales: [], transfers: [] }
+  for row in take rows {
+    Linked { ref, kind, site, to_site, at, quantity, serves, returned } = take row
+    if kind == :sale {
+      history.sales.push(Sale { ref, branch: site, at, sold: quantity, returned })
+    } else if to_site is some(to) {
+      history.transfers.push(Transfer { ref, from_site: site, to_site: to, at, serves })
+    }
+  }
+
+  history
 }
 
 data Demand is Json { units: Int, requests: List<CustomerRequest>, transfers: List<Trace> }

@@ -103,3 +103,14 @@ test "chains of 32 and of 33 transfers are loaded whole, from either end" {
       == [CustomerRequest { sale: "S", branch: "york", asked_at: noon_of(legs - 31), units: 1 }]
   })
 }
+
+// Statements find an item's movements by `database.by_time`, which mustn't leave any out.
+test "the earliest movement that can be recorded is in the list, the stock and the demand" {
+  with_network(() => {
+    record_all([Movement { ..entry(:sale, "S", "york", 1), at: Moment.epoch() }])
+    expect admin().get("/items/PSU/movements").int_at("items.size") == 1
+    expect admin().get("/items/PSU/stock").int_at("stock_units") == -1
+    expect admin().get("/items/PSU/demand?first_day=1969-01-01&last_day=1970-01-01").int_at("units")
+      == 1
+  })
+}

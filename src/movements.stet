@@ -6,6 +6,7 @@ import server/http
 import server/owned
 import server/verbs { Verbs }
 import ./access { Bearer, Worker }
+import ./database { by_time }
 import ./items
 import ./movement { Movement }
 import ./names { Code }
@@ -91,7 +92,11 @@ fn list_movements(
   paging: owned.Wanted<500>,
 ) -> Page<Movement> {
   _ = items.get(edit tx, sku)
-  tx.page<Movement>(access.movements(worker).where("item = {sku}"), "at, ref", paging.page())
+  tx.page<Movement>(
+    access.movements(worker).where("item = {sku} and {by_time}"),
+    "at, ref",
+    paging.page(),
+  )
 }
 
 fn show_movement(worker: Worker, edit tx: Tx, sku: Code, ref: Code) -> Movement {

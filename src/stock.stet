@@ -5,6 +5,7 @@ import server/db { Tx }
 import server/http
 import server/verbs { Verbs }
 import ./access { Bearer, Planner }
+import ./database { by_time }
 import ./items
 import ./names { Code }
 import ./planning/terms { Money }
@@ -19,7 +20,7 @@ pub data Holding is Json, Row { site: Text, units: Int }
 // A site holds its last count, and what has come and gone since. A transfer with no arrival yet is
 // already its destination's, so that the same units aren't sent for twice.
 pub fn holdings(planner: Planner, edit tx: Tx, sku: Str) -> List<Holding> {
-  movements = access.all_movements(planner).where("item = {sku}")
+  movements = access.all_movements(planner).where("item = {sku} and {by_time}")
   tx.all<Holding>("""
     with last_count as (
       select distinct on (site) site, at, quantity from {movements}

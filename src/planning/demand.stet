@@ -1,12 +1,11 @@
 // Turns one item's sales and transfers into what its customers asked for.
 import json { Json }
-import sql { Row }
 
-pub data Sale is Row { ref: Text, branch: Text, at: Moment, sold: Size, returned: Size }
+pub data Sale { ref: Text, branch: Text, at: Moment, sold: Size, returned: Size }
   where returned <= sold
 
 // `serves` is the reference of the sale that it was for, or of the transfer that took it onward.
-pub data Transfer is Row { ref: Text, from_site: Text, to_site: Text, at: Moment, serves: Text? }
+pub data Transfer { ref: Text, from_site: Text, to_site: Text, at: Moment, serves: Text? }
 
 pub data History { sales: List<Sale>, transfers: List<Transfer> }
 
