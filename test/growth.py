@@ -113,6 +113,21 @@ def add_many_small_items():
         from generate_series(1, 10000) n, unnest(array['S0', 'S1', 'S2']) ref""")
 
 
+def slow_on_a_pile():
+    """Adds returns to a sale that already has a great many."""
+    call("PUT", "/items/pile", {"name": "A part", "terms": TERMS})
+    record([movement("pile", "sale", "S", 0, quantity=100_000)])
+
+    def batch(step):
+        record([movement("pile", "return", f"M{next(numbers)}", 1 + step * number, sale="S") for number in range(1000)])
+
+    first = seconds(lambda: batch(step=1))
+    for _ in range(20):
+        batch(step=0)
+    later = seconds(lambda: batch(step=1))
+    return [f"a batch of returns took {first:.2f} s, and then {later:.2f} s"] if later > 3 * first + 0.25 else []
+
+
 def check():
     call("PUT", "/branches/leeds", {"name": "A hub", "minutes_from_warehouse": 60})
     call("PUT", "/branches/york", {"name": "A branch", "minutes_from_warehouse": 60, "hub": "leeds", "minutes_from_hub": 9})
@@ -122,6 +137,7 @@ def check():
     slow += slow_on_a_new_item("one large item")
     add_many_small_items()
     slow += slow_on_a_new_item("many small items")
+    slow += slow_on_a_pile()
     assert not slow, "\n".join(slow)
 
 
