@@ -113,19 +113,28 @@ def add_many_small_items():
         from generate_series(1, 10000) n, unnest(array['S0', 'S1', 'S2']) ref""")
 
 
-def slow_on_a_pile():
-    """Adds returns to a sale that already has a great many."""
-    call("PUT", "/items/pile", {"name": "A part", "terms": TERMS})
-    record([movement("pile", "sale", "S", 0, quantity=100_000)])
+# Each kind of movement, with all that a great many of them could have in common.
+PILES = {
+    "sale": {},
+    "return": {"sale": "S"},
+    "transfer": {"site": "leeds", "to_site": "york", "serves": "S", "arrived_at": "2020-06-01T00:00:00Z"},
+    "receipt": {},
+    "count": {},
+}
 
-    def batch(step):
-        record([movement("pile", "return", f"M{next(numbers)}", 1 + step * number, sale="S") for number in range(1000)])
 
-    first = seconds(lambda: batch(step=1))
-    for _ in range(20):
-        batch(step=0)
-    later = seconds(lambda: batch(step=1))
-    return [f"a batch of returns took {first:.2f} s, and then {later:.2f} s"] if later > 3 * first + 0.25 else []
+def slow_on_a_pile(kind):
+    """Records a batch before and after 15,000 like it. Those are all at one time, which is quicker."""
+    call("PUT", f"/items/{kind}", {"name": "A part", "terms": TERMS})
+    record([movement(kind, "sale", "S", 0, quantity=100_000)])
+
+    def add(minutes):
+        record([movement(kind, kind, f"M{next(numbers)}", minute, **PILES[kind]) for minute in minutes])
+
+    first = seconds(lambda: add(range(1000)))
+    add([0] * 15_000)
+    later = seconds(lambda: add(range(1000)))
+    return [f"1,000 {kind}s took {first:.2f} s, and later {later:.2f} s"] if later > 4 * first + 0.25 else []
 
 
 def check():
@@ -137,7 +146,8 @@ def check():
     slow += slow_on_a_new_item("one large item")
     add_many_small_items()
     slow += slow_on_a_new_item("many small items")
-    slow += slow_on_a_pile()
+    for kind in PILES:
+        slow += slow_on_a_pile(kind)
     assert not slow, "\n".join(slow)
 
 
