@@ -11,6 +11,10 @@ import server/db_rules
 // it would find one reference by reading the item's whole history.
 pub const by_time: Sql = "at >= '1970-01-01T00:00:00Z'"
 
+// Every return that doesn't fit gets these words, so that a clerk can't tell the reasons apart.
+pub const misfit_return: Literal =
+  "A return has to follow its sale, and can't take back more than is left of it."
+
 pub type Migrations {}
 
 // At startup the server runs any of these that it hasn't run before. To change a table, add a step
@@ -192,5 +196,32 @@ pub Migrations is db.Schema {
       "validate_returns_sales",
       "alter table movement validate constraint movement_item_sale_fkey",
     ).ignorable(),
+    // A rule is checked once for each different set of the values that it reads from `new`. The sum
+    // has a rule of its own that leaves out the time, so that a batch adds up each sale's returns
+    // once.
+    db_rules.on_insert(
+      "returns_are_within_their_sale",
+      "movement",
+      """
+        new.sale is null or exists (
+          select 1 from movement sold
+          where sold.item = new.item and sold.ref = new.sale
+            and sold.quantity >= (
+              select sum(back.quantity) from movement back
+              where back.item = new.item and back.sale = new.sale))
+        """,
+      message: misfit_return,
+    ).ignorable(),
+    db_rules.on_insert(
+      "return_follows_its_sale",
+      "movement",
+      """
+        new.sale is null or exists (
+          select 1 from movement sold
+          where sold.item = new.item and sold.ref = new.sale and sold.kind = 'sale' and sold.at <= new.at)
+        """,
+      message: misfit_return,
+    ).ignorable(),
+    db_rules.drop("return_fits_its_sale").ignorable(),
   ]
 }

@@ -6,7 +6,7 @@ import server/http
 import server/owned
 import server/verbs { Verbs }
 import ./access { Bearer, Worker }
-import ./database { by_time }
+import ./database { by_time, misfit_return }
 import ./items
 import ./movement { Movement }
 import ./names { Code }
@@ -31,11 +31,9 @@ fn record(worker: Worker, edit tx: Tx, batch: Batch) -> Recorded {
   if added < batch.movements.size { check_repeats(worker, edit tx, batch.movements) }
 
   // The foreign key would refuse this too, but its words would tell a clerk that there's no such
-  // sale. These are the words of the rule return_fits_its_sale.
+  // sale.
   if not access.are_sales_recorded(edit tx, batch.movements) {
-    fail error.conflict(
-      "A return has to follow its sale, and can't take back more than is left of it."
-    )
+    fail error.conflict("{misfit_return}")
   }
 
   Recorded { added, repeated: batch.movements.size - added }
