@@ -4,7 +4,7 @@ import keys
 import sql { Statement }
 import server/scenarios
 import server/test_db
-import ./scene { replay_january, server_keys, with_network }
+import ./scene { admin, replay_january, server_keys, with_network }
 
 with scenarios, keys.Keys, keys.KeyChecks = server_keys()
 
@@ -55,5 +55,16 @@ test "no statement approves a replay twice" {
     id = replay_january().int_at("id")
     expect refusal_of([new_approval(id, "local")]) is none
     expect refusal_of([new_approval(id, "central")]) == :duplicate("approval_pkey")
+  })
+}
+
+test "a name or a day that Postgres can't hold is refused, and the reply says which" {
+  with_network(() => {
+    unnamed = admin().put("/branches/hull", `{"name":"a\u0000b","minutes_from_warehouse":9}`)
+    expect unnamed.status() == 400 and unnamed.text_at("field") == "name"
+
+    undated = admin()
+      .post("/items/PSU/replays", `{"period":{"first_day":"0000-01-01","last_day":"2027-01-31"}}`)
+    expect undated.status() == 400 and undated.text_at("field") == "period"
   })
 }
