@@ -1,9 +1,12 @@
 // No route sends these statements. They show that the database would refuse one that did.
 import error
+import json
 import keys
 import sql { Statement }
 import server/scenarios
 import server/test_db
+import ./history { Dates }
+import ./names { Name }
 import ./scene { admin, replay_january, server_keys, with_network }
 
 with scenarios, keys.Keys, keys.KeyChecks = server_keys()
@@ -66,5 +69,18 @@ test "a name or a day that Postgres can't hold is refused, and the reply says wh
     undated = admin()
       .post("/items/PSU/replays", `{"period":{"first_day":"0000-01-01","last_day":"2027-01-31"}}`)
     expect undated.status() == 400 and undated.text_at("field") == "period"
+  })
+}
+
+test "each name and period that its type allows is stored as it was sent" (
+  name: Name,
+  dates: Dates,
+) {
+  with_network(() => {
+    branch = json.object().put("name", name).put("minutes_from_warehouse", 9).finish()
+    expect admin().put("/branches/hull", branch).text_at("name") == name
+
+    replayed = admin().post("/items/PSU/replays", `{"period":` + json.encode(dates) + "}")
+    expect replayed.json_at("period") == json.encode(dates)
   })
 }
