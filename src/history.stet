@@ -22,9 +22,10 @@ pub const whole_history = http.Options { cpu: 10s, time_limit: 2m }
 
 const max_movements = 100_000
 
-// Whole days in UTC, with both ends included.
+// Whole days in UTC, with both ends included. Postgres has no year 0.
 pub data Dates is Json, Row, http.Query { first_day: Date, last_day: Date }
-  where first_day <= last_day, "can't have first_day after last_day"
+  where first_day <= last_day, "can't have first_day after last_day",
+    first_day.year >= 1, "can't begin before the year 1"
 
 pub fn Dates.period(self) -> Period {
   Period { start: @first_day.start_of_day(), end: @last_day.start_of_day() + 24h }

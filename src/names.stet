@@ -10,7 +10,9 @@ pub type Code = Text
 // A migration adds this site. Every other is a branch.
 pub const warehouse_code: Str = "warehouse"
 
-pub type Name = Text where 1 <= it.char_count() <= 200
+// Postgres can't hold a NUL.
+pub type Name = Text
+  where 1 <= it.char_count() <= 200 and not it.has('\0'), "must be 1 to 200 characters, with no NUL"
 
 fn is_code(text: Str) -> Bool {
   1 <= text.size <= 64 and not text.starts_with(".") and text.bytes.all(c => code_characters.has(c))
