@@ -1,9 +1,13 @@
 import keys
 import random
+import server/db
 import server/scenarios
+import server/test_db
 import ./model
 import ./movement { Movement }
-import ./scene { admin, entry, noon_of, record_all, return_of, server_keys, transfer, with_network }
+import ./scene {
+  admin, entry, item_body, noon_of, record_all, return_of, server_keys, transfer, with_network,
+}
 
 with scenarios, keys.Keys, keys.KeyChecks = server_keys()
 
@@ -75,5 +79,33 @@ test "stock agrees with playing each site's movements in order" (seed: u64) {
       expect shown.sites == expected
       expect shown.stock_units == expected.sum(holding => holding.units)
     }
+  })
+}
+
+// Each row stands for 20,000 receipts of the most that a movement can have.
+fn receive_billions(site: Str, rows: Int) {
+  with db.Pool = db.new_pool(), db.Db = test_db.of_scene() {
+    db.transaction(tx => tx.execute("""
+      insert into movement (item, ref, kind, site, quantity, at)
+      select 'PSU', {site} || number, 'receipt', {site}, 2000000000, '2027-01-01T00:00:00Z'
+      from generate_series(1, {rows}::int) number
+      """))
+  }
+}
+
+fn set_highest_cost() {
+  expect admin().put("/items/PSU", item_body().replace("120", "1000000")).status() == 200
+}
+
+test "stock that's worth too much to add up has to be counted" {
+  with_network(() => {
+    set_highest_cost()
+    receive_billions("york", rows: 47)
+    refused = admin().get("/items/PSU/stock")
+    expect refused.status() == 409
+    expect refused.text_at("code") == "count_needed" and refused.text_at("field") == "york"
+
+    record_all([entry(:count, "C", "york", 2, quantity: 3)])
+    expect admin().get("/items/PSU/stock").text_at("stock_value") == "3000000.00"
   })
 }
