@@ -6,7 +6,8 @@ import server/test_db
 import ./model
 import ./movement { Movement }
 import ./scene {
-  admin, entry, item_body, noon_of, record_all, return_of, server_keys, transfer, with_network,
+  admin, entry, item_body, noon_of, record_all, replay_january, return_of, server_keys, transfer,
+  with_network,
 }
 
 with scenarios, keys.Keys, keys.KeyChecks = server_keys()
@@ -107,5 +108,29 @@ test "stock that's worth too much to add up has to be counted" {
 
     record_all([entry(:count, "C", "york", 2, quantity: 3)])
     expect admin().get("/items/PSU/stock").text_at("stock_value") == "3000000.00"
+  })
+}
+
+// An amount of money can be about 92 billion times the highest cost, which is 46 of these rows.
+test "each route that values stock gives the exact value, or asks for a count" {
+  (at_york, at_leeds) = (each(23, 24, 47), each(0, 23))
+  with_network(() => {
+    set_highest_cost()
+    receive_billions("york", at_york)
+    receive_billions("leeds", at_leeds)
+    id = replay_january().int_at("id")
+    approval =
+      admin().put("/replays/{id}/approval", `{"policy":"central","accept_missed_target":true}`)
+    stock = admin().get("/items/PSU/stock")
+
+    units = (at_york + at_leeds) * 2_000_000_000
+    if at_york + at_leeds <= 46 {
+      expect approval.json_at("surplus_value") == "{units - 1}000000.00"
+      expect stock.json_at("stock_value") == "{units}000000.00"
+    } else {
+      expect [approval, stock].all(
+        reply => reply.status() == 409 and reply.text_at("field") == "york"
+      )
+    }
   })
 }
