@@ -90,7 +90,7 @@ fn plan_moves(
   trial: Trial,
 ) -> Adoption {
   held =
-    Map.of(stock.holdings(planner, edit tx, sku), holding => (copy holding.site, holding.units))
+    Map.of(stock.get(planner, edit tx, sku).sites, holding => (copy holding.site, holding.units))
   adopt(scenario, trial, held) catch CountNeeded(needed) {
     fail error.with_field(
       error.conflict(

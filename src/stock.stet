@@ -1,4 +1,5 @@
 // How much of an item each site holds now.
+import error
 import json { Json }
 import sql { Row }
 import server/db { Tx }
@@ -19,7 +20,7 @@ pub data Holding is Json, Row { site: Text, units: Int }
 
 // A site holds its last count, and what has come and gone since. A transfer with no arrival yet is
 // already its destination's, so that the same units aren't sent for twice.
-pub fn holdings(planner: Planner, edit tx: Tx, sku: Str) -> List<Holding> {
+fn holdings(planner: Planner, edit tx: Tx, sku: Str) -> List<Holding> {
   movements = access.all_movements(planner).where("item = {sku} and {by_time}")
   tx.all<Holding>("""
     with last_count as (
@@ -43,11 +44,26 @@ pub fn holdings(planner: Planner, edit tx: Tx, sku: Str) -> List<Holding> {
     """)
 }
 
-data Stock is Json { stock_units: Int, stock_value: Money, sites: List<Holding> }
+pub data Stock is Json { stock_units: Int, stock_value: Money, sites: List<Holding> }
 
-fn show_stock(planner: Planner, edit tx: Tx, sku: Code) -> Stock {
+// Fails with 409 if the value doesn't fit in an amount of money, which only wrong records can
+// cause.
+pub fn get(planner: Planner, edit tx: Tx, sku: Str) -> Stock {
   item = items.get(edit tx, sku)
   sites = holdings(planner, edit tx, sku)
   stock_units = sites.sum(site => site.units)
-  Stock { stock_units, stock_value: item.terms.unit_cost * stock_units, sites }
+  stock_value = Money(item.terms.unit_cost).mul_div(stock_units, 1, :half_even) else {
+    largest = sites.max_by(site => site.units.abs()) else panic("the warehouse is a site")
+    fail error.with_field(
+      error.conflict(
+        "A site's stock is too large to value. Record a count there first.",
+        code: "count_needed",
+      ),
+      largest.site,
+    )
+  }
+
+  Stock { stock_units, stock_value, sites }
 }
+
+fn show_stock(planner: Planner, edit tx: Tx, sku: Code) -> Stock { get(planner, edit tx, sku) }
