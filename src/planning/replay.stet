@@ -100,6 +100,21 @@ pub fn run(scenario: Scenario, policy: Policy, levels: [Size]) -> Service {
     allows_for(journey_to(scenario.sites[site], policy), tally, scenario.terms)
   }
 
+  // Each request goes to a shelf once and in turn, as it was made.
+  claim Shelf.serve.calls.size == scenario.requests.size
+  claim before Shelf.serve(_, now, units, travel, given) {
+    scenario.requests.get(Shelf.serve.calls.size) is some(request)
+      and (now, units, given) == (request.minute, request.units, scenario.terms)
+      and scenario.sites.get(request.branch) is some(branch)
+      and travel == journey_to(branch, policy)
+  }
+
+  // What it reports is what the shelves did.
+  claim result.total.filled == Shelf.serve.calls.sum(call => call.result?.filled else 0)
+  claim result.total.missed == Shelf.serve.calls.sum(call => call.result?.missed else 0)
+  claim result.total.total_wait_minutes
+    == Shelf.serve.calls.sum(call => call.result?.total_wait_minutes else 0)
+
   Scenario { terms, sites, requests } = scenario
   var shelves =
     List.filled_by(sites.size, site => Shelf.new(levels[site], sites[site].restock_minutes(terms)))
