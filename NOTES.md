@@ -2,9 +2,21 @@
 
 ## Open questions about the spec
 - **May a clerk take back another branch's sale?** Here they may, so that a customer can return a
-  part anywhere. The price is that a clerk who guesses a sale's reference can find its time and
-  quantity by trial, and can lower that branch's demand with a false return. If branches have to be
+  part anywhere. The price is that a clerk who guesses a sale's reference, or reads it on a transfer
+  that they sent, can find its time and quantity by trial. A false return then lowers that branch's
+  demand, and stops it from deleting the sale or taking the real return. If branches have to be
   secret from each other, leave such returns to planners.
+- **Should the other branch have to confirm a transfer?** Here either end can record, time or delete
+  one alone, and nothing says who did. So a clerk can lower another site's stock, make its customer's
+  request earlier, or change a lane's travel time. The alternative is that only the sender records a
+  transfer, and only the receiver its arrival.
+- **Is a transfer with no arrival still on the road?** Here it's taken to have arrived as it left, so
+  that staff needn't record arrivals. If the destination is counted while it's really on the road, its
+  units drop out of the stock until the arrival is recorded, and an approval may buy them again.
+  Treating it as on the road would instead count them twice whenever an arrival isn't recorded.
+- **Should a policy hold the least stock that meets the target?** Here each site is stocked to meet it
+  on its own, which is fair to small branches but can overstate what `local` and `regional` cost. With
+  100 single sales at Leeds and one sale of 5 at York, York gets 5 units, though 1 would fill 96% in all.
 - **Does a return cancel demand?** Here it does: returned units come off the sale's request, as if
   they had never been asked for. If engineers often take parts on trial, that understates the stock
   that they need.
@@ -32,6 +44,8 @@
 6. A movement that's sent twice is recorded once, and no more is returned than was sold.
 7. Branch staff see and record only their own branch's movements, and only planners approve. A
    refusal tells them no more of another site than README.md lists.
+8. Once a token has been revoked or replaced, no request is served with it, even one that had begun
+   to arrive.
 
 ## Other rules
 - **Stock levels.** Each site that holds stock is sized to fill the same share of the units that it
@@ -60,4 +74,8 @@
   refused. A period that includes today goes out of date with the next sale in it.
 - **Branches.** Every branch takes part in every replay. One can be deleted only while no movement,
   account or other branch refers to it, so there's no way yet to close one that has a history.
-- **Repeats.** The `idempotency-key` header is ignored. Posting a replay twice makes two.
+- **Repeats.** The `idempotency-key` header is ignored. Posting a replay twice makes two. A transfer
+  that's sent again has to have the stored `arrived_at` or none, or it gets `ref_taken`. An arrival is
+  added or corrected by its own route.
+- **Admins.** `ADMIN_TOKEN` signs in as account 1, and only ends when that setting is changed. Tokens
+  and accounts that an admin made outlast the admin's own token.

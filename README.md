@@ -75,7 +75,8 @@ to it. A *planner* can do everything but manage accounts, which takes an *admin*
 A movement's `kind` is `sale`, `return` (which names its `sale`), `transfer`, `receipt` (from a
 supplier) or `count`. Its `ref` is unique for the item across all sites, so sending it again is safe.
 An approval gets 409 if what was replayed has since changed (`out_of_date`), or if a site's stock is
-below zero (`count_needed`). Paged lists take `limit` and `after`. Errors are `{"error", "code", "field"}`.
+below zero or too large to value (`count_needed`). Paged lists take `limit` and `after`. Errors are
+`{"error", "code", "field"}`.
 
 The limits are 1,000 branches, 1,000 movements in a batch, 100,000 units in a movement, and 100,000
 sales and transfers in one item's replay, which takes a second or two.
@@ -91,7 +92,9 @@ site can take a return, so what's accepted or refused tells them three things:
   time, and how many units are left to return, by trying returns until one is accepted.
 - That one of their own sales has a return elsewhere, since it then can't be deleted.
 
-They can't learn which site has the movement, or anything more of one that isn't a sale.
+Those answers don't say which site has the movement, or anything more of one that isn't a sale. But
+both ends of a transfer see its `serves`, so a branch that sends a part learns the reference of the
+sale that it's for, and its branch.
 
 ## What's proved, and what's tested
 
@@ -100,14 +103,14 @@ These are proved of the functions in src/planning/, for every input on which the
 - **Demand.** Each of the period's sales that wasn't wholly returned is exactly one request, at the
   sale's branch, for the units that were kept, and no later than the sale. There are no others,
   whatever the transfers are. Tracing, and so how much earlier a customer asked, is only tested.
-- **Time.** Requests are in order of time, each keeps its minute in a replay, and every shelf serves
-  them in that order.
+- **Time.** Requests are in order of time. A replay gives each to a shelf once, in that order, with
+  its own minute, units and journey.
 - **A shelf** fills exactly the units that it can deliver within the promise, and misses exactly those
   that it can't within the customer's patience. A unit that's gone can't be used again until its
-  replacement arrives. Which shelf serves a branch, its starting level and its time to restock are
-  only tested.
+  replacement arrives. Which shelf serves a branch, its starting level, its time to restock and that
+  it's the same shelf from one request to the next are only tested.
 - **A replay.** Every policy is replayed against the same requests, and its filled, delayed and missed
-  units add up to those asked for, in all and at each branch.
+  units add up to those asked for, in all and at each branch. Its totals are what its shelves did.
 - **Travel.** A branch that's too far from its stock has nothing filled, and its customers' total wait
   is at least the journey for each unit that they got. Each unit's exact wait is only tested.
 - **A policy's figures.** `met_target` is true exactly if there was demand and the target's share was
@@ -118,7 +121,8 @@ These are proved of the functions in src/planning/, for every input on which the
 - **An approval's moves,** by the site codes that it returns, leave each site at exactly its level,
   with the surplus at the warehouse. No site sends more than it has to spare, and just what the
   network lacks is bought. Planning them fails exactly if a site's stock is below zero. The stock
-  that they start from, and which site supplies which, are only tested.
+  that they start from, that the first site in the list is the warehouse, and which site supplies
+  which, are only tested.
 
 These are checked at run time:
 
@@ -133,5 +137,8 @@ The proofs stop at the SQL and the routes, which are only tested:
 - Each reply to clerks who act at random has to be exactly a plain list's (src/ledger.tests). Another
   test looks through the routes for any sign of another branch's sale (src/access.tests). Neither
   looks at how long a reply takes.
+- No route serves a token that was revoked while its request was arriving (src/accounts.tests).
+- Requests are about as quick for an item that Postgres has no statistics on, and recording doesn't
+  slow as movements pile up (test/growth.py, which needs psql).
 - Who may use each route, out-of-date replays, and choosing stock levels have tests of their own. The
   levels are found by a search, and aren't proved to be the lowest possible.
