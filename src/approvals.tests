@@ -5,8 +5,8 @@ import server/scenarios { Reply }
 import ./model { Recorded }
 import ./movement { Movement }
 import ./scene {
-  add_planner, admin, approve_as, branch_body, entry, item_body, record_all, record_slow_seller,
-  replay_january, return_of, server_keys, with_network,
+  add_planner, admin, approve_as, branch_body, entry, item_body, noon_of, record_all,
+  record_arrival, record_slow_seller, replay_january, return_of, server_keys, with_network,
 }
 
 with scenarios, keys.Keys, keys.KeyChecks = server_keys()
@@ -112,6 +112,19 @@ fn approve_anyway(replay_id: Int, policy: Policy) -> Reply {
   }))
 }
 
+// Records an arrival for each transfer that's in doubt, as it's asked to. They're after any period,
+// so the replay's travel times stay as they were.
+fn time_where_needed(edit item: Recorded, replay_id: Int, policy: Policy) {
+  for ref in model.in_doubt(item.history) {
+    refused = approve_anyway(replay_id, policy)
+    expect refused.text_at("code") == "arrival_needed" and refused.text_at("field") == ref
+    record_arrival(item.sku, ref, noon_of(30))
+    for edit made in item.history {
+      if made.ref == ref { made.arrived_at = noon_of(30) }
+    }
+  }
+}
+
 // Counts each site that's below zero, as it's asked to, and returns what every site then holds.
 fn count_where_needed(
   edit rng: Rng,
@@ -139,7 +152,8 @@ test "an approval's moves take the model's stock to the chosen policy's levels" 
   set_time_limit(120s)
   var rng = random.new(seed)
   with_network(() => {
-    for item in model.record_histories(edit rng, items: 6) {
+    var items = model.record_histories(edit rng, items: 6)
+    for edit item in items {
       replayed = model.any_days(edit rng).replay(item.sku)
       id = replayed.int_at("id")
       trial = model.pick(edit rng, json.decode<replays.Findings>(replayed.body).policies)
@@ -149,6 +163,7 @@ test "an approval's moves take the model's stock to the chosen policy's levels" 
         expect approve_as(admin(), id, trial.policy.name).text_at("code") == "target_missed"
       }
 
+      time_where_needed(edit item, id, trial.policy)
       var held = count_where_needed(edit rng, item, id, trial)
       approved = if has_met_target {
         approve_as(admin(), id, trial.policy.name)

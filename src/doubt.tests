@@ -1,10 +1,17 @@
 // A site may be counted while a transfer is on its way there.
+import json
 import keys
+import random { Rng }
 import time
 import server/scenarios { Reply }
+import ./model { Days, pick, site_codes }
 import ./movement { Movement, Quantity }
 import ./names { Code }
-import ./scene { admin, approve_as, entry, record_all, server_keys, transfer, with_network }
+import ./planning/adoption { Adoption }
+import ./scene {
+  admin, approve_as, entry, item_body, noon_of, record_all, record_arrival, server_keys, transfer,
+  with_network,
+}
 
 with scenarios, keys.Keys, keys.KeyChecks = server_keys()
 
@@ -42,11 +49,6 @@ fn with_van_on_the_road(scene: fn()) {
   })
 }
 
-fn record_arrival(sku: Str, ref: Str, at: Moment) {
-  body = `{"arrived_at":"` + "{at}" + `"}`
-  expect admin().put("/items/{sku}/movements/{ref}/arrival", body).status() == 200
-}
-
 fn stock() -> Reply { admin().get("/items/PSU/stock") }
 fn approve_central() -> Reply { approve_as(admin(), 1, "central") }
 
@@ -71,5 +73,91 @@ test "parts that were on the road during a count aren't bought again" {
     expect stock().json_at("sites.3") == `{"site":"york","units":4}`
     expect stock().json_at("in_doubt") == "[]"
     expect_four_moved_from_york(approve_central())
+  })
+}
+
+// ## Real shelves and vans
+// These know where each unit really is, and nothing of how the server works out its stock.
+
+type World {
+  sku: Code,
+  shelves: Map<Text, Int> = Map.of(site_codes, site => (copy site, 0)),
+  vans: List<Movement> = [],  // The transfers that are on the road, with their real arrivals.
+  arrivals: Map<Text, Moment> = Map(),
+  records: List<Movement> = [],
+}
+
+fn World.unload_vans(edit self, now: Moment) {
+  for van in @vans {
+    if van.to_site is some(to) and @arrivals[van.ref] <= now { @shelves[to] += van.quantity }
+  }
+
+  @vans = @vans.filter(van => @arrivals[van.ref] > now)
+}
+
+// A count is always right, and a van takes up to 48 hours. Most arrivals aren't recorded.
+fn World.take_a_step(edit self, edit rng: Rng, ref: Code, now: Moment) {
+  @unload_vans(now)
+  site = pick(edit rng, site_codes)
+  held = @shelves[site]
+  made = Movement { item: @sku, ref, kind: :count, site, quantity: held, at: now }
+  if rng.below(3) == 0 { return @records.push(made) }
+  if held == 0 {
+    @shelves[site] = 3
+    return @records.push(Movement { ..made, kind: :receipt, quantity: 3 })
+  }
+
+  van = Movement {
+    ..made,
+    kind: :transfer,
+    quantity: 1 + rng.below(held),
+    to_site: pick(edit rng, site_codes.filter(other => other != site)),
+  }
+
+  arrival = now + 3h * (1 + rng.below(16))
+  @shelves[site] -= van.quantity
+  @arrivals[ref] = arrival
+  @records.push(Movement { ..van, arrived_at: if rng.below(4) == 0 { arrival } else { none } })
+  @vans.push(van)
+}
+
+// Staff record just the arrivals that they're asked for.
+fn World.approve(self, replay_id: Int) -> Reply {
+  var unasked = copy @arrivals
+  loop {
+    reply =
+      admin().put("/replays/{replay_id}/approval", `{"policy":"local","accept_missed_target":true}`)
+    if reply.status() == 200 { return reply }
+
+    expect reply.text_at("code") == "arrival_needed"
+    ref = reply.text_at("field")
+    record_arrival(@sku, ref, unasked.swap_remove(ref) else panic("each van is asked about once"))
+  }
+}
+
+test "an approval's moves fit the real shelves, whichever arrivals were recorded" (seed: u64) {
+  set_time_limit(120s)
+  var rng = random.new(seed)
+  with_network(() => {
+    for sku in List<Code>.filled_by(4, number => "item{number}") {
+      var world = World { sku }
+      for step in 0..30 {
+        world.take_a_step(edit rng, "M{step}", noon_of(10) + 3h * step)
+      }
+
+      world.unload_vans(Clock.now())
+      expect admin().put("/items/{sku}", item_body()).status() == 200
+      record_all(world.records)
+
+      // With no demand, `local` is one unit in each branch.
+      id = Days { first: 1, last: 1 }.replay(sku).int_at("id")
+      moves = json.decode<Adoption>(world.approve(id).body)
+      for sent in moves.transfers { world.shelves[sent.from_site] -= sent.quantity }
+      expect world.shelves.all((_, units) => units >= 0)
+      for sent in moves.transfers { world.shelves[sent.to_site] += sent.quantity }
+      for bought in moves.purchases { world.shelves[bought.to_site] += bought.quantity }
+      expect world.shelves.values() == [1, 1, 1, moves.surplus_units, 1]
+      expect moves.purchases.is_empty() or moves.surplus_units == 0
+    }
   })
 }

@@ -121,6 +121,20 @@ pub fn units_at(site: Str, history: [Movement]) -> Int {
   held
 }
 
+fn is_in_doubt(sent: Movement, history: [Movement]) -> Bool {
+  if sent.kind != :transfer or sent.arrived_at is not none { return false }
+  counts = history.filter(made => made.kind == :count and sent.to_site == made.site)
+  standing = counts.max_by(count => count.at) else return false
+  sent.at <= standing.at < sent.at + 48h
+}
+
+pub fn in_doubt(history: [Movement]) -> List<Text> {
+  history
+    .filter(made => is_in_doubt(made, history))
+    .sorted_by(made => (made.at, made.ref[..]))
+    .map(made => copy made.ref)
+}
+
 // ## Demand
 
 // The days of January 2027 from `first` to `last`.

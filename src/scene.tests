@@ -99,6 +99,11 @@ pub fn post_entries(client: TestClient, movements: [Movement]) -> Reply {
 
 pub fn record_all(movements: [Movement]) { expect post_entries(admin(), movements).status() == 200 }
 
+pub fn record_arrival(sku: Str, ref: Str, at: Moment) {
+  body = json.object().put("arrived_at", "{at}").finish()
+  expect admin().put("/items/{sku}/movements/{ref}/arrival", body).status() == 200
+}
+
 pub fn replay_january() -> Reply {
   admin()
     .post("/items/PSU/replays", `{"period":{"first_day":"2027-01-01","last_day":"2027-01-31"}}`)

@@ -74,7 +74,9 @@ test "stock agrees with playing each site's movements in order" (seed: u64) {
   var rng = random.new(seed)
   with_network(() => {
     for item in model.record_histories(edit rng, items: 6) {
-      shown = json.decode<Stock>(admin().get("/items/{item.sku}/stock").body)
+      reply = admin().get("/items/{item.sku}/stock")
+      expect reply.json_at("in_doubt") == json.encode(model.in_doubt(item.history))
+      shown = json.decode<Stock>(reply.body)
       expected =
         model.site_codes.map(site => Holding { site, units: model.units_at(site, item.history) })
       expect shown.sites == expected
