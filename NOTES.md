@@ -10,10 +10,6 @@
   one alone, and nothing says who did. So a clerk can lower another site's stock, make its customer's
   request earlier, or change a lane's travel time. The alternative is that only the sender records a
   transfer, and only the receiver its arrival.
-- **Is a transfer with no arrival still on the road?** Here it's taken to have arrived as it left, so
-  that staff needn't record arrivals. If the destination is counted while it's really on the road, its
-  units drop out of the stock until the arrival is recorded, and an approval may buy them again.
-  Treating it as on the road would instead count them twice whenever an arrival isn't recorded.
 - **Should a policy hold the least stock that meets the target?** Here each site is stocked to meet it
   on its own, which is fair to small branches but can overstate what `local` and `regional` cost. With
   100 single sales at Leeds and one sale of 5 at York, York gets 5 units, though 1 would fill 96% in all.
@@ -46,6 +42,7 @@
    refusal tells them no more of another site than README.md lists.
 8. Once a token has been revoked or replaced, no request is served with it, even one that had begun
    to arrive.
+9. No moves are approved from stock that has a transfer in doubt.
 
 ## Other rules
 - **Stock levels.** Each site that holds stock is sized to fill the same share of the units that it
@@ -71,7 +68,9 @@
 - **Moves.** A shortage is met from its own region, then from other branches, then from the
   warehouse, and only then bought. An approval changes no stock: staff record each move as it's made.
 - **Approvals.** A replay is approved once. One that's older than the item's approved replay is
-  refused. A period that includes today goes out of date with the next sale in it.
+  refused. A period that includes today goes out of date with the next sale in it. `arrival_needed`
+  comes after every other refusal but `count_needed`, and an approval that's already made is returned
+  whatever is in doubt.
 - **Branches.** Every branch takes part in every replay. One can be deleted only while no movement,
   account or other branch refers to it, so there's no way yet to close one that has a history.
 - **Repeats.** The `idempotency-key` header is ignored. Posting a replay twice makes two. A transfer

@@ -47,6 +47,12 @@ The demand is one unit, asked for in York at 10:00. The replay recommends `centr
   `patience_minutes`, and otherwise *missed*. Waiting times leave out the missed units.
 - **The recommendation** is the policy with the least stock value among those that filled
   `target_percent` of the units. It's null if none did, or if there was no demand.
+- **A transfer is in doubt** if it has no arrival, and its destination's last count is at or after the
+  time it left, but less than 48 hours after. The stock takes that count to have included it, and lists
+  it in `in_doubt`, by time left and then by reference. Its arrival settles it, and so does a later
+  count that's 48 hours or more after it left. That's the rule's limit: if a van is still on the road
+  at such a count, its units drop out of the stock with no warning until its arrival is recorded, and
+  an approval may buy them again.
 
 ## Routes
 
@@ -64,7 +70,7 @@ to it. A *planner* can do everything but manage accounts, which takes an *admin*
 | `GET /items/:sku/movements` | clerk | In order of time |
 | `GET`, `DELETE /items/:sku/movements/:ref` | clerk | Delete a mistake, and record it again |
 | `PUT /items/:sku/movements/:ref/arrival` | clerk | A transfer's `arrived_at` |
-| `GET /items/:sku/stock` | planner | Each site's last count, and what's changed since |
+| `GET /items/:sku/stock` | planner | Each site's last count and what's changed since, and `in_doubt` |
 | `GET /items/:sku/demand` | planner | The requests, and where each transfer was traced to |
 | `GET /travel-times` | planner | Each lane's planned and real minutes |
 | `POST /items/:sku/replays`, `GET /replays/:id` | planner | Each policy's stock and service, in all and by site |
@@ -74,8 +80,9 @@ to it. A *planner* can do everything but manage accounts, which takes an *admin*
 
 A movement's `kind` is `sale`, `return` (which names its `sale`), `transfer`, `receipt` (from a
 supplier) or `count`. Its `ref` is unique for the item across all sites, so sending it again is safe.
-An approval gets 409 if what was replayed has since changed (`out_of_date`), or if a site's stock is
-below zero or too large to value (`count_needed`). Paged lists take `limit` and `after`. Errors are
+A new approval gets 409 if what was replayed has since changed (`out_of_date`), if a transfer is in
+doubt (`arrival_needed`, with the first one's reference), or if a site's stock is below zero or too
+large to value (`count_needed`). Paged lists take `limit` and `after`. Errors are
 `{"error", "code", "field"}`.
 
 The limits are 1,000 branches, 1,000 movements in a batch, 100,000 units in a movement, and 100,000
@@ -132,8 +139,11 @@ These are checked at run time:
 
 The proofs stop at the SQL and the routes, which are only tested:
 
-- On generated histories, the server has to agree with plain models (src/model.tests) on stock, a
-  period's requests and traces, a saved replay with its travel times, and an approval's moves.
+- On generated histories, the server has to agree with plain models (src/model.tests) on stock, the
+  transfers in doubt, a period's requests and traces, a saved replay with its travel times, and an
+  approval's moves.
+- Those moves have to fit simulated shelves, whichever arrivals were recorded, if counts are right and
+  no van takes over 48 hours (src/doubt.tests).
 - Each reply to clerks who act at random has to be exactly a plain list's (src/ledger.tests). Another
   test looks through the routes for any sign of another branch's sale (src/access.tests). Neither
   looks at how long a reply takes.

@@ -89,8 +89,10 @@ fn plan_moves(
   scenario: Scenario,
   trial: Trial,
 ) -> Adoption {
-  held =
-    Map.of(stock.get(planner, edit tx, sku).sites, holding => (copy holding.site, holding.units))
+  held = Map.of(
+    stock.settled_holdings(planner, edit tx, sku),
+    holding => (copy holding.site, holding.units),
+  )
   adopt(scenario, trial, held) catch CountNeeded(needed) {
     fail error.with_field(
       error.conflict(

@@ -76,6 +76,51 @@ test "parts that were on the road during a count aren't bought again" {
   })
 }
 
+test "a count included what had arrived, and an approval outlasts a later doubt" {
+  with_van_on_the_road(() => {
+    record_arrival("PSU", "T1", in_2026("04-01T10:15:00"))
+    expect stock().int_at("stock_units") == 0 and stock().json_at("in_doubt") == "[]"
+    approved = approve_central()
+    expect approved.json_at("purchases") == `[{"to_site":"warehouse","quantity":1}]`
+
+    expect admin().delete("/items/PSU/movements/T1").status() == 204
+    record_all([leeds_van()])
+    expect stock().json_at("in_doubt") == `["T1"]`
+    expect approve_central().body == approved.body
+  })
+}
+
+test "a count settles a transfer once it's 48 hours after it left" {
+  with_van_on_the_road(() => {
+    record_all([count("C3", "york", 4, "04-03T09:59:59")])
+    expect stock().json_at("in_doubt") == `["T1"]`
+
+    record_all([count("C4", "york", 4, "04-03T10:00:00")])
+    expect stock().json_at("in_doubt") == "[]"
+    expect_four_moved_from_york(approve_central())
+  })
+}
+
+test "the transfer that left first is asked about first, and before any count" {
+  with_van_on_the_road(() => {
+    record_all([
+      count("C9", "bristol", 1, "04-01T07:00:00"),
+      sent_to_york("T9", "bristol", 1, "04-01T09:00:00"),
+      sale_at_york("S2", "04-01T12:00:00"),
+    ])
+    expect stock().json_at("sites.3") == `{"site":"york","units":-1}`
+    expect stock().json_at("in_doubt") == `["T9","T1"]`
+    expect_arrival_needed(approve_central(), "T9")
+  })
+}
+
+test "an approval's other refusals come before a transfer that's in doubt" {
+  with_van_on_the_road(() => {
+    record_all([sale_at_york("S2", "03-03T11:00:00")])
+    expect approve_central().text_at("code") == "out_of_date"
+  })
+}
+
 // ## Real shelves and vans
 // These know where each unit really is, and nothing of how the server works out its stock.
 

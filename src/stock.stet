@@ -44,11 +44,36 @@ fn holdings(planner: Planner, edit tx: Tx, sku: Str) -> List<Holding> {
     """)
 }
 
-pub data Stock is Json { stock_units: Int, stock_value: Money, sites: List<Holding> }
+// A count that's this long after a transfer left is taken to have included it.
+const time_to_arrive = 48h
+
+// Returns the references of the transfers that may have been on the road during their destination's
+// last count. `holdings` takes that count to have included them.
+//
+// A window finds each site's count. A join could be quadratic for an item that's newer than
+// Postgres's statistics.
+fn transfers_in_doubt(planner: Planner, edit tx: Tx, sku: Str) -> List<Text> {
+  movements = access.all_movements(planner).where("item = {sku} and {by_time}")
+  tx.all<Text>("""
+    select ref from (
+      select ref, kind, at,
+        max(at) filter (where kind = 'count') over (partition by coalesce(to_site, site)) as counted_at
+      from {movements} where kind = 'count' or (kind = 'transfer' and arrived_at is null)) found
+    where kind = 'transfer' and counted_at >= at and counted_at - at < {time_to_arrive}
+    order by at, ref collate "C"
+    """)
+}
+
+data Stock is Json {
+  stock_units: Int,
+  stock_value: Money,
+  sites: List<Holding>,
+  in_doubt: List<Text>,
+}
 
 // Fails with 409 if the value doesn't fit in an amount of money, which only wrong records can
 // cause.
-pub fn get(planner: Planner, edit tx: Tx, sku: Str) -> Stock {
+fn get(planner: Planner, edit tx: Tx, sku: Str, take in_doubt: List<Text>) -> Stock {
   item = items.get(edit tx, sku)
   sites = holdings(planner, edit tx, sku)
   stock_units = sites.sum(site => site.units)
@@ -63,7 +88,26 @@ pub fn get(planner: Planner, edit tx: Tx, sku: Str) -> Stock {
     )
   }
 
-  Stock { stock_units, stock_value, sites }
+  Stock { stock_units, stock_value, sites, in_doubt }
 }
 
-fn show_stock(planner: Planner, edit tx: Tx, sku: Code) -> Stock { get(planner, edit tx, sku) }
+fn show_stock(planner: Planner, edit tx: Tx, sku: Code) -> Stock {
+  in_doubt = transfers_in_doubt(planner, edit tx, sku)
+  get(planner, edit tx, sku, in_doubt)
+}
+
+// The stock to plan moves from. Fails with 409 while a transfer is in doubt.
+pub fn settled_holdings(planner: Planner, edit tx: Tx, sku: Str) -> List<Holding> {
+  in_doubt = transfers_in_doubt(planner, edit tx, sku)
+  if in_doubt.first() is some(ref) {
+    fail error.with_field(
+      error.conflict(
+        "A transfer may have been on the road during a count. Record its arrival first.",
+        code: "arrival_needed",
+      ),
+      ref,
+    )
+  }
+
+  get(planner, edit tx, sku, in_doubt).sites
+}

@@ -113,6 +113,18 @@ test "stock that's worth too much to add up has to be counted" {
   })
 }
 
+test "an approval asks for an arrival before it asks for a count of too much stock" {
+  with_network(() => {
+    set_highest_cost()
+    receive_billions("york", rows: 47)
+    record_all([transfer("T", "york", "leeds", 2), entry(:count, "C", "leeds", 2)])
+    id = replay_january().int_at("id")
+    refused =
+      admin().put("/replays/{id}/approval", `{"policy":"central","accept_missed_target":true}`)
+    expect refused.text_at("code") == "arrival_needed" and refused.text_at("field") == "T"
+  })
+}
+
 // An amount of money can be about 92 billion times the highest cost, which is 46 of these rows.
 test "each route that values stock gives the exact value, or asks for a count" {
   (at_york, at_leeds) = (each(23, 24, 47), each(0, 23))
