@@ -54,6 +54,22 @@ test "a clerk records their own site's movements, and either end of its transfer
   })
 }
 
+test "only the clerk who sends a transfer records or deletes it" {
+  with_network(() => {
+    (york, leeds, bristol) = (add_clerk("york"), add_clerk("leeds"), add_clerk("bristol"))
+    (sent, path) = (transfer("T2", "leeds", "york", 2), "/items/PSU/movements/T2")
+    refused = post_entries(york, [entry(:sale, "S", "york", 1), sent])
+    expect refused.status() == 403 and refused.text_at("field") == "movements[1]"
+    expect stored_count() == "0"
+
+    expect post_entries(leeds, [sent]).int_at("added") == 1
+    expect york.get(path).status() == 200
+    expect york.put("{path}/arrival", arrival_on(3)).status() == 200
+    expect post_entries(york, [sent]).status() == 403
+    expect [york, bristol, leeds].map(clerk => clerk.delete(path).status()) == [403, 404, 204]
+  })
+}
+
 test "a movement that makes no sense is refused" {
   with_network(() => {
     (sale, sent) = (entry(:sale, "S", "york", 1), transfer("T", "york", "leeds", 2))
