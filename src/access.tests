@@ -2,6 +2,9 @@
 import keys
 import server/scenarios { Reply, TestClient }
 import server/two_worlds
+import ./model { site_codes }
+import ./movement { Kind }
+import ./names { Code }
 import ./scene {
   add_clerk, add_planner, admin, branch_body, entry, item_body, post_entries, record_all, return_of,
   server_keys, transfer, with_network, with_server,
@@ -37,6 +40,45 @@ test "a return that doesn't fit gets one refusal, whatever the reason" {
     // One that just fits is taken, though the sale stays out of sight.
     expect take_back(york, "S", day: 5, quantity: 2).int_at("added") == 1
     expect york.get("/items/PSU/movements/S").status() == 404
+  })
+}
+
+// Returns one of each kind of movement that can be recorded at the site, with a transfer to each
+// other site. A return is of the sale S.
+fn every_movement_at(site: Code) -> List<Movement> {
+  kinds: List<Kind> = if site == "warehouse" {
+    [:receipt, :count]
+  } else {
+    [:sale, :receipt, :count]
+  }
+
+  kinds.map(kind => entry(kind, "{site}-{kind}", site, 2))
+    + [return_of("S", "{site}-return", site, 2)]
+    + site_codes.filter(to => to != site).map(to => transfer("{site}-{to}", site, to, 2))
+}
+
+test "a clerk adds to and takes from only their own site's records" {
+  own = each("york", "warehouse")
+  with_network(() => {
+    (clerk, planner) = (add_clerk(own), add_planner("pat"))
+    record_all([entry(:sale, "S", "leeds", 1, quantity: 9)])
+    for made in site_codes.flat_map(site => every_movement_at(site)) {
+      path = "/items/PSU/movements/{made.ref}"
+      tried = [
+        post_entries(clerk, [made]),
+        planner.get(path),
+        post_entries(planner, [made]),
+        post_entries(clerk, [made]),
+        clerk.delete(path),
+        planner.delete(path),
+      ]
+      expect tried.map(reply => reply.status())
+        == if made.site == own {
+          [200, 200, 200, 200, 204, 404]
+        } else {
+          [403, 404, 200, 403, if made.to_site == own { 403 } else { 404 }, 204]
+        }
+    }
   })
 }
 

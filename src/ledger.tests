@@ -44,7 +44,7 @@ fn refusal(status: Int, words: Str) -> Answer {
 fn not_found() -> Answer { refusal(404, "it wasn't found") }
 
 fn Ledger.record(edit self, site: Str, batch: [Movement]) -> Answer {
-  if batch.find_where(sent => not is_at(site, sent)) is some(index) {
+  if batch.find_where(sent => sent.site != site) is some(index) {
     body = json.object().put("error", "movements[{index}]: That's another site's movement.")
     return (403, body.put("field", "movements[{index}]").finish())
   }
@@ -76,6 +76,7 @@ fn Ledger.record(edit self, site: Str, batch: [Movement]) -> Answer {
 
 fn Ledger.delete(edit self, site: Str, ref: Str) -> Answer {
   at = @find(site, ref) else return not_found()
+  if @rows[at].site != site { return refusal(403, "That's another site's movement.") }
   if @has_return(ref) {
     return refusal(409, "a link to another record doesn't allow this change")
   }
@@ -107,14 +108,16 @@ const kinds: List<Kind> = [:sale, :sale, :customer_return, :customer_return, :tr
 
 fn any_ref(edit rng: Rng) -> Code { "M{rng.below(12)}" }
 
-// It's usually a new movement at the clerk's site, and sometimes one that anyone has recorded.
+// It's usually a new movement at the clerk's site, and sometimes one that anyone has recorded. A
+// transfer is the likeliest to be another site's.
 fn any_movement(edit rng: Rng, own: Code, ledger: Ledger) -> Movement {
   if rng.below(5) == 0 and rng.choice(ledger.rows) is some(row) {
     return if rng.below(2) == 0 { copy row } else { Movement { ..row, arrived_at: none } }
   }
 
   kind = pick(edit rng, kinds)
-  site = if rng.below(8) == 0 { pick(edit rng, branches) } else { copy own }
+  is_anywhere = rng.below(if kind == :transfer { 3 } else { 8 }) == 0
+  site = if is_anywhere { pick(edit rng, branches) } else { copy own }
   Movement {
     item: "PSU",
     ref: any_ref(edit rng),
