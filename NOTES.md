@@ -6,10 +6,6 @@
   that they sent, can find its time and quantity by trial. A false return then lowers that branch's
   demand, and stops it from deleting the sale or taking the real return. If branches have to be
   secret from each other, leave such returns to planners.
-- **Should the other branch have to confirm a transfer?** Here either end can record, time or delete
-  one alone, and nothing says who did. So a clerk can lower another site's stock, make its customer's
-  request earlier, or change a lane's travel time. The alternative is that only the sender records a
-  transfer, and only the receiver its arrival.
 - **Should a policy hold the least stock that meets the target?** Here each site is stocked to meet it
   on its own, which is fair to small branches but can overstate what `local` and `regional` cost. With
   100 single sales at Leeds and one sale of 5 at York, York gets 5 units, though 1 would fill 96% in all.
@@ -43,6 +39,7 @@
 8. Once a token has been revoked or replaced, no request is served with it, even one that had begun
    to arrive.
 9. No moves are approved from stock that has a transfer in doubt.
+10. A clerk can't record or delete a transfer out of another site.
 
 ## Other rules
 - **Stock levels.** Each site that holds stock is sized to fill the same share of the units that it
@@ -59,6 +56,7 @@
   customer changes no request.
 - **Returns.** Any site can take one, for any branch's sale. A sale can't be deleted before its
   returns. A return whose sale was never recorded goes in as a receipt.
+- **Transfers.** The receiver doesn't confirm one, and nothing says who recorded it or its arrival.
 - **Stock.** A count covers all that happened up to and including its time. Of two at the same
   moment, the one recorded later stands. A transfer with no arrival is taken to have arrived as it
   left. Orders that a supplier hasn't delivered aren't known, so an approval may list a purchase that

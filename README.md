@@ -56,8 +56,10 @@ The demand is one unit, asked for in York at 10:00. The replay recommends `centr
 
 ## Routes
 
-Callers send a bearer token. A *clerk* works at one site, and reaches only the movements at, from or
-to it. A *planner* can do everything but manage accounts, which takes an *admin*.
+Callers send a bearer token. A *clerk* works at one site, and sees only the movements at, from or to
+it. They record and delete those at or from it, so a transfer's receiver gets 403, even for a repeat.
+Either end may record its arrival. A *planner* can do everything but manage accounts, which takes an
+*admin*.
 
 | Route | Who | What |
 |-|-|-|

@@ -93,9 +93,10 @@ pub Worker is verbs.Caller<Bearer> {
   }
 }
 
-pub fn Worker.may_record(self, sent: Movement) -> Bool {
+// Whether they may record or delete it. A transfer belongs to the site that it leaves.
+pub fn Worker.may_edit(self, movement: Movement) -> Bool {
   own = @site else return true
-  sent.site == own or sent.to_site == own
+  movement.site == own
 }
 
 // ## Tables
@@ -133,10 +134,25 @@ Movements is tables.Shared {
   fixed = ["item", "ref", "kind", "site", "quantity", "at", "sale", "to_site", "serves"]
 }
 
-// A clerk reaches the movements at, from or to their own site.
-pub fn movements(worker: Worker) -> sql.Writable<Movements, sql.Everyone> {
+// A clerk sees the movements at, from or to their own site.
+fn seen_by(worker: Worker) -> sql.Writable<Movements, sql.Everyone> {
   own = worker.site else return Movements.rows()
   Movements.rows().restrict_to("site = {own} or to_site = {own}")
+}
+
+pub fn movements(worker: Worker) -> sql.Rows<Movements> { seen_by(worker).read_only() }
+
+// These leave out the transfers to a clerk's site, so no handler can add or delete one for them.
+pub fn movements_to_edit(worker: Worker) -> sql.Writable<Movements, sql.Everyone> {
+  own = worker.site else return Movements.rows()
+  Movements.rows().restrict_to("site = {own}")
+}
+
+// Either end of a transfer may record its arrival.
+pub fn set_arrival(worker: Worker, edit tx: Tx, sku: Str, ref: Str, at: Moment) {
+  tx.must_change(
+    "update {seen_by(worker)} set arrived_at = {at} where item = {sku} and ref = {ref}"
+  )
 }
 
 // Whether each return among these names a movement, at any site. Nothing else that a clerk's

@@ -73,15 +73,20 @@ fn set_up_branch(name: Str) -> Customer {
   clerk = add_clerk(name)
   _ = add_planner("{name}'s planner")
   _ = add_admin("{name}'s admin")
-  record_all([entry(:receipt, "receipt-{name}", "warehouse", 1, quantity: 9)])
-  recorded = [
-    entry(:sale, "sale-{name}", name, 30, quantity: 2),
-    return_of("sale-{name}", "return-{name}", name, 41),
+  record_all([
+    entry(:receipt, "receipt-{name}", "warehouse", 1, quantity: 9),
     transfer("transfer-{name}", "warehouse", name, 29, serves: "sale-{name}"),
     journey("warehouse", name, 42, 1h),
+  ])
+  recorded = [
+    entry(:sale, "sale-{name}", name, 30, quantity: 50),
+    return_of("sale-{name}", "return-{name}", name, 41),
+    entry(:count, "count-{name}", name, 42, quantity: 2),
+    transfer("onward-{name}", name, "warehouse", 43, serves: "unrecorded-{name}"),
+    journey(name, "warehouse", 44, 1h),
   ]
   expect post_entries(clerk, recorded).status() == 200
-  _ = clerk.get("/items/PSU/movements/sale-{name}")
+  for ref in ["sale", "onward"] { _ = clerk.get("/items/PSU/movements/{ref}-{name}") }
   _ = clerk.get(
     "/items/PSU/movements?after={clerk.get("/items/PSU/movements?limit=1").text_at("next")}"
   )

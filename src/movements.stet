@@ -27,7 +27,7 @@ data Recorded is Json { added: Int, repeated: Int }
 // Records all of the batch or none of it.
 fn record(worker: Worker, edit tx: Tx, batch: Batch) -> Recorded {
   check_batch(worker, edit tx, batch.movements)
-  added = tx.insert_all(access.movements(worker), batch.movements, "(item, ref) do nothing")
+  added = tx.insert_all(access.movements_to_edit(worker), batch.movements, "(item, ref) do nothing")
   if added < batch.movements.size { check_repeats(worker, edit tx, batch.movements) }
 
   // The foreign key would refuse this too, but its words would tell a clerk that there's no such
@@ -45,10 +45,7 @@ fn check_batch(worker: Worker, edit tx: Tx, movements: [Movement]) {
   known_skus = Set.of(tx.all<Text>("select sku from {access.items()} where sku = any({skus})"))
   known_sites = Set.of(tx.all<Text>("select code from {access.sites()}"))
   for index, sent in movements {
-    if not worker.may_record(sent) {
-      fail about(index, error.forbidden("That's another site's movement."))
-    }
-
+    if not worker.may_edit(sent) { fail about(index, another_sites_movement()) }
     if sent.fault(now) is some(reason) { fail about(index, error.bad_request(reason)) }
     if not known_skus.has(sent.item) {
       fail about(index, error.conflict("There's no such item.", code: "unknown_item"))
@@ -79,6 +76,8 @@ fn check_repeats(worker: Worker, edit tx: Tx, movements: [Movement]) {
   }
 }
 
+fn another_sites_movement() -> error.Error { error.forbidden("That's another site's movement.") }
+
 fn about(index: Int, take refusal: error.Error) -> error.Error {
   error.with_field(refusal, "movements[{index}]")
 }
@@ -108,14 +107,14 @@ data Arrival is Json { arrived_at: Moment }
 fn record_arrival(worker: Worker, edit tx: Tx, sku: Code, ref: Code, arrival: Arrival) -> Movement {
   arrived = Movement { ..show_movement(worker, edit tx, sku, ref), arrived_at: arrival.arrived_at }
   if arrived.fault(Clock.now()) is some(reason) { fail error.bad_request(reason) }
-  tx.must_change("""
-    update {access.movements(worker)} set arrived_at = {arrival.arrived_at}
-    where item = {sku} and ref = {ref}
-    """)
+  access.set_arrival(worker, edit tx, sku, ref, arrival.arrived_at)
   arrived
 }
 
 // A foreign key refuses this with 409 for a sale that has a return.
 fn delete_movement(worker: Worker, edit tx: Tx, sku: Code, ref: Code) {
-  tx.must_change("delete from {access.movements(worker)} where item = {sku} and ref = {ref}")
+  if not worker.may_edit(show_movement(worker, edit tx, sku, ref)) { fail another_sites_movement() }
+  tx.must_change(
+    "delete from {access.movements_to_edit(worker)} where item = {sku} and ref = {ref}"
+  )
 }

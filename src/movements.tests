@@ -40,15 +40,12 @@ test "a sale isn't recorded twice when a reply is lost, or when two send it at o
   })
 }
 
-test "a clerk records their own site's movements, and either end of its transfers" {
+test "a clerk records their own site's movements, and the transfers that leave it" {
   with_network(() => {
     york = add_clerk("york")
-    own = [
-      entry(:sale, "S1", "york", 1),
-      transfer("T1", "york", "leeds", 1),
-      transfer("T2", "leeds", "york", 1),
-    ]
-    expect post_entries(york, own).int_at("added") == 3
+    own = [entry(:sale, "S1", "york", 1), transfer("T1", "york", "leeds", 1)]
+    expect post_entries(york, own).int_at("added") == 2
+    expect post_entries(york, [transfer("T2", "leeds", "york", 1)]).status() == 403
     expect post_entries(york, [entry(:sale, "S2", "leeds", 1)]).status() == 403
     expect post_entries(york, [transfer("T3", "leeds", "truro", 1)]).status() == 403
   })
