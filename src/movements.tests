@@ -115,6 +115,30 @@ test "a return comes from an earlier sale, and no more is returned than was sold
   })
 }
 
+test "a batch's refusal names its first return that doesn't fit" {
+  with_network(() => {
+    first = return_of("S5", "R1", "york", 3)
+    record_all([entry(:sale, "S5", "york", 2, quantity: 3), first])
+    var batch: List<Movement> = [
+      first,
+      return_of("S5", "R2", "york", 3),
+      entry(:receipt, "G", "york", 3),
+      Movement { ..return_of("S5", "R3", "york", 3), quantity: 2 },
+      return_of("S6", "R4", "york", 3),
+    ]
+    too_many = post_entries(admin(), batch)
+    expect too_many.status() == 409 and too_many.text_at("code") == "return_does_not_fit"
+    expect too_many.text_at("field") == "movements[3]"
+
+    batch[3].quantity = 1
+    expect post_entries(admin(), batch).body == too_many.body.replace("[3]", "[4]")
+    expect stored_count() == "2"
+
+    batch.push(entry(:sale, "S6", "york", 2))
+    expect post_entries(admin(), batch).body == `{"added":5,"repeated":1}`
+  })
+}
+
 test "a clerk sees and corrects only their own site's movements" {
   with_network(() => {
     york = add_clerk("york")
