@@ -7,7 +7,9 @@ import server/scenarios { TestClient }
 import ./model { any_time, pick }
 import ./movement { Kind, Movement }
 import ./names { Code }
-import ./scene { add_clerk, admin, post_entries, server_keys, with_network }
+import ./scene {
+  add_clerk, admin, entry, item_body, post_entries, return_of, server_keys, with_network,
+}
 
 with scenarios, keys.Keys, keys.KeyChecks = server_keys()
 
@@ -16,16 +18,31 @@ type Ledger { rows: List<Movement> = [] }
 fn Ledger.is_taken(self, ref: Str) -> Bool { @rows.any(row => row.ref == ref) }
 fn Ledger.has_return(self, ref: Str) -> Bool { @rows.any(row => row.sale == ref) }
 
-fn Ledger.do_returns_fit(self) -> Bool {
-  @rows.all(
+fn is_return_of(sale: Movement, row: Movement) -> Bool {
+  row.item == sale.item and row.sale == sale.ref
+}
+
+fn do_returns_fit(rows: [Movement]) -> Bool {
+  rows.all(
     back => back.sale is none
-      or @rows.any(
+      or rows.any(
         sale => sale.kind == :sale
-          and back.sale == sale.ref
+          and is_return_of(sale, back)
           and sale.at <= back.at
-          and @rows.filter(row => row.sale == sale.ref).sum(row => row.quantity) <= sale.quantity
+          and rows.filter(row => is_return_of(sale, row)).sum(row => row.quantity) <= sale.quantity
       )
   )
+}
+
+// Adds the rest of the batch, and then its returns one at a time.
+fn Ledger.first_misfit(self, batch: [Movement]) -> Size? {
+  var rows = @rows + batch.filter(sent => sent.sale is none)
+  for index, sent in batch {
+    rows.push_unique(sent)
+    if not do_returns_fit(rows) { return index }
+  }
+
+  none
 }
 
 fn is_at(site: Str, row: Movement) -> Bool { row.site == site or row.to_site == site }
@@ -43,6 +60,19 @@ fn refusal(status: Int, words: Str) -> Answer {
 
 fn not_found() -> Answer { refusal(404, "it wasn't found") }
 
+fn conflict_at(index: Size, code: Str, words: Str) -> Answer {
+  body = json.object().put("error", "movements[{index}]: {words}").put("code", code)
+  (409, body.put("field", "movements[{index}]").finish())
+}
+
+fn misfit_at(index: Size) -> Answer {
+  conflict_at(
+    index,
+    "return_does_not_fit",
+    "A return has to follow its sale, and can't take back more than is left of it.",
+  )
+}
+
 fn Ledger.record(edit self, site: Str, batch: [Movement]) -> Answer {
   if batch.find_where(sent => sent.site != site) is some(index) {
     body = json.object().put("error", "movements[{index}]: That's another site's movement.")
@@ -57,18 +87,10 @@ fn Ledger.record(edit self, site: Str, batch: [Movement]) -> Answer {
       if sent == stored or sent == Movement { ..stored, arrived_at: none } { continue }
     }
 
-    body = json.object()
-      .put("error", "movements[{index}]: Another of the item's movements has that reference.")
-    return (409, body.put("code", "ref_taken").put("field", "movements[{index}]").finish())
+    return conflict_at(index, "ref_taken", "Another of the item's movements has that reference.")
   }
 
-  if not after.do_returns_fit() {
-    return refusal(
-      409,
-      "A return has to follow its sale, and can't take back more than is left of it.",
-    )
-  }
-
+  if @first_misfit(batch) is some(index) { return misfit_at(index) }
   added = after.rows.size - @rows.size
   self = after
   (200, json.object().put("added", added).put("repeated", batch.size - added).finish())
@@ -173,6 +195,47 @@ test "every reply to a clerk is a plain list's" (seed: u64) {
     expect listed_for(admin()) == rows
     for turn, site in branches {
       expect listed_for(clerks[turn]) == rows.filter(row => is_at(site, row))
+    }
+  })
+}
+
+// Most of the returns name one of the three sales, and the rest a receipt, a return or nothing.
+fn any_sales_and_returns(edit rng: Rng, item: Code) -> List<Movement> {
+  List.filled_by(12, number => {
+    (ref, site, day) = (Code("M{number}"), pick(edit rng, branches), 1 + rng.below(2))
+    sale: Code = "M{rng.below(if rng.below(6) == 0 { 14 } else { 3 })}"
+    made = match number {
+      0..=2 => entry(:sale, ref, site, day, quantity: 1 + rng.below(6))
+      3 => entry(:receipt, ref, site, day, quantity: 9)
+      else => Movement {
+        ..return_of(sale, ref, site, day + rng.below(3)),
+        quantity: 1 + rng.below(2),
+      }
+    }
+
+    Movement { ..made, item }
+  })
+}
+
+// The two items have the same references. A batch is drawn from a few movements, so it has repeats
+// of stored ones and of its own. Staff drop the return that's named, and send the rest again.
+test "a batch is refused for its first return that doesn't fit, until none is left" (seed: u64) {
+  set_time_limit(120s)
+  var rng = random.new(seed), ledger = Ledger {}
+  choices = any_sales_and_returns(edit rng, "PSU") + any_sales_and_returns(edit rng, "FAN")
+  with_network(() => {
+    expect admin().put("/items/FAN", item_body()).status() == 200
+    for _ in 0..4 {
+      var batch = List.filled_by(1 + rng.below(24), _ => pick(edit rng, choices))
+      while ledger.first_misfit(batch) is some(index) {
+        refused = post_entries(admin(), batch)
+        expect (refused.status(), copy refused.body) == misfit_at(index)
+        batch.remove(index)
+      }
+
+      stored = ledger.rows.size
+      for sent in batch { ledger.rows.push_unique(sent) }
+      expect post_entries(admin(), batch).int_at("added") == ledger.rows.size - stored
     }
   })
 }
