@@ -55,7 +55,9 @@
 - **Chains.** A chain of over 32 transfers is shown as `circular`. A transfer that isn't traced to a
   customer changes no request.
 - **Returns.** Any site can take one, for any branch's sale. A sale can't be deleted before its
-  returns. A return whose sale was never recorded goes in as a receipt.
+  returns. A return whose sale was never recorded goes in as a receipt. A batch's returns are
+  judged in its order, after the stored ones, and a repeat counts once. Their sales may be anywhere in
+  the batch. `return_does_not_fit` comes after the batch's other refusals.
 - **Transfers.** The receiver doesn't confirm one, and nothing says who recorded it or its arrival.
 - **Stock.** A count covers all that happened up to and including its time. Of two at the same
   moment, the one recorded later stands. A transfer with no arrival is taken to have arrived as it

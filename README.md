@@ -82,6 +82,8 @@ Either end may record its arrival. A *planner* can do everything but manage acco
 
 A movement's `kind` is `sale`, `return` (which names its `sale`), `transfer`, `receipt` (from a
 supplier) or `count`. Its `ref` is unique for the item across all sites, so sending it again is safe.
+A refused batch names a movement in its `field`, as `movements[3]`. For 409 `return_does_not_fit`,
+that's the first return that doesn't fit.
 A new approval gets 409 if what was replayed has since changed (`out_of_date`), if a transfer is in
 doubt (`arrival_needed`, with the first one's reference), or if a site's stock is below zero or too
 large to value (`count_needed`). Paged lists take `limit` and `after`. Errors are
@@ -98,7 +100,8 @@ site can take a return, so what's accepted or refused tells them three things:
 - That a reference is in use for an item (`ref_taken`).
 - Whether a return fits. One that doesn't gets the same refusal whether there's no such sale, it's too
   early or it's for too many units. A clerk who knows or guesses a sale's reference can still find its
-  time, and how many units are left to return, by trying returns until one is accepted.
+  time, and how many units are left to return, by trying returns. The refusal says which of a
+  batch's returns was the first not to fit, so none of those tries has to be recorded.
 - That one of their own sales has a return elsewhere, since it then can't be deleted.
 
 Those answers don't say which site has the movement, or anything more of one that isn't a sale. But

@@ -11,6 +11,7 @@ import server/http { SignedIn }
 import server/tables
 import server/verbs
 import ./movement { Movement }
+import ./returns
 
 // ## Callers
 
@@ -155,20 +156,27 @@ pub fn set_arrival(worker: Worker, edit tx: Tx, sku: Str, ref: Str, at: Moment) 
   )
 }
 
-// Whether each return among these names a movement, at any site. Nothing else that a clerk's
-// handler reads is another site's, so give them no more than this one answer.
-pub fn are_sales_recorded(edit tx: Tx, sent: [Movement]) -> Bool {
-  returns = sent.filter(each => each.sale is not none)
-  if returns.is_empty() { return true }
-  skus: List<Text> = returns.map(each => copy each.item)
-  sales: List<Text> = returns.filter_map(each => copy each.sale)
-  tx.one<Text>("""
-    select named.sale from unnest({skus}::text[], {sales}::text[]) named (item, sale)
-    where not exists (
-      select 1 from {Movements.rows()} where movement.item = named.item and movement.ref = named.sale)
-    limit 1
+// A return's sale may be at any site. So give a clerk's handler no more than where the batch's
+// first return that doesn't fit is, and not why.
+pub fn first_misfit_return(edit tx: Tx, batch: [Movement]) -> Size? {
+  sent = batch.filter(each => each.sale is not none)
+  if sent.is_empty() { return none }
+  skus: List<Text> = sent.map(each => copy each.item)
+  refs: List<Text> = sent.map(each => copy each.ref)
+  sales: List<Text> = sent.filter_map(each => copy each.sale)
+  stored_returns = tx.all<returns.Key>("""
+    select item, ref from {Movements.rows()}
+    where (item, ref) in (select * from unnest({skus}::text[], {refs}::text[]))
     """)
-    is none
+  stored_sales = tx.all<returns.Sale>("""
+    select item, ref, at, quantity - coalesce((
+      select sum(movement.quantity) from {Movements.rows()}
+      where movement.item = sold.item and movement.sale = sold.ref), 0) as unreturned
+    from (
+      select item, ref, at, quantity from {Movements.rows()}
+      where kind = 'sale' and (item, ref) in (select * from unnest({skus}::text[], {sales}::text[]))) sold
+    """)
+  returns.first_misfit(batch, stored_sales, stored_returns)
 }
 
 pub fn all_movements(_: Planner) -> sql.Rows<Movements> { Movements.rows().read_only() }

@@ -27,13 +27,13 @@ data Recorded is Json { added: Int, repeated: Int }
 // Records all of the batch or none of it.
 fn record(worker: Worker, edit tx: Tx, batch: Batch) -> Recorded {
   check_batch(worker, edit tx, batch.movements)
+
+  // This is found while new returns can be told from stored ones, but it's the last refusal.
+  misfit = access.first_misfit_return(edit tx, batch.movements)
   added = tx.insert_all(access.movements_to_edit(worker), batch.movements, "(item, ref) do nothing")
   if added < batch.movements.size { check_repeats(worker, edit tx, batch.movements) }
-
-  // The foreign key would refuse this too, but its words would tell a clerk that there's no such
-  // sale.
-  if not access.are_sales_recorded(edit tx, batch.movements) {
-    fail error.conflict("{misfit_return}")
+  if misfit is some(index) {
+    fail about(index, error.conflict("{misfit_return}", code: "return_does_not_fit"))
   }
 
   Recorded { added, repeated: batch.movements.size - added }
