@@ -100,7 +100,8 @@ fn Ledger.delete(edit self, site: Str, ref: Str) -> Answer {
   at = @find(site, ref) else return not_found()
   if @rows[at].site != site { return refusal(403, "That's another site's movement.") }
   if @has_return(ref) {
-    return refusal(409, "a link to another record doesn't allow this change")
+    words = "The sale's returns must be deleted first, which a planner can do."
+    return (409, json.object().put("error", words).put("code", "has_returns").finish())
   }
 
   @rows.remove(at)
