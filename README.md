@@ -63,7 +63,7 @@ Either end may record its arrival. A *planner* can do everything but manage acco
 
 | Route | Who | What |
 |-|-|-|
-| `GET`, `POST /accounts` | admin | `name`, `role`, and a clerk's `site` |
+| `GET`, `POST /accounts` | admin | `name`, `role`, and a clerk's `site`, which has to exist (`unknown_site`) |
 | `POST`, `DELETE /accounts/:id/token` | admin | Issues a token, or revokes it |
 | `GET /branches`, `/items`, `/items/:sku` | clerk | The network and the catalog |
 | `PUT`, `DELETE /branches/:code` | planner | A branch with no `hub` is a hub |
@@ -86,8 +86,10 @@ A refused batch names a movement in its `field`, as `movements[3]`. For 409 `ret
 that's the first return that doesn't fit.
 A new approval gets 409 if what was replayed has since changed (`out_of_date`), if a transfer is in
 doubt (`arrival_needed`, with the first one's reference), or if a site's stock is below zero or too
-large to value (`count_needed`). Paged lists take `limit` and `after`. Errors are
-`{"error", "code", "field"}`.
+large to value (`count_needed`). Deleting gets 409 for a sale that has a return (`has_returns`), and
+for a branch that movements, accounts or other branches refer to (`branch_in_use`, which says which).
+Paged lists take `limit` and `after`. Errors are `{"error", "code", "field"}`, and `error` begins with
+the field if there is one.
 
 The limits are 1,000 branches, 1,000 movements in a batch, 100,000 units in a movement, and 100,000
 sales and transfers in one item's replay, which takes a second or two.
@@ -152,6 +154,7 @@ The proofs stop at the SQL and the routes, which are only tested:
 - Each reply to clerks who act at random has to be exactly a plain list's (src/ledger.tests). Another
   test looks through the routes for any sign of another branch's sale (src/access.tests). Neither
   looks at how long a reply takes.
+- A request that would break one of the database's links gets a code (src/links.tests).
 - No route serves a token that was revoked while its request was arriving (src/accounts.tests).
 - Requests are about as quick for an item that Postgres has no statistics on, and recording doesn't
   slow as movements pile up (test/growth.py, which needs psql).

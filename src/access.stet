@@ -107,6 +107,10 @@ Accounts is tables.Shared { name = "account" }
 
 pub fn accounts(_: Admin) -> sql.Writable<Accounts, sql.Everyone> { Accounts.rows() }
 
+pub fn has_accounts_at(_: Planner, edit tx: Tx, site: Str) -> Bool {
+  tx.one<Int>("select id from {Accounts.rows()} where site = {site} limit 1") is not none
+}
+
 pub type Items {}
 
 Items is tables.Shared {
@@ -177,6 +181,13 @@ pub fn first_misfit_return(edit tx: Tx, batch: [Movement]) -> Size? {
       where kind = 'sale' and (item, ref) in (select * from unnest({skus}::text[], {sales}::text[]))) sold
     """)
   returns.first_misfit(batch, stored_sales, stored_returns)
+}
+
+// A return may be at any site, so this doesn't say which it is.
+pub fn has_returns(edit tx: Tx, sale: Movement) -> Bool {
+  tx.one<Int>(
+    "select id from {Movements.rows()} where item = {sale.item} and sale = {sale.ref} limit 1"
+  ) is not none
 }
 
 pub fn all_movements(_: Planner) -> sql.Rows<Movements> { Movements.rows().read_only() }

@@ -6,6 +6,7 @@ import server/auth
 import server/db { Page, Tx }
 import server/http { Created }
 import server/owned
+import server/row
 import server/verbs { Verbs }
 import ./access { Admin, Bearer, Role }
 import ./names { Code, Name }
@@ -27,14 +28,19 @@ data NewAccount is Json { name: Name, role: Role, site: Code? = none }
   where (role is :clerk) == (site is not none), "must have a site for a clerk, and for nobody else"
 
 fn add_account(admin: Admin, edit tx: Tx, new: NewAccount) -> Created<Account> {
-  Created(
-    tx.execute_one<Account>("""
-      insert into {access.accounts(admin)} (name, role, site)
-      values ({new.name}, {new.role}, {new.site})
-      on conflict (name) do nothing returning *
-      """)
-      else fail error.conflict("An account has that name.", code: "name_taken")
-  )
+  accounts = access.accounts(admin)
+  if tx.one<Int>("select id from {accounts} where name = {new.name}") is not none {
+    fail error.conflict("An account has that name.", code: "name_taken")
+  }
+
+  if new.site is some(site)
+      and tx.one<Text>("select code from {access.sites()} where code = {site}") is none {
+    fail error.with_field(error.conflict("There's no such site.", code: "unknown_site"), "site")
+  }
+
+  Created(row.required(tx.execute_one<Account>("""
+    insert into {accounts} (name, role, site) values ({new.name}, {new.role}, {new.site}) returning *
+    """)))
 }
 
 // The account's last token stops working. `must_change` fails with 404 if no row matches.

@@ -78,9 +78,31 @@ fn put_branch(planner: Planner, edit tx: Tx, code: Code, body: BranchBody) -> Br
     """))
 }
 
-// The foreign keys refuse this with 409 while anything refers to the branch.
 fn delete_branch(planner: Planner, edit tx: Tx, code: Code) {
-  tx.must_change(
-    "delete from {access.sites_to_edit(planner)} where code = {code} and code <> {warehouse_code}"
+  if code == warehouse_code { fail error.not_found() }
+  if what_refers_to(planner, edit tx, code) is some(kinds) {
+    fail error.conflict("The branch is in use, since {kinds} refer to it.", code: "branch_in_use")
+  }
+
+  tx.must_change("delete from {access.sites_to_edit(planner)} where code = {code}")
+}
+
+// Names the kinds of record that refer to the branch, or returns none if nothing does.
+fn what_refers_to(planner: Planner, edit tx: Tx, code: Str) -> error.Sentence? {
+  movement = tx.one<Int>(
+    "select id from {access.all_movements(planner)} where site = {code} or to_site = {code} limit 1"
   )
+  branch =
+    tx.one<Text>("select code from {access.sites()} where hub = {code} and code <> hub limit 1")
+
+  var kinds = List<Literal>()
+  if movement is not none { kinds.push("movements") }
+  if access.has_accounts_at(planner, edit tx, code) { kinds.push("accounts") }
+  if branch is not none { kinds.push("other branches") }
+  match kinds {
+    [only] => "{only}"
+    [first, last] => "{first} and {last}"
+    [first, second, last] => "{first}, {second} and {last}"
+    else => none
+  }
 }

@@ -13,8 +13,8 @@ import ./scene {
 
 with scenarios, keys.Keys, keys.KeyChecks = server_keys()
 
-fn add_clerk_at(site: Str, name: Str = "cal") -> Reply {
-  fields = json.object().put("name", name).put("role", "clerk").put("site", site)
+fn add_clerk_at(site: Str) -> Reply {
+  fields = json.object().put("name", "cal").put("role", "clerk").put("site", site)
   admin().post("/accounts", fields.finish())
 }
 
@@ -145,5 +145,13 @@ test "when a record is deleted just as another is linked to it, the loser is tol
     } else {
       returned.status() == 200 and unsold.text_at("code") == "has_returns"
     }
+  })
+}
+
+test "a name that's taken is refused before an unknown site, and when two ask for it at once" {
+  with_network(() => {
+    replies = tasks.map_index(2, _ => add_clerk_at("york")).sorted_by(reply => reply.status())
+    expect replies[0].status() == 201 and replies[1].text_at("code") == "name_taken"
+    expect add_clerk_at("hull").text_at("code") == "name_taken"
   })
 }

@@ -111,9 +111,16 @@ fn record_arrival(worker: Worker, edit tx: Tx, sku: Code, ref: Code, arrival: Ar
   arrived
 }
 
-// A foreign key refuses this with 409 for a sale that has a return.
 fn delete_movement(worker: Worker, edit tx: Tx, sku: Code, ref: Code) {
-  if not worker.may_edit(show_movement(worker, edit tx, sku, ref)) { fail another_sites_movement() }
+  stored = show_movement(worker, edit tx, sku, ref)
+  if not worker.may_edit(stored) { fail another_sites_movement() }
+  if access.has_returns(edit tx, stored) {
+    fail error.conflict(
+      "The sale's returns must be deleted first, which a planner can do.",
+      code: "has_returns",
+    )
+  }
+
   tx.must_change(
     "delete from {access.movements_to_edit(worker)} where item = {sku} and ref = {ref}"
   )
