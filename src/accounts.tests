@@ -44,3 +44,18 @@ test "no route serves a token that has been revoked or replaced since the reques
     expect served == [("GET", "/healthz")]
   })
 }
+
+test "revoking the first admin's token doesn't seem to end ADMIN_TOKEN" {
+  with_server(() => {
+    refused = admin().delete("/accounts/1/token")
+    expect refused.status() == 409 and refused.text_at("code") == "set_at_startup"
+    expect refused.text_at("error").contains("setting has to be changed")
+
+    issued = with_token("issued", admin().post("/accounts/1/token", "").text_at("token"))
+    expect issued.get("/accounts").status() == 200
+    expect admin().delete("/accounts/1/token").status() == 204
+    expect issued.get("/accounts").status() == 401
+    expect admin().delete("/accounts/1/token").body == refused.body
+    expect admin().get("/accounts").status() == 200
+  })
+}
