@@ -59,3 +59,30 @@ test "revoking the first admin's token doesn't seem to end ADMIN_TOKEN" {
     expect admin().get("/accounts").status() == 200
   })
 }
+
+fn signed_in(clients: [TestClient]) -> Int {
+  clients.count(client => client.get("/items").status() == 200)
+}
+
+// It tries every order of issuing and revoking, up to four steps.
+test "a revocation succeeds exactly if it ends a token, or the account has none that works" {
+  id = each(1, 2)
+  methods = List.filled_by(4, _ => each("POST", "DELETE"))
+  with_server(() => {
+    expect admin().post("/accounts", `{"name":"ada","role":"admin"}`).int_at("id") == 2
+    var holders: List<TestClient> = if id == 1 { [admin()] } else { [] }
+    for method in methods {
+      before = signed_in(holders)
+      reply = admin().call(method, "/accounts/{id}/token", "")
+      if method == "POST" {
+        holders.push(with_token("holder", reply.text_at("token")))
+      } else if before == 0 or signed_in(holders) < before {
+        expect reply.status() == 204
+      } else {
+        expect id == 1 and reply.status() == 409 and reply.text_at("code") == "set_at_startup"
+      }
+
+      expect signed_in(holders) == [id == 1, method == "POST"].count(works => works)
+    }
+  })
+}
