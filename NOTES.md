@@ -76,5 +76,6 @@
 - **Repeats.** The `idempotency-key` header is ignored. Posting a replay twice makes two. A transfer
   that's sent again has to have the stored `arrived_at` or none, or it gets `ref_taken`. An arrival is
   added or corrected by its own route.
-- **Admins.** `ADMIN_TOKEN` signs in as account 1, and only ends when that setting is changed. Tokens
-  and accounts that an admin made outlast the admin's own token.
+- **Admins.** `ADMIN_TOKEN` signs in as account 1, and only ends when that setting is changed. Revoking
+  that account's token ends one that was issued to it, and gets 409 `set_at_startup` if there's none.
+  Tokens and accounts that an admin made outlast the admin's own token.

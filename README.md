@@ -64,7 +64,7 @@ Either end may record its arrival. A *planner* can do everything but manage acco
 | Route | Who | What |
 |-|-|-|
 | `GET`, `POST /accounts` | admin | `name`, `role`, and a clerk's `site`, which has to exist (`unknown_site`) |
-| `POST`, `DELETE /accounts/:id/token` | admin | Issues a token, or revokes it |
+| `POST`, `DELETE /accounts/:id/token` | admin | Issues a token, or revokes it. `ADMIN_TOKEN` can't be revoked (`set_at_startup`) |
 | `GET /branches`, `/items`, `/items/:sku` | clerk | The network and the catalog |
 | `PUT`, `DELETE /branches/:code` | planner | A branch with no `hub` is a hub |
 | `PUT /items/:sku` | planner | Adds an item, or replaces its terms |

@@ -25,7 +25,7 @@ pub Role is Row
 pub type Bearer { account: Int, token_hash: List<u8>? }
 
 // The first migration adds this account, which is an admin.
-const first_admin = 1
+pub const first_admin = 1
 
 data TokenOwner is Row { id: Int, role: Role, site: Text? }
 

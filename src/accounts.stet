@@ -8,7 +8,7 @@ import server/http { Created }
 import server/owned
 import server/row
 import server/verbs { Verbs }
-import ./access { Admin, Bearer, Role }
+import ./access { Admin, Bearer, Role, first_admin }
 import ./names { Code, Name }
 
 pub fn add_routes(edit router: http.Router<Bearer>) {
@@ -51,5 +51,15 @@ fn replace_token(admin: Admin, edit tx: Tx, id: Int) -> http.Response {
 }
 
 fn revoke_token(admin: Admin, edit tx: Tx, id: Int) {
-  tx.must_change("update {access.accounts(admin)} set token_hash = null where id = {id}")
+  accounts = access.accounts(admin)
+  if id == first_admin
+      and tx.one<Int>("select id from {accounts} where id = {id} and token_hash is not null")
+        is none {
+    fail error.conflict(
+      "This account signs in with ADMIN_TOKEN. To end that token, the setting has to be changed.",
+      code: "set_at_startup",
+    )
+  }
+
+  tx.must_change("update {accounts} set token_hash = null where id = {id}")
 }

@@ -47,7 +47,7 @@ test "an admin can add another, who manages accounts and approves in their own n
     expect ada.post("/accounts", `{"name":"al","role":"admin","site":"york"}`).status() == 400
 
     // The first admin's token is a setting, so it can't be revoked, but Ada's can.
-    expect ada.delete("/accounts/1/token").status() == 204
+    expect ada.delete("/accounts/1/token").text_at("code") == "set_at_startup"
     expect admin().delete("/accounts/2/token").status() == 204
     expect ada.get("/accounts").status() == 401
   })
