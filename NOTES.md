@@ -1,28 +1,7 @@
 # Notes
 
 ## Open questions about the spec
-- **May a clerk take back another branch's sale?** Here they may, so that a customer can return a
-  part anywhere. The price is that a clerk who guesses a sale's reference, or reads it on a transfer
-  that they sent, can find its time and quantity by trial. A false return then lowers that branch's
-  demand, and stops it from deleting the sale or taking the real return. If branches have to be
-  secret from each other, leave such returns to planners.
-- **Should a policy hold the least stock that meets the target?** Here each site is stocked to meet it
-  on its own, which is fair to small branches but can overstate what `local` and `regional` cost. With
-  100 single sales at Leeds and one sale of 5 at York, York gets 5 units, though 1 would fill 96% in all.
-- **Does a return cancel demand?** Here it does: returned units come off the sale's request, as if
-  they had never been asked for. If engineers often take parts on trial, that understates the stock
-  that they need.
-- **What is a service target?** Here it's a share of an item's units, over all branches together,
-  that reach the customer within a promised time. A small, remote branch can do worse than that, so
-  a replay shows each branch too.
-- **May a planner approve a policy that missed the target?** The spec only limits what's
-  recommended. Here they may, if they say that they accept the miss.
-- **What about an item that nobody asked for?** Here an empty replay is no evidence, so no policy
-  meets the target and none is recommended.
-- **Where do stock figures come from?** The moves need them, and sales, returns and transfers don't
-  give them. So staff also record supplier deliveries and shelf counts.
-- **What about a customer who left with nothing?** The spec records only sales, so that demand isn't
-  seen.
+None.
 
 ## Rules that must always hold
 1. A transfer never counts as customer demand. Each sale counts once, at the branch where the
@@ -42,9 +21,14 @@
 10. A clerk can't record or delete a transfer out of another site.
 
 ## Other rules
-- **Stock levels.** Each site that holds stock is sized to fill the same share of the units that it
-  can reach in time. If travel alone rules out the target, the policy is sized as if the promise
-  were its longest journey, and is still judged by the real promise.
+- **Demand.** Returned units come off their sale's request, as if they had never been asked for. A
+  customer who left with nothing isn't recorded, so that demand isn't seen.
+- **The target** is a share of an item's units over all branches together, so one branch can do worse.
+  With no demand, no policy meets it and none is recommended.
+- **Stock levels.** Each site that holds stock is sized by itself, to fill the same share of the units
+  that it can reach in time, even if fewer units would meet the target in all. If travel alone rules
+  out the target, the policy is sized as if the promise were its longest journey, and is still judged
+  by the real promise.
 - **Ties.** Between policies with the same stock value, the one that filled more is recommended,
   then the one that missed fewer, then the shorter total wait, then the one nearer the customer.
 - **Time.** A replay runs in whole minutes, day and night, with no opening hours. Requests from the
@@ -59,23 +43,25 @@
   judged in its order, after the stored ones, and a repeat counts once. Their sales may be anywhere in
   the batch. `return_does_not_fit` comes after the batch's other refusals.
 - **Transfers.** The receiver doesn't confirm one, and nothing says who recorded it or its arrival.
-- **Stock.** A count covers all that happened up to and including its time. Of two at the same
-  moment, the one recorded later stands. A transfer with no arrival is taken to have arrived as it
-  left. Orders that a supplier hasn't delivered aren't known, so an approval may list a purchase that
+- **Stock** comes from the receipts and counts that staff record, with the other movements. A count
+  covers all that happened up to and including its time. Of two at the same moment, the one recorded
+  later stands. A transfer with no arrival is taken to have arrived as it left, even while it's in
+  doubt. Orders that a supplier hasn't delivered aren't known, so an approval may list a purchase that
   an earlier one did.
 - **Journeys.** Transfers that left and arrived together are one journey. One that took no time, or
   over a year, is ignored. A replay uses those that had arrived by the end of its period.
 - **Moves.** A shortage is met from its own region, then from other branches, then from the
   warehouse, and only then bought. An approval changes no stock: staff record each move as it's made.
-- **Approvals.** A replay is approved once. One that's older than the item's approved replay is
-  refused. A period that includes today goes out of date with the next sale in it. `arrival_needed`
-  comes after every other refusal but `count_needed`, and an approval that's already made is returned
-  whatever is in doubt.
+- **Approvals.** A planner may approve a policy that missed the target, if they accept the miss. A
+  replay is approved once. One that's older than the item's approved replay is refused. A period that
+  includes today goes out of date with the next sale in it. `arrival_needed` comes after every other
+  refusal but `count_needed`, and an approval that's already made is returned whatever is in doubt.
 - **Branches.** Every branch takes part in every replay. One can be deleted only while no movement,
   account or other branch refers to it, so there's no way yet to close one that has a history.
 - **Repeats.** The `idempotency-key` header is ignored. Posting a replay twice makes two. A transfer
   that's sent again has to have the stored `arrived_at` or none, or it gets `ref_taken`. An arrival is
   added or corrected by its own route.
+- **Timing.** How long a reply takes needn't be hidden from a clerk.
 - **Admins.** `ADMIN_TOKEN` signs in as account 1, and only ends when that setting is changed. Revoking
   that account's token ends one that was issued to it, and gets 409 `set_at_startup` if there's none.
   Tokens and accounts that an admin made outlast the admin's own token.

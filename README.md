@@ -3,7 +3,7 @@
 An HTTP service on Postgres that tells a parts distributor where to hold each item. Branch staff
 record movements. The service traces transfers back to the customer's branch, and replays that demand
 under local, regional and central stocking. A planner compares stock value with waiting time,
-approves a policy, and gets the moves that adopt it. NOTES.md has the open questions and finer rules.
+approves a policy, and gets the moves that adopt it. NOTES.md has the finer rules.
 
 ## Running it
 
@@ -152,8 +152,7 @@ The proofs stop at the SQL and the routes, which are only tested:
 - Those moves have to fit simulated shelves, whichever arrivals were recorded, if counts are right and
   no van takes over 48 hours (src/doubt.tests).
 - Each reply to clerks who act at random has to be exactly a plain list's (src/ledger.tests). Another
-  test looks through the routes for any sign of another branch's sale (src/access.tests). Neither
-  looks at how long a reply takes.
+  test looks through the routes for any sign of another branch's sale (src/access.tests).
 - A request that would break one of the database's links gets a code (src/links.tests).
 - No route serves a token that was revoked while its request was arriving (src/accounts.tests).
 - Requests are about as quick for an item that Postgres has no statistics on, and recording doesn't
