@@ -138,6 +138,9 @@ These are proved of the functions in src/planning/, for every input on which the
   that they start from, that the first site in the list is the warehouse, and which site supplies
   which, are only tested.
 
+And this is proved of the whole server: moves are only planned in a transaction that has looked for the
+item's transfers in doubt, and found none. Finding them is only tested.
+
 These are checked at run time:
 
 - The database checks on every write that a reference is used once, that no more is returned than was

@@ -18,9 +18,20 @@ import ./decisions
 import ./history
 import ./items
 import ./movements
+import ./planning/adoption
 import ./replays
 import ./stock
 import ./travel
+
+// No moves are planned unless the same transaction has read an item's stock, and found none of
+// that item's transfers in doubt.
+claim before adoption.adopt(_, _, _) inside db.change {
+  any stock.holdings(_, _, sku) returned _ {
+    any stock.transfers_in_doubt(_, _, asked) returned in_doubt {
+      asked == sku and in_doubt.is_empty()
+    }
+  }
+}
 
 fn add_routes(edit router: http.Router<Bearer>) {
   // What a write saves has a key of its own, such as a SKU, so a repeat is already harmless.
