@@ -11,7 +11,6 @@ import server/http { SignedIn }
 import server/tables
 import server/verbs
 import ./movement { Movement }
-import ./returns
 
 // ## Callers
 
@@ -160,27 +159,33 @@ pub fn set_arrival(worker: Worker, edit tx: Tx, sku: Str, ref: Str, at: Moment) 
   )
 }
 
-// A return's sale may be at any site. So give a clerk's handler no more than where the batch's
-// first return that doesn't fit is, and not why.
+data Misfit is Row { item: Text, ref: Text }
+
+// Finds the first return that doesn't fit in a batch that has just been inserted. Its sale may be
+// at any site, so give a clerk's handler no more than that place, and not the reason.
+//
+// Ids are in the order of recording, so each return is added to the stored ones and to the batch's
+// earlier ones. Returns are found by their sale: a search for their new references would conflict
+// with every other batch whose references are near them.
 pub fn first_misfit_return(edit tx: Tx, batch: [Movement]) -> Size? {
-  sent = batch.filter(each => each.sale is not none)
-  if sent.is_empty() { return none }
-  skus: List<Text> = sent.map(each => copy each.item)
-  refs: List<Text> = sent.map(each => copy each.ref)
-  sales: List<Text> = sent.filter_map(each => copy each.sale)
-  stored_returns = tx.all<returns.Key>("""
-    select item, ref from {Movements.rows()}
-    where (item, ref) in (select * from unnest({skus}::text[], {refs}::text[]))
+  returns = batch.filter(each => each.sale is not none)
+  if returns.is_empty() { return none }
+  skus: List<Text> = returns.map(each => copy each.item)
+  sales: List<Text> = returns.filter_map(each => copy each.sale)
+  misfits = tx.all<Misfit>("""
+    select named.item, back.ref
+    from (select distinct * from unnest({skus}::text[], {sales}::text[]) sent (item, sale)) named
+      left join lateral (
+        select at, quantity from {Movements.rows()}
+        where movement.item = named.item and movement.ref = named.sale and kind = 'sale') sold on true
+      cross join lateral (
+        select ref, at, sum(quantity) over (order by id) as returned from {Movements.rows()}
+        where movement.item = named.item and movement.sale = named.sale) back
+    where sold.at is null or back.at < sold.at or back.returned > sold.quantity
     """)
-  stored_sales = tx.all<returns.Sale>("""
-    select item, ref, at, quantity - coalesce((
-      select sum(movement.quantity) from {Movements.rows()}
-      where movement.item = sold.item and movement.sale = sold.ref), 0) as unreturned
-    from (
-      select item, ref, at, quantity from {Movements.rows()}
-      where kind = 'sale' and (item, ref) in (select * from unnest({skus}::text[], {sales}::text[]))) sold
-    """)
-  returns.first_misfit(batch, stored_sales, stored_returns)
+  batch.find_where(
+    sent => misfits.any(misfit => misfit.item == sent.item and misfit.ref == sent.ref)
+  )
 }
 
 // A return may be at any site, so this doesn't say which it is.

@@ -27,12 +27,11 @@ data Recorded is Json { added: Int, repeated: Int }
 // Records all of the batch or none of it.
 fn record(worker: Worker, edit tx: Tx, batch: Batch) -> Recorded {
   check_batch(worker, edit tx, batch.movements)
-
-  // This is found while new returns can be told from stored ones, but it's the last refusal.
-  misfit = access.first_misfit_return(edit tx, batch.movements)
   added = tx.insert_all(access.movements_to_edit(worker), batch.movements, "(item, ref) do nothing")
   if added < batch.movements.size { check_repeats(worker, edit tx, batch.movements) }
-  if misfit is some(index) {
+
+  // The database would refuse this too, but it wouldn't say for which return.
+  if access.first_misfit_return(edit tx, batch.movements) is some(index) {
     fail about(index, error.conflict("{misfit_return}", code: "return_does_not_fit"))
   }
 
