@@ -9,6 +9,7 @@ from harness import call, with_server
 BRANCHES = [f"B{number:04}".ljust(64, "x") for number in range(1000)]
 PERIOD = {"first_day": "2020-01-01", "last_day": "2020-12-31"}
 START = datetime(2020, 1, 1, tzinfo=timezone.utc)
+COUNTED_AT = 600_000  # minutes, which is after the period
 
 
 def timed(method, path, body=None, status=200):
@@ -45,7 +46,29 @@ def history():
         if number % 20 == 0:
             yield movement("return", f"R{number}", branch, 1, minute + 60, sale=sale["ref"])
     for number, site in enumerate(BRANCHES + ["warehouse"]):
-        yield movement("count", f"C{number}", site, rng.randrange(100_001), 600_000)
+        yield movement("count", f"C{number}", site, rng.randrange(100_001), COUNTED_AT)
+
+
+def record(movements):
+    for first in range(0, len(movements), 1000):
+        call("POST", "/movements", {"movements": movements[first:first + 1000]})
+
+
+def check_refusals():
+    """Puts 20,000 transfers in doubt, and ends the largest batch with a return that doesn't fit."""
+    replay = call("POST", "/items/PSU/replays", {"period": PERIOD}, 201)
+    vans = [movement("transfer", f"V{number:05}", "warehouse", 1, COUNTED_AT - 1, to_site=BRANCHES[number % 1000])
+            for number in range(20_000)]
+    record(vans[::-1])
+    assert timed("GET", "/items/PSU/stock")["in_doubt"] == [van["ref"] for van in vans]
+    refused = timed("PUT", f"/replays/{replay['id']}/approval", {"policy": "regional"}, 409)
+    assert (refused["code"], refused["field"]) == ("arrival_needed", vans[0]["ref"])
+
+    sale = movement("sale", "large", BRANCHES[0], 998, COUNTED_AT)
+    returns = [movement("return", f"back{number}", BRANCHES[1], 1, COUNTED_AT, sale=sale["ref"])
+               for number in range(999)]
+    assert timed("POST", "/movements", {"movements": [sale] + returns}, 409)["field"] == "movements[999]"
+    assert timed("DELETE", f"/branches/{BRANCHES[0]}", status=409)["code"] == "branch_in_use"
 
 
 def check():
@@ -55,8 +78,7 @@ def check():
     call("PUT", "/items/PSU", {"name": "Power supply", "terms": terms})
     movements = list(history())
     began = time.monotonic()
-    for first in range(0, len(movements), 1000):
-        call("POST", "/movements", {"movements": movements[first:first + 1000]})
+    record(movements)
     print(f"{time.monotonic() - began:5.1f} s  recording {len(movements)} movements")
     assert timed("POST", "/movements", {"movements": movements[:1000]})["repeated"] == 1000
 
@@ -82,6 +104,7 @@ def check():
     for path in ["/decisions", "/travel-times", "/branches", "/items/PSU/movements"]:
         timed("GET", path)
 
+    check_refusals()
     call("POST", "/movements", {"movements": [movement("sale", "extra", BRANCHES[0], 1, 5)]})
     assert timed("POST", "/items/PSU/replays", {"period": PERIOD}, 422)["code"] == "period_too_busy"
 
