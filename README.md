@@ -82,14 +82,19 @@ Either end may record its arrival. A *planner* can do everything but manage acco
 
 A movement's `kind` is `sale`, `return` (which names its `sale`), `transfer`, `receipt` (from a
 supplier) or `count`. Its `ref` is unique for the item across all sites, so sending it again is safe.
-A refused batch names a movement in its `field`, as `movements[3]`. For 409 `return_does_not_fit`,
-that's the first return that doesn't fit.
-A new approval gets 409 if what was replayed has since changed (`out_of_date`), if a transfer is in
-doubt (`arrival_needed`, with the first one's reference), or if a site's stock is below zero or too
-large to value (`count_needed`). Deleting gets 409 for a sale that has a return (`has_returns`), and
-for a branch that movements, accounts or other branches refer to (`branch_in_use`, which says which).
-Paged lists take `limit` and `after`. Errors are `{"error", "code", "field"}`, and `error` begins with
-the field if there is one.
+Paged lists take `limit` and `after`.
+
+Errors are `{"error", "code", "field"}`, and `error` begins with the field if there is one. These are
+among the 409s:
+
+| Code | When | `field` |
+|-|-|-|
+| `return_does_not_fit` | A batch has a return that doesn't fit its sale | The first, as `movements[3]` |
+| `has_returns` | A sale is deleted before its returns | |
+| `branch_in_use` | A branch is deleted while movements, accounts or other branches refer to it. It says which | |
+| `out_of_date` | What was replayed has changed before its approval | |
+| `arrival_needed` | A transfer is in doubt at a new approval | The first one's reference |
+| `count_needed` | A site's stock is below zero at a new approval, or too large to value | The site |
 
 The limits are 1,000 branches, 1,000 movements in a batch, 100,000 units in a movement, and 100,000
 sales and transfers in one item's replay, which takes a second or two.
@@ -138,8 +143,9 @@ These are proved of the functions in src/planning/, for every input on which the
   that they start from, that the first site in the list is the warehouse, and which site supplies
   which, are only tested.
 
-And this is proved of the whole server: moves are only planned in a transaction that has looked for the
-item's transfers in doubt, and found none. Finding them is only tested.
+One rule is proved of every route: moves are only planned in a transaction that has read an item's
+stock, looked for its transfers in doubt, and found none. Finding them, and that the moves start from
+that stock, are only tested.
 
 These are checked at run time:
 
@@ -147,7 +153,7 @@ These are checked at run time:
   sold, that only a movement's arrival changes, and that a replay is approved once.
 - Each approval checks that the saved replay has the network's sites, and that their codes differ.
 
-The proofs stop at the SQL and the routes, which are only tested:
+Otherwise the proofs stop at the SQL and the routes, which are only tested:
 
 - On generated histories, the server has to agree with plain models (src/model.tests) on stock, the
   transfers in doubt, a period's requests and traces, a saved replay with its travel times, and an
