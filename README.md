@@ -165,6 +165,6 @@ Otherwise the proofs stop at the SQL and the routes, which are only tested:
 - A request that would break one of the database's links gets a code (src/links.tests).
 - No route serves a token that was revoked while its request was arriving (src/accounts.tests).
 - Requests are about as quick for an item that Postgres has no statistics on, and recording doesn't
-  slow as movements pile up (test/growth.py, which needs psql).
+  slow as movements pile up (`slow/run slow/growth.py`, which needs psql, and isn't run by CI).
 - Who may use each route, out-of-date replays, and choosing stock levels have tests of their own. The
   levels are found by a search, and aren't proved to be the lowest possible.
