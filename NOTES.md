@@ -1,7 +1,10 @@
 # Notes
 
 ## Open questions about the spec
-None.
+- Does a new approval cancel a purchase that was ordered and is already done? It doesn't, since the
+  ticket excepts purchases that "were ordered". So if its receipt is deleted later, it shows `ordered`
+  and is on order again, where any other earlier task shows `cancelled`. The other reading could buy
+  those units twice.
 
 ## Rules that must always hold
 1. A transfer never counts as customer demand. Each sale counts once, at the branch where the
@@ -10,8 +13,8 @@ None.
    delayed or missed, exactly once.
 3. No customer in a replay gets a part sooner than it could have traveled to them.
 4. A policy is recommended only if it met the item's service target in that replay.
-5. The moves leave every branch with the approved stock. They never send what a site doesn't have,
-   and never buy what could be moved.
+5. The moves leave every branch with the approved stock, once what's on order has arrived. They never
+   send what a site neither has nor has on order, and never buy what the network holds or has on order.
 6. A movement that's sent twice is recorded once, and no more is returned than was sold.
 7. Branch staff see and record only their own branch's movements, and only planners approve. A
    refusal tells them no more of another site than README.md lists.
@@ -19,6 +22,8 @@ None.
    to arrive.
 9. No moves are approved from stock that has a transfer in doubt.
 10. A clerk can't record or delete a transfer out of another site.
+11. No more units are recorded against a task than its quantity.
+12. A clerk never sees another site's `can_send`, or a task that's neither from nor to their site.
 
 ## Other rules
 - **Demand.** Returned units come off their sale's request, as if they had never been asked for. A
@@ -46,8 +51,14 @@ None.
 - **Stock** comes from the receipts and counts that staff record, with the other movements. A count
   covers all that happened up to and including its time. Of two at the same moment, the one recorded
   later stands. A transfer with no arrival is taken to have arrived as it left, even while it's in
-  doubt. Orders that a supplier hasn't delivered aren't known, so an approval may list a purchase that
-  an earlier one did.
+  doubt.
+- **On order.** Only a receipt that names a purchase takes units off `on_order`. If a delivery is
+  recorded without its task, or only counted, it's counted twice until the purchase is cancelled. An
+  approval gets `count_needed` if the stock is too large to value with or without what's on order.
+- **Tasks.** Cancelling one that's done leaves it `done`, until one of its movements is deleted. A
+  cancelled task can still be read after its branch is deleted, and belongs to any later branch with
+  that code. A filter that names an unknown item or site lists nothing. A movement may be dated before
+  its task's approval. `can_send` goes by the stock as it's shown, even while a transfer is in doubt.
 - **Journeys.** Transfers that left and arrived together are one journey. One that took no time, or
   over a year, is ignored. A replay uses those that had arrived by the end of its period.
 - **Moves.** A shortage is met from its own region, then from other branches, then from the
