@@ -206,3 +206,18 @@ pub type Approvals {}
 Approvals is tables.Shared { name = "approval" }
 
 pub fn approvals(_: Planner) -> sql.Writable<Approvals, sql.Everyone> { Approvals.rows() }
+
+pub type Tasks {}
+
+Tasks is tables.Shared {
+  name = "task"
+  fixed = ["item", "replay_id", "from_site", "to_site", "quantity"]
+}
+
+// A clerk sees the tasks from or to their own site.
+pub fn tasks(worker: Worker) -> sql.Rows<Tasks> {
+  own = worker.site else return Tasks.rows().read_only()
+  Tasks.rows().where("from_site = {own} or to_site = {own}").read_only()
+}
+
+pub fn tasks_to_edit(_: Planner) -> sql.Writable<Tasks, sql.Everyone> { Tasks.rows() }

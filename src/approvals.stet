@@ -16,6 +16,7 @@ import ./planning/network { Policy }
 import ./planning/replay { Scenario }
 import ./replays { Replay }
 import ./stock
+import ./worklist
 
 pub fn add_routes(edit router: http.Router<Bearer>) {
   router.with(history.whole_history, group => group.change("PUT /replays/:id/approval", approve))
@@ -62,6 +63,7 @@ fn approve(planner: Planner, edit tx: Tx, id: Int, choice: Choice) -> ApprovalVi
     values ({id}, {replay.item}, {choice.policy}, {trial.met_target}, {planner.account}, {json.AsText(adoption)})
     returning *
     """))
+  worklist.replace_tasks(planner, edit tx, replay.item, id, adoption)
   view(planner, edit tx, saved)
 }
 

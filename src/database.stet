@@ -15,6 +15,9 @@ pub const by_time: Sql = "at >= '1970-01-01T00:00:00Z'"
 pub const misfit_return: Literal =
   "A return has to follow its sale, and can't take back more than is left of it."
 
+// The tasks that are still to be done.
+pub const unfinished: Sql = "state in ('open', 'ordered')"
+
 pub type Migrations {}
 
 // At startup the server runs any of these that it hasn't run before. To change a table, add a step
@@ -223,5 +226,36 @@ pub Migrations is db.Schema {
       message: misfit_return,
     ).ignorable(),
     db_rules.drop("return_fits_its_sale").ignorable(),
+    // A task's sites aren't foreign keys, since a cancelled one outlasts them. `done` is stored so
+    // that `state` can have indexes, and finished tasks don't slow the list as they pile up.
+    db.step(
+      "create_task",
+      """
+        create table task (
+          id bigserial primary key,
+          item text not null references item,
+          replay_id bigint not null references approval,
+          kind text not null generated always as (
+            case when from_site is null then 'purchase' else 'transfer' end) stored,
+          from_site text,
+          to_site text not null,
+          quantity bigint not null,
+          done bigint not null default 0,
+          is_ordered boolean not null default false,
+          is_cancelled boolean not null default false,
+          state text not null generated always as (
+            case when done = quantity then 'done'
+              when is_cancelled then 'cancelled'
+              when is_ordered then 'ordered'
+              else 'open' end) stored,
+          constraint done_is_within_quantity check (done between 0 and quantity),
+          check (from_site is null or not is_ordered));
+        create index unfinished_task on task (id) where state in ('open', 'ordered');
+        create index task_by_state on task (state, id);
+        create index task_by_item on task (item, state);
+        create index task_by_sender on task (from_site, state);
+        create index task_by_receiver on task (to_site, state)
+        """,
+    ),
   ]
 }

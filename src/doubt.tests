@@ -2,21 +2,17 @@
 import json
 import keys
 import random { Rng }
-import time
 import server/scenarios { Reply }
 import ./model { Days, pick, site_codes }
 import ./movement { Movement, Quantity }
 import ./names { Code }
 import ./planning/adoption { Adoption }
 import ./scene {
-  admin, approve_as, entry, item_body, noon_of, record_all, record_arrival, server_keys, transfer,
-  with_network,
+  admin, approve_as, entry, in_2026, item_body, noon_of, record_all, record_arrival, server_keys,
+  transfer, with_network,
 }
 
 with scenarios, keys.Keys, keys.KeyChecks = server_keys()
-
-// It takes a day and a time, such as "04-01T08:00:00".
-fn in_2026(when: Str) -> Moment { time.parse("2026-{when}Z") else panic("that's a time") }
 
 fn count(ref: Code, site: Code, quantity: Quantity, when: Str) -> Movement {
   Movement { ..entry(:count, ref, site, 1, quantity), at: in_2026(when) }

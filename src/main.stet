@@ -22,6 +22,7 @@ import ./planning/adoption
 import ./replays
 import ./stock
 import ./travel
+import ./worklist
 
 // No moves are planned unless the same transaction has read an item's stock, and found none of
 // that item's transfers in doubt.
@@ -47,6 +48,7 @@ fn add_routes(edit router: http.Router<Bearer>) {
   travel.add_routes(edit router)
   replays.add_routes(edit router)
   approvals.add_routes(edit router)
+  worklist.add_routes(edit router)
   decisions.add_routes(edit router)
   router.health("/healthz", () => true)
 }

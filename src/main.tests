@@ -120,7 +120,13 @@ fn set_up_branch(name: Str) -> Customer {
 // This finds each route by itself, including any that's added later.
 test "each route keeps branches apart, and planning from clerks" {
   set_time_limit(5m)
-  access_test.run(with_network, set_up_branch, [:shared_reply("GET /branches")])
+
+  // A task comes from a plan for the whole network, so its id and its other end depend on other
+  // branches. worklist.tests checks exactly which tasks a clerk is shown.
+  access_test.run(with_network, set_up_branch, [
+    :shared_reply("GET /branches"),
+    :shared_reply("GET /tasks"),
+  ])
 }
 
 test "no request panics, or breaks one of the database's rules" (seed: request_search.Seed) {

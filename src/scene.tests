@@ -2,6 +2,7 @@
 // 2027-03-01.
 import json
 import keys { FakeKeys }
+import time
 import server/db { Schema }
 import server/scenarios { Reply, TestClient, as_user }
 import server/test_db
@@ -76,6 +77,9 @@ pub fn with_network(scene: fn()) {
 
 // Noon, where day 1 is 2027-01-01.
 pub fn noon_of(day: Int) -> Moment { Moment.from_seconds(1_798_804_800) + 24h * (day - 1) }
+
+// It takes a day and a time, such as "04-01T08:00:00".
+pub fn in_2026(when: Str) -> Moment { time.parse("2026-{when}Z") else panic("that's a time") }
 
 pub fn entry(kind: Kind, ref: Code, site: Code, day: Int, quantity: Quantity = 1) -> Movement {
   Movement { item: "PSU", ref, kind, site, quantity, at: noon_of(day) }
