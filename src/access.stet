@@ -220,4 +220,5 @@ pub fn tasks(worker: Worker) -> sql.Rows<Tasks> {
   Tasks.rows().where("from_site = {own} or to_site = {own}").read_only()
 }
 
+pub fn all_tasks(_: Planner) -> sql.Rows<Tasks> { Tasks.rows().read_only() }
 pub fn tasks_to_edit(_: Planner) -> sql.Writable<Tasks, sql.Everyone> { Tasks.rows() }

@@ -7,6 +7,7 @@ import server/http
 import server/row
 import server/verbs { Verbs }
 import ./access { Bearer, Planner, Worker }
+import ./database { unfinished }
 import ./names { Code, Name, warehouse_code }
 import ./planning/terms { Minutes }
 
@@ -94,15 +95,21 @@ fn what_refers_to(planner: Planner, edit tx: Tx, code: Str) -> error.Sentence? {
   )
   branch =
     tx.one<Text>("select code from {access.sites()} where hub = {code} and code <> hub limit 1")
+  task = tx.one<Int>("""
+    select id from {access.all_tasks(planner)}
+    where (from_site = {code} or to_site = {code}) and {unfinished} limit 1
+    """)
 
   var kinds = List<Literal>()
   if movement is not none { kinds.push("movements") }
   if access.has_accounts_at(planner, edit tx, code) { kinds.push("accounts") }
   if branch is not none { kinds.push("other branches") }
+  if task is not none { kinds.push("tasks") }
   match kinds {
     [only] => "{only}"
     [first, last] => "{first} and {last}"
     [first, second, last] => "{first}, {second} and {last}"
+    [first, second, third, last] => "{first}, {second}, {third} and {last}"
     else => none
   }
 }

@@ -67,6 +67,13 @@ test "neither a planner nor a clerk can add an admin, or take an admin's token" 
   })
 }
 
+// A branch that's short has its purchase listed last.
+fn order_purchase(branch: Str) {
+  open = admin().get("/tasks?to_site={branch}&state=open")
+  id = open.int_at("items.{open.int_at("items.size") - 1}.id")
+  expect admin().put("/tasks/{id}/order", "").status() == 200
+}
+
 // Each branch is a customer, whose clerk records its movements.
 fn set_up_branch(name: Str) -> Customer {
   expect admin().put("/branches/{name}", branch_body(60)).status() == 200
@@ -96,7 +103,11 @@ fn set_up_branch(name: Str) -> Customer {
   )
   for policy in ["local", "regional", "central"] {
     expect approve_as(admin(), replay_january().int_at("id"), policy).status() == 200
+    if policy == "local" { order_purchase(name) }
   }
+
+  expect admin().put("/branches/{name}-closed", branch_body(60)).status() == 200
+  expect admin().delete("/branches/{name}-closed").status() == 204
 
   Customer {
     people: [clerk],
@@ -113,6 +124,8 @@ fn set_up_branch(name: Str) -> Customer {
       "PUT /items/:sku",
       "PUT /branches/:code",
       "DELETE /branches/:code",
+      "PUT /tasks/:id/order",
+      "DELETE /tasks/:id",
     ],
   }
 }

@@ -4,6 +4,7 @@ import sql { Row }
 import server/db { Page, Tx }
 import server/http
 import server/owned
+import server/row
 import server/verbs { Verbs }
 import ./access { Bearer, Planner, Worker }
 import ./database { unfinished }
@@ -14,6 +15,8 @@ import ./planning/task { State, Task }
 pub fn add_routes(edit router: http.Router<Bearer>) {
   router.query("GET /tasks", list_tasks)
   router.query("GET /tasks/:id", show_task)
+  router.change("PUT /tasks/:id/order", order_task)
+  router.change("DELETE /tasks/:id", cancel_task)
 }
 
 data NewTask is Row { item: Text, replay_id: Int, from_site: Text?, to_site: Text, quantity: Size }
@@ -68,4 +71,21 @@ fn list_tasks(
 
 fn show_task(worker: Worker, edit tx: Tx, id: Int) -> Task {
   error.found(tx.find<Task>(access.tasks(worker), id))
+}
+
+// Marks a purchase as placed with the supplier.
+fn order_task(planner: Planner, edit tx: Tx, id: Int) -> Task {
+  rows = access.tasks_to_edit(planner)
+  found = error.found(tx.find<Task>(rows, id))
+  if found.kind != :purchase or not found.is_unfinished() {
+    fail error.conflict("Only an open purchase can be ordered.", code: "cannot_order")
+  }
+
+  row.required(
+    tx.execute_one<Task>("update {rows} set is_ordered = true where id = {id} returning *")
+  )
+}
+
+fn cancel_task(planner: Planner, edit tx: Tx, id: Int) {
+  tx.must_change("update {access.tasks_to_edit(planner)} set is_cancelled = true where id = {id}")
 }

@@ -2,6 +2,7 @@
 // in each branch, and `central` one at the warehouse.
 import json
 import keys
+import tasks
 import server/scenarios { Reply, TestClient }
 import ./movement { Kind, Movement, Quantity }
 import ./scene {
@@ -44,6 +45,24 @@ const from_leeds = 2
 
 // Tasks 1 to 3 buy one unit for each of Bristol, Leeds and York.
 fn with_purchases(scene: fn()) { with_approval("local", leeds: 0, york: 0, scene) }
+const for_bristol = 1
+const for_leeds = 2
+const for_york = 3
+
+fn order(id: Int) -> Reply { admin().put("/tasks/{id}/order", "") }
+fn cancel(id: Int) { expect admin().delete("/tasks/{id}").status() == 204 }
+
+// Leeds's and York's purchases have been ordered.
+fn with_orders(scene: fn()) {
+  with_purchases(() => {
+    for id in [for_leeds, for_york] { expect order(id).text_at("state") == "ordered" }
+    scene()
+  })
+}
+
+fn expect_conflict(refused: Reply, code: Str) {
+  expect refused.status() == 409 and refused.text_at("code") == code
+}
 
 fn listed(client: TestClient, query: Str = "") -> List<Task> {
   json.decode<List<Task>>(client.get("/tasks?{query}").json_at("items"))
@@ -114,5 +133,83 @@ test "a new approval cancels the item's earlier tasks, and a refused one changes
 
     expect approve_as(admin(), 1, "central").json_at("is_current") == "false"
     expect listed(admin()) == current
+  })
+}
+
+// ## Ordering and cancelling
+
+test "ordering is safe to repeat, and a new approval leaves what was ordered" {
+  with_orders(() => {
+    again = order(for_york)
+    expect again.status() == 200 and again.body == admin().get("/tasks/{for_york}").body
+    expect ids(admin()) == [for_bristol, for_leeds, for_york]
+    expect ids(admin(), "state=open") == [for_bristol]
+
+    expect approve("local").status() == 200
+    expect ids(admin(), "state=ordered") == [for_leeds, for_york]
+    expect progress(for_bristol) == (:cancelled, 0)
+    expect_conflict(order(for_bristol), "cannot_order")
+  })
+}
+
+test "a transfer can't be ordered, and a task that doesn't exist isn't found" {
+  with_transfers(() => {
+    expect_conflict(order(from_york), "cannot_order")
+    expect order(99).status() == 404 and admin().delete("/tasks/99").status() == 404
+  })
+}
+
+test "only a planner orders or cancels, and a branch can go once its tasks are cancelled" {
+  with_orders(() => {
+    record_all([in_april(:sale, "S2", "york", 1)])
+    refused = approve("local")
+    expect_conflict(refused, "count_needed")
+    expect refused.text_at("field") == "york" and progress(for_bristol) == (:open, 0)
+
+    (leeds, pat) = (add_clerk("leeds"), add_planner("pat"))
+    expect leeds.put("/tasks/{for_leeds}/order", "").status() == 403
+    expect leeds.delete("/tasks/{for_leeds}").status() == 403
+    for _ in 0..2 { expect pat.delete("/tasks/{for_leeds}").status() == 204 }
+    expect progress(for_leeds) == (:cancelled, 0)
+
+    in_use = pat.delete("/branches/bristol")
+    expect_conflict(in_use, "branch_in_use")
+    expect in_use.text_at("error") == "The branch is in use, since tasks refer to it."
+    cancel(for_bristol)
+    expect pat.delete("/branches/bristol").status() == 204
+    expect pat.get("/tasks/{for_bristol}").text_at("to_site") == "bristol"
+  })
+}
+
+test "a branch is in use while it has an order, or has a transfer to send" {
+  with_purchases(() => {
+    expect order(for_bristol).status() == 200
+    expect_conflict(admin().delete("/branches/bristol"), "branch_in_use")
+  })
+
+  with_transfers(() => {
+    _ = add_clerk("leeds")
+    expect admin().delete("/branches/leeds").text_at("error")
+      == "The branch is in use, since movements, accounts, other branches and tasks refer to it."
+  })
+}
+
+test "a branch that's deleted during an approval is left with no task" {
+  delay = each(0ms, 1ms, 1s)
+  with_transfers(() => {
+    id = replay_march()
+    (approved, deleted) = tasks.all(
+      () => approve_as(admin(), id, "local"),
+      () => {
+        _ = tasks.sleep(delay)
+        admin().delete("/branches/bristol")
+      },
+    )
+    if deleted.status() == 204 {
+      expect_conflict(approved, "out_of_date")
+    } else {
+      expect_conflict(deleted, "branch_in_use")
+      expect ids(admin(), "to_site=bristol").size == 1
+    }
   })
 }

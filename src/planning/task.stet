@@ -20,3 +20,5 @@ pub data Task is Json, Row {
   done: Size,  // The units of the movements that name it.
   state: State,
 }
+
+pub fn Task.is_unfinished(self) -> Bool { @state is :open | :ordered }
