@@ -135,7 +135,7 @@ pub type Movements {}
 // Only a transfer's arrival can change, since a return is checked just when it's added.
 Movements is tables.Shared {
   name = "movement"
-  fixed = ["item", "ref", "kind", "site", "quantity", "at", "sale", "to_site", "serves"]
+  fixed = ["item", "ref", "kind", "site", "quantity", "at", "sale", "to_site", "serves", "task"]
 }
 
 // A clerk sees the movements at, from or to their own site.
@@ -222,3 +222,12 @@ pub fn tasks(worker: Worker) -> sql.Rows<Tasks> {
 
 pub fn all_tasks(_: Planner) -> sql.Rows<Tasks> { Tasks.rows().read_only() }
 pub fn tasks_to_edit(_: Planner) -> sql.Writable<Tasks, sql.Everyone> { Tasks.rows() }
+
+// Brings `done` up to date, once movements that name these tasks have been added or deleted.
+pub fn recount_tasks(edit tx: Tx, ids: [Int]) {
+  tx.execute("""
+    update {Tasks.rows()} set done = (
+      select coalesce(sum(movement.quantity), 0) from {Movements.rows()} where movement.task = task.id)
+    where id = any({ids})
+    """)
+}

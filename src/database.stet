@@ -257,5 +257,27 @@ pub Migrations is db.Schema {
         create index task_by_receiver on task (to_site, state)
         """,
     ),
+    // The key is deferred, so that a task that doesn't exist is refused like any that doesn't fit.
+    db.step(
+      "add_movement_task",
+      "alter table movement add column task bigint references task deferrable initially deferred",
+    ),
+    db.step(
+      "index_movements_by_task",
+      """
+        create index concurrently if not exists movement_by_task on movement (task)
+        where task is not null
+        """,
+    ),
+    db_rules.always(
+      "done_is_what_was_recorded",
+      "task",
+      "done = (select coalesce(sum(movement.quantity), 0) from movement where movement.task = task.id)",
+    ),
+    db_rules.on_update(
+      "movement_keeps_its_task",
+      "movement",
+      "new.task is not distinct from old.task",
+    ),
   ]
 }

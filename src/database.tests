@@ -61,6 +61,30 @@ test "no statement approves a replay twice" {
   })
 }
 
+fn new_receipt(ref: Str, quantity: Int) -> Statement {
+  """
+    insert into movement (item, ref, kind, site, quantity, at, task)
+    values ('PSU', {ref}, 'receipt', 'york', {quantity}, '2027-01-05T00:00:00Z', 1)
+    """
+}
+
+test "no statement records more against a task than its quantity, or leaves its `done` wrong" {
+  with_network(() => {
+    id = replay_january().int_at("id")
+    expect refusal_of([
+      new_approval(id, "local"),
+      "insert into task (item, replay_id, to_site, quantity, done) values ('PSU', {id}, 'york', 3, 2)",
+      new_receipt("G", 2),
+    ]) is none
+
+    expect refusal_of([new_receipt("G2", 2), "update task set done = 4"])
+      == :constraint("done_is_within_quantity")
+    expect refusal_of([new_receipt("G2", 2)]) == :rejected
+    expect refusal_of(["delete from movement"]) == :rejected
+    expect refusal_of(["update movement set task = null", "update task set done = 0"]) == :rejected
+  })
+}
+
 test "a name or a day that Postgres can't hold is refused, and the reply says which" {
   with_network(() => {
     unnamed = admin().put("/branches/hull", `{"name":"a\u0000b","minutes_from_warehouse":9}`)

@@ -81,6 +81,10 @@ fn try_to_break(link: Code) -> List<(Reply, Text)> {
         (admin().delete("/items/PSU/movements/S"), "has_returns"),
       ]
     }
+    "movement_task_fkey" => {
+      unknown = Movement { ..entry(:receipt, "G2", "york", 1), task: 99 }
+      [(post_entries(admin(), [unknown]), "task_does_not_fit")]
+    }
 
     // These are written from rows that were just read, and that no route deletes.
     "replay_item_fkey" | "approval_item_fkey" | "approval_replay_id_fkey"

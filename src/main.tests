@@ -1,7 +1,8 @@
 // Tests of the whole server. Each module of routes has its own tests beside it.
 import server/access_test { Customer }
 import server/request_search
-import server/scenarios { anonymous }
+import server/scenarios { TestClient, anonymous }
+import ./movement { Movement }
 import ./scene {
   add_admin, add_clerk, add_planner, admin, approve_as, branch_body, entry, item_body, post_entries,
   journey, record_all, record_slow_seller, return_of, replay_january, server_keys, transfer,
@@ -68,10 +69,12 @@ test "neither a planner nor a clerk can add an admin, or take an admin's token" 
 }
 
 // A branch that's short has its purchase listed last.
-fn order_purchase(branch: Str) {
+fn order_and_receive(clerk: TestClient, branch: Str) {
   open = admin().get("/tasks?to_site={branch}&state=open")
   id = open.int_at("items.{open.int_at("items.size") - 1}.id")
   expect admin().put("/tasks/{id}/order", "").status() == 200
+  delivered = Movement { ..entry(:receipt, "delivery-{branch}", branch, 45), task: id }
+  expect post_entries(clerk, [delivered]).status() == 200
 }
 
 // Each branch is a customer, whose clerk records its movements.
@@ -103,7 +106,7 @@ fn set_up_branch(name: Str) -> Customer {
   )
   for policy in ["local", "regional", "central"] {
     expect approve_as(admin(), replay_january().int_at("id"), policy).status() == 200
-    if policy == "local" { order_purchase(name) }
+    if policy == "local" { order_and_receive(clerk, name) }
   }
 
   expect admin().put("/branches/{name}-closed", branch_body(60)).status() == 200

@@ -3,6 +3,7 @@ import error
 import json { Json }
 import sql { Row }
 import ./names { Code, warehouse_code }
+import ./planning/task { Work }
 
 // A receipt is a supplier's delivery, and a count says how many units are on the shelf.
 pub type Kind = sale | customer_return | transfer | receipt | count
@@ -22,6 +23,7 @@ pub data Movement is Json, Row {
   to_site: Code? = none,
   serves: Code? = none,  // The sale that a transfer is for, or the transfer that takes it onward.
   arrived_at: Moment? = none,
+  task: Int? = none,  // The task that a transfer or a receipt does, or does part of.
 }
 
 // A site's clock may be a little ahead of ours.
@@ -56,7 +58,21 @@ pub fn Movement.fault(self, now: Moment) -> error.Sentence? {
     return "`arrived_at` has to be between `at` and now."
   }
 
+  if @task is not none and (@kind is not :transfer | :receipt or @serves is not none) {
+    return "Only a receipt, or a transfer without `serves`, has `task`."
+  }
+
   none
+}
+
+pub fn Movement.work(self) -> Work? {
+  Work {
+    task: try @task,
+    item: @item,
+    from_site: if @kind == :transfer { copy @site } else { none },
+    to_site: @to_site else @site,
+    units: @quantity,
+  }
 }
 
 // A transfer's arrival may have been recorded since it was first sent.

@@ -1,6 +1,7 @@
 // The routes that record movements, show them and correct them.
 import error
 import json { Json }
+import sql { Row }
 import server/db { Page, Tx }
 import server/http
 import server/owned
@@ -10,6 +11,7 @@ import ./database { by_time, misfit_return }
 import ./items
 import ./movement { Movement }
 import ./names { Code }
+import ./planning/task { Task, Work }
 
 pub fn add_routes(edit router: http.Router<Bearer>) {
   router.with(http.Options { max_body: 1 << 20 }, group => group.change("POST /movements", record))
@@ -27,6 +29,7 @@ data Recorded is Json { added: Int, repeated: Int }
 // Records all of the batch or none of it.
 fn record(worker: Worker, edit tx: Tx, batch: Batch) -> Recorded {
   check_batch(worker, edit tx, batch.movements)
+  work = new_work(worker, edit tx, batch.movements)
   added = tx.insert_all(access.movements_to_edit(worker), batch.movements, "(item, ref) do nothing")
   if added < batch.movements.size { check_repeats(worker, edit tx, batch.movements) }
 
@@ -35,7 +38,47 @@ fn record(worker: Worker, edit tx: Tx, batch: Batch) -> Recorded {
     fail about(index, error.conflict("{misfit_return}", code: "return_does_not_fit"))
   }
 
+  do_tasks(worker, edit tx, work)
   Recorded { added, repeated: batch.movements.size - added }
+}
+
+data Reference is Row { item: Text, ref: Text }
+
+// Returns what each movement does toward a task, which for a repeat is nothing. A repeat has its
+// stored movement's task, or it gets `ref_taken`, so only the named tasks' movements are searched.
+fn new_work(worker: Worker, edit tx: Tx, movements: [Movement]) -> List<Work?> {
+  ids = movements.filter_map(sent => sent.task)
+  if ids.is_empty() { return [] }
+  refs: List<Text> = movements.map(sent => copy sent.ref)
+  var seen = Set.of(
+    tx.all<Reference>(
+      "select item, ref from {access.movements(worker)} where task = any({ids}) and ref = any({refs})"
+    )
+  )
+  movements.map(sent => if seen.add(Reference { item: sent.item, ref: sent.ref }) {
+    sent.work()
+  } else {
+    none
+  })
+}
+
+// Counts the batch's work toward its tasks, or fails for the first that doesn't fit. The words are
+// always the same, so that a clerk learns nothing of another site's task.
+fn do_tasks(worker: Worker, edit tx: Tx, batch: [Work?]) {
+  ids = batch.filter_map(work => work?.task)
+  if ids.is_empty() { return }
+  named = tx.all<Task>("select * from {access.tasks(worker)} where id = any({ids})")
+  if task.first_misfit(Map.of(named, each => (each.id, copy each)), batch) is some(index) {
+    fail about(
+      index,
+      error.conflict(
+        "A movement has to match a task that's open or ordered, and can't do more than is left of it.",
+        code: "task_does_not_fit",
+      ),
+    )
+  }
+
+  access.recount_tasks(edit tx, ids)
 }
 
 fn check_batch(worker: Worker, edit tx: Tx, movements: [Movement]) {
@@ -123,4 +166,5 @@ fn delete_movement(worker: Worker, edit tx: Tx, sku: Code, ref: Code) {
   tx.must_change(
     "delete from {access.movements_to_edit(worker)} where item = {sku} and ref = {ref}"
   )
+  if stored.task is some(id) { access.recount_tasks(edit tx, [id]) }
 }

@@ -19,6 +19,28 @@ pub data Task is Json, Row {
   quantity: Size,
   done: Size,  // The units of the movements that name it.
   state: State,
-}
+} where done <= quantity
 
 pub fn Task.is_unfinished(self) -> Bool { @state is :open | :ordered }
+
+pub fn Task.left(self) -> Size { @quantity - @done }
+
+// What a new movement does toward the task that it names. A receipt has no `from_site`.
+pub data Work { task: Int, item: Text, from_site: Text?, to_site: Text, units: Size }
+
+// Returns the place of the first work that doesn't fit its task. A movement that names no task, or
+// is a repeat, has none in its place.
+pub fn first_misfit(tasks: Map<Int, Task>, batch: [Work?]) -> Size? {
+  var used = Map<Int, Size>()
+  for at, entry in batch {
+    work = entry else continue
+    task = tasks.get(work.task) else return at
+    units = (used.get(work.task) else 0) + work.units
+    is_same_move =
+      (task.item, task.from_site, task.to_site) == (work.item, work.from_site, work.to_site)
+    if not task.is_unfinished() or not is_same_move or units > task.left() { return at }
+    used[work.task] = units
+  }
+
+  none
+}
