@@ -10,7 +10,7 @@ import server/verbs { Verbs }
 import ./access { Bearer, Planner }
 import ./history
 import ./names { Code }
-import ./planning/adoption { Adoption, CountNeeded, adopt }
+import ./planning/adoption { Adoption, CountNeeded, Supply, adopt }
 import ./planning/comparison { Trial }
 import ./planning/network { Policy }
 import ./planning/replay { Scenario }
@@ -91,11 +91,11 @@ fn plan_moves(
   scenario: Scenario,
   trial: Trial,
 ) -> Adoption {
-  held = Map.of(
+  supplies = Map.of(
     stock.settled_holdings(planner, edit tx, sku),
-    holding => (copy holding.site, holding.units),
+    holding => (copy holding.site, Supply { held: holding.units, on_order: holding.on_order }),
   )
-  adopt(scenario, trial, held) catch CountNeeded(needed) {
+  adopt(scenario, trial, supplies) catch CountNeeded(needed) {
     fail error.with_field(
       error.conflict(
         "A site's stock is below zero. Record a count there first.",

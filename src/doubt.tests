@@ -66,7 +66,7 @@ test "parts that were on the road during a count aren't bought again" {
     expect stock().int_at("stock_units") == 0 and stock().json_at("in_doubt") == `["T1"]`
 
     record_arrival("PSU", "T1", in_2026("04-01T10:45:00"))
-    expect stock().json_at("sites.3") == `{"site":"york","units":4}`
+    expect stock().json_at("sites.3") == `{"site":"york","units":4,"on_order":0}`
     expect stock().json_at("in_doubt") == "[]"
     expect_four_moved_from_york(approve_central())
   })
@@ -104,7 +104,7 @@ test "the transfer that left first is asked about first, and before any count" {
       sent_to_york("T9", "bristol", 1, "04-01T09:00:00"),
       sale_at_york("S2", "04-01T12:00:00"),
     ])
-    expect stock().json_at("sites.3") == `{"site":"york","units":-1}`
+    expect stock().json_at("sites.3") == `{"site":"york","units":-1,"on_order":0}`
     expect stock().json_at("in_doubt") == `["T9","T1"]`
     expect_arrival_needed(approve_central(), "T9")
   })

@@ -7,7 +7,7 @@ import server/http
 import server/verbs { Verbs }
 import ./access { Bearer, Planner }
 import ./database { by_time }
-import ./items
+import ./items { Item }
 import ./names { Code }
 import ./planning/terms { Money }
 
@@ -16,13 +16,13 @@ pub fn add_routes(edit router: http.Router<Bearer>) {
 }
 
 // Below zero, the records have missed something, and the shelf needs counting.
-pub data Holding is Json, Row { site: Text, units: Int }
+data Held is Row { site: Text, units: Int }
 
 // A site holds its last count, and what has come and gone since. A transfer with no arrival yet is
 // already its destination's, so that the same units aren't sent for twice.
-fn holdings(planner: Planner, edit tx: Tx, sku: Str) -> List<Holding> {
+fn units_by_site(planner: Planner, edit tx: Tx, sku: Str) -> List<Held> {
   movements = access.all_movements(planner).where("item = {sku} and {by_time}")
-  tx.all<Holding>("""
+  tx.all<Held>("""
     with last_count as (
       select distinct on (site) site, at, quantity from {movements}
       where kind = 'count' order by site, at desc, id desc),
@@ -44,11 +44,29 @@ fn holdings(planner: Planner, edit tx: Tx, sku: Str) -> List<Holding> {
     """)
 }
 
+// `on_order` is what's left of the site's ordered purchases, and isn't part of `units`.
+pub data Holding is Json { site: Text, units: Int, on_order: Size }
+
+data Ordered is Row { site: Text, units: Size }
+
+fn holdings(planner: Planner, edit tx: Tx, sku: Str) -> List<Holding> {
+  orders = tx.all<Ordered>("""
+    select to_site as site, sum(quantity - done) as units from {access.all_tasks(planner)}
+    where item = {sku} and state = 'ordered' group by to_site
+    """)
+  on_order = Map.of(orders, order => (copy order.site, order.units))
+  units_by_site(planner, edit tx, sku).map(held => Holding {
+    site: held.site,
+    units: held.units,
+    on_order: on_order.get(held.site) else 0,
+  })
+}
+
 // A count that's this long after a transfer left is taken to have included it.
 const time_to_arrive = 48h
 
 // Returns the references of the transfers that may have been on the road during their destination's
-// last count. `holdings` takes that count to have included them.
+// last count. `units_by_site` takes that count to have included them.
 //
 // A window finds each site's count. A join could be quadratic for an item that's newer than
 // Postgres's statistics.
@@ -73,11 +91,8 @@ data Stock is Json {
 
 // Fails with 409 if the value doesn't fit in an amount of money, which only wrong records can
 // cause.
-fn get(planner: Planner, edit tx: Tx, sku: Str, take in_doubt: List<Text>) -> Stock {
-  item = items.get(edit tx, sku)
-  sites = holdings(planner, edit tx, sku)
-  stock_units = sites.sum(site => site.units)
-  stock_value = Money(item.terms.unit_cost).mul_div(stock_units, 1, :half_even) else {
+fn value_of(item: Item, sites: [Holding], units: Int) -> Money {
+  Money(item.terms.unit_cost).mul_div(units, 1, :half_even) else {
     largest = sites.max_by(site => site.units.abs()) else panic("the warehouse is a site")
     fail error.with_field(
       error.conflict(
@@ -87,13 +102,14 @@ fn get(planner: Planner, edit tx: Tx, sku: Str, take in_doubt: List<Text>) -> St
       largest.site,
     )
   }
-
-  Stock { stock_units, stock_value, sites, in_doubt }
 }
 
 fn show_stock(planner: Planner, edit tx: Tx, sku: Code) -> Stock {
   in_doubt = transfers_in_doubt(planner, edit tx, sku)
-  get(planner, edit tx, sku, in_doubt)
+  item = items.get(edit tx, sku)
+  sites = holdings(planner, edit tx, sku)
+  stock_units = sites.sum(site => site.units)
+  Stock { stock_units, stock_value: value_of(item, sites, stock_units), sites, in_doubt }
 }
 
 // The stock to plan moves from. Fails with 409 while a transfer is in doubt.
@@ -109,5 +125,11 @@ pub fn settled_holdings(planner: Planner, edit tx: Tx, sku: Str) -> List<Holding
     )
   }
 
-  get(planner, edit tx, sku, in_doubt).sites
+  item = items.get(edit tx, sku)
+  sites = holdings(planner, edit tx, sku)
+  _ = value_of(item, sites, sites.sum(site => site.units))
+
+  // The surplus includes what's on order, and has to be valued too.
+  _ = value_of(item, sites, sites.sum(site => site.units + site.on_order))
+  sites
 }

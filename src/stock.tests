@@ -6,8 +6,8 @@ import server/test_db
 import ./model
 import ./movement { Movement }
 import ./scene {
-  admin, entry, item_body, noon_of, record_all, replay_january, return_of, server_keys, transfer,
-  with_network,
+  admin, approve_as, entry, item_body, noon_of, record_all, replay_january, return_of, server_keys,
+  transfer, with_network,
 }
 
 with scenarios, keys.Keys, keys.KeyChecks = server_keys()
@@ -77,8 +77,12 @@ test "stock agrees with playing each site's movements in order" (seed: u64) {
       reply = admin().get("/items/{item.sku}/stock")
       expect reply.json_at("in_doubt") == json.encode(model.in_doubt(item.history))
       shown = json.decode<Stock>(reply.body)
-      expected =
-        model.site_codes.map(site => Holding { site, units: model.units_at(site, item.history) })
+      expected = model.site_codes.map(site => Holding {
+        site,
+        units: model.units_at(site, item.history),
+        on_order: 0,
+      })
+
       expect shown.sites == expected
       expect shown.stock_units == expected.sum(holding => holding.units)
     }
@@ -146,5 +150,25 @@ test "each route that values stock gives the exact value, or asks for a count" {
         reply => reply.status() == 409 and reply.text_at("field") == "york"
       )
     }
+  })
+}
+
+test "an approval asks for a count if it's what's on order that makes the surplus too large" {
+  with_network(() => {
+    set_highest_cost()
+    sales = List.filled_by(3000, number => entry(:sale, "S{number}", "york", 1, quantity: 100_000))
+    for batch in sales.chunks(200) { record_all(batch) }
+    record_all([entry(:count, "C", "york", 2, quantity: 0)])
+    expect approve_as(admin(), replay_january().int_at("id"), "central").status() == 200
+    expect admin().put("/tasks/1/order", "").int_at("quantity") == 285_000_000
+
+    // February has no demand, so nearly all of the order would be surplus.
+    receive_billions("leeds", rows: 46)
+    february = `{"period":{"first_day":"2027-02-01","last_day":"2027-02-28"}}`
+    id = admin().post("/items/PSU/replays", february).int_at("id")
+    refused =
+      admin().put("/replays/{id}/approval", `{"policy":"central","accept_missed_target":true}`)
+    expect refused.text_at("code") == "count_needed" and refused.text_at("field") == "leeds"
+    expect admin().get("/items/PSU/stock").int_at("stock_units") == 92_000_000_000
   })
 }

@@ -5,6 +5,7 @@ import keys
 import tasks
 import server/scenarios { Reply, TestClient }
 import ./movement { Kind, Movement, Quantity }
+import ./stock { Holding }
 import ./scene {
   add_clerk, add_planner, admin, approve_as, entry, in_2026, item_body, post_entries, record_all,
   return_of, server_keys, with_network,
@@ -352,5 +353,61 @@ test "clerks who do the same task at once get no more than its quantity recorded
     expect replies.count(reply => reply.status() == 200) == 4
     expect replies.count(reply => reply.contains("task_does_not_fit")) == 2
     expect progress(from_leeds) == (:done, 4)
+  })
+}
+
+// ## What's on order
+
+// The units and what's on order, for Bristol, Leeds, the warehouse and York.
+fn supplies() -> List<(Int, Int)> {
+  json.decode<List<Holding>>(admin().get("/items/PSU/stock").json_at("sites"))
+    .map(site => (site.units, Int(site.on_order)))
+}
+
+test "what's on order isn't in stock, and isn't bought again" {
+  with_orders(() => {
+    shown = admin().get("/items/PSU/stock")
+    expect shown.int_at("stock_units") == 0 and shown.text_at("stock_value") == "0.00"
+    expect supplies() == [(0, 0), (0, 1), (0, 0), (0, 1)]
+
+    expect approve("local").json_at("purchases") == `[{"to_site":"bristol","quantity":1}]`
+    expect listed(admin()).map(task => "{task.id} {task.to_site} {task.state}")
+      == ["2 leeds ordered", "3 york ordered", "4 bristol open"]
+
+    cancel(for_leeds)
+    expect supplies() == [(0, 0), (0, 0), (0, 0), (0, 1)]
+  })
+}
+
+test "an approval moves what's on order, and a receipt turns it into stock" {
+  with_orders(() => {
+    approved = approve("central")
+    expect approved.json_at("purchases") == "[]" and approved.int_at("surplus_units") == 1
+    expect approved.json_at("transfers")
+      == `[{"from_site":"york","to_site":"warehouse","quantity":1},{"from_site":"leeds","to_site":"warehouse","quantity":1}]`
+    expect_conflict(order(4), "cannot_order")
+
+    york = add_clerk("york")
+    expect post_entries(york, [received("G", "york", for_york)]).status() == 200
+    expect progress(for_york) == (:done, 1) and supplies()[3] == (1, 0)
+
+    delete_movement(york, "G")
+    expect progress(for_york) == (:ordered, 0) and supplies()[3] == (0, 1)
+  })
+}
+
+test "a purchase that's ordered during an approval is either refused or not bought again" {
+  delay = each(0ms, 1ms, 1s)
+  with_purchases(() => {
+    id = replay_march()
+    (ordered, _) = tasks.all(
+      () => {
+        _ = tasks.sleep(delay)
+        order(for_york)
+      },
+      () => approve_as(admin(), id, "local"),
+    )
+    expect listed(admin(), "to_site=york").map(task => (task.replay_id, task.state))
+      == if ordered.status() == 200 { [(1, :ordered)] } else { [(id, :open)] }
   })
 }

@@ -23,7 +23,14 @@ pub Adoption is Json { is_saved = true }
 // The site's stock is below zero, so nobody knows what it really has.
 pub data CountNeeded { site: Text }
 
-spec fn held_at(stock: Map<Text, Int>, code: Str) -> Int { stock.get(code) else 0 }
+// What a site holds now, and what a supplier has yet to deliver to it.
+pub data Supply { held: Int, on_order: Size }
+
+spec fn held_at(stock: Map<Text, Supply>, code: Str) -> Int { stock.get(code)?.held else 0 }
+
+spec fn expected_at(stock: Map<Text, Supply>, code: Str) -> Int {
+  held_at(stock, code) + (stock.get(code)?.on_order else 0)
+}
 
 spec fn sent_by(transfers: [Transfer], code: Str) -> Int {
   transfers.sum(transfer => if transfer.from_site == code { transfer.quantity } else { 0 })
@@ -37,13 +44,14 @@ spec fn bought_for(purchases: [Purchase], code: Str) -> Int {
   purchases.sum(purchase => if purchase.to_site == code { purchase.quantity } else { 0 })
 }
 
-// What the whole network holds beyond the trial's levels. Below zero, it's short.
-spec fn excess(trial: Trial, stock: Map<Text, Int>) -> Int {
-  trial.sites.sum(site => held_at(stock, site.site)) - trial.sites.sum(site => site.level)
+// What the whole network holds or has on order beyond the trial's levels. Below zero, it's short.
+spec fn excess(trial: Trial, stock: Map<Text, Supply>) -> Int {
+  trial.sites.sum(site => expected_at(stock, site.site)) - trial.sites.sum(site => site.level)
 }
 
-// `stock` has the units that each site holds now, by its code.
-pub fn adopt(scenario: Scenario, trial: Trial, stock: Map<Text, Int>) -> Adoption {
+// `stock` has each site's supply, by its code. The moves are planned as if what's on order had
+// arrived.
+pub fn adopt(scenario: Scenario, trial: Trial, stock: Map<Text, Supply>) -> Adoption {
   // The trial was read back from the database, so these are checked on each call.
   require trial.sites.map(site => copy site.site) == scenario.sites.map(site => copy site.code)
   require every i, site in scenario.sites {
@@ -55,7 +63,7 @@ pub fn adopt(scenario: Scenario, trial: Trial, stock: Map<Text, Int>) -> Adoptio
   // Each site ends at the level that the planner was shown, and the surplus is at the warehouse.
   claim if succeeds {
     every i, site in trial.sites {
-      held_at(stock, site.site)
+      expected_at(stock, site.site)
           - sent_by(result.transfers, site.site)
           + sent_to(result.transfers, site.site)
           + bought_for(result.purchases, site.site)
@@ -63,10 +71,10 @@ pub fn adopt(scenario: Scenario, trial: Trial, stock: Map<Text, Int>) -> Adoptio
     }
   }
 
-  // A site only sends what it has to spare now.
+  // A site only sends what it has to spare once its orders have arrived.
   claim if succeeds {
     every site in trial.sites {
-      sent_by(result.transfers, site.site) <= max(held_at(stock, site.site) - site.level, 0)
+      sent_by(result.transfers, site.site) <= max(expected_at(stock, site.site) - site.level, 0)
     }
   }
 
@@ -94,10 +102,10 @@ pub fn adopt(scenario: Scenario, trial: Trial, stock: Map<Text, Int>) -> Adoptio
   }
 
   sites = scenario.sites
-  (held, levels) = (units_held(sites, stock), trial.sites.map(site => site.level))
-  prove held == trial.sites.map(site => held_at(stock, site.site))
-  planned = moves.plan(sites, held, levels)
-  surplus_units = held.sum() + planned.purchases.sum() - levels.sum()
+  (expected, levels) = (units_expected(sites, stock), trial.sites.map(site => site.level))
+  prove expected == trial.sites.map(site => expected_at(stock, site.site))
+  planned = moves.plan(sites, expected, levels)
+  surplus_units = expected.sum() + planned.purchases.sum() - levels.sum()
   Adoption {
     transfers: name_transfers(sites, planned.shipments),
     purchases: name_purchases(sites, planned.purchases),
@@ -116,15 +124,15 @@ spec fn has_distinct_codes(sites: [Site]) -> Bool {
   }
 }
 
-// Returns each site's stock, in the order of `sites`.
-fn units_held(sites: [Site], stock: Map<Text, Int>) -> List<Size> {
+// Returns each site's stock with its orders, in the order of `sites`.
+fn units_expected(sites: [Site], stock: Map<Text, Supply>) -> List<Size> {
   claim fails == sites.any(site => held_at(stock, site.code) < 0)
-  claim if succeeds { result == sites.map(site => held_at(stock, site.code)) }
+  claim if succeeds { result == sites.map(site => expected_at(stock, site.code)) }
 
   sites.map(site => {
-    units = stock.get(site.code) else panic("every site has a holding")
-    if units < 0 { fail CountNeeded { site: site.code } }
-    Size(units)
+    supply = stock.get(site.code) else panic("every site has a holding")
+    if supply.held < 0 { fail CountNeeded { site: site.code } }
+    Size(supply.held + supply.on_order)
   })
 }
 

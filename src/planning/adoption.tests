@@ -1,14 +1,14 @@
 import ./samples { on_day, sample_scenario, york }
 
 // Regional stock needs three units in Leeds, and one in Bristol.
-fn adopt_regional(warehouse_units: Int, york_units: Int) -> Adoption {
+fn adopt_regional(warehouse_units: Int, york_units: Int, york_orders: Size = 0) -> Adoption {
   scenario = sample_scenario([on_day(1, york, 3)])
-  stock = Map<Text, Int>.of_pairs([
-    ("bristol", 1),
-    ("leeds", 0),
-    ("truro", 0),
-    ("warehouse", warehouse_units),
-    ("york", york_units),
+  stock = Map<Text, Supply>.of_pairs([
+    ("bristol", Supply { held: 1, on_order: 0 }),
+    ("leeds", Supply { held: 0, on_order: 0 }),
+    ("truro", Supply { held: 0, on_order: 0 }),
+    ("warehouse", Supply { held: warehouse_units, on_order: 0 }),
+    ("york", Supply { held: york_units, on_order: york_orders }),
   ])
   adopt(scenario, comparison.compare(scenario).trials[1], stock)
 }
@@ -38,6 +38,11 @@ test "the surplus includes what was already at the warehouse" {
 }
 
 expect adopt_regional(warehouse_units: 9, york_units: -1) fails CountNeeded { site: "york" }
+
+test "what's on order is planned for as if it had arrived, but doesn't excuse a count" {
+  expect adopt_regional(2, york_units: 1, york_orders: 3) == adopt_regional(2, york_units: 4)
+  expect adopt_regional(2, york_units: -1, york_orders: 3) fails CountNeeded { site: "york" }
+}
 
 test "an adoption is read back as it was saved" {
   saved = `{"transfers":[{"from_site":"york","to_site":"leeds","quantity":1},{"from_site":"warehouse","to_site":"leeds","quantity":1}],"purchases":[{"to_site":"leeds","quantity":1}],"surplus_units":0,"surplus_value":0.00}`
