@@ -94,9 +94,11 @@ pub Worker is verbs.Caller<Bearer> {
 }
 
 // Whether they may record or delete it. A transfer belongs to the site that it leaves.
-pub fn Worker.may_edit(self, movement: Movement) -> Bool {
+pub fn Worker.may_edit(self, movement: Movement) -> Bool { @acts_for(movement.site) }
+
+pub fn Worker.acts_for(self, site: Str) -> Bool {
   own = @site else return true
-  movement.site == own
+  site == own
 }
 
 // ## Tables
@@ -211,7 +213,7 @@ pub type Tasks {}
 
 Tasks is tables.Shared {
   name = "task"
-  fixed = ["item", "replay_id", "from_site", "to_site", "quantity"]
+  fixed = ["item", "replay_id", "from_site", "to_site", "quantity", "sender_level"]
 }
 
 // A clerk sees the tasks from or to their own site.

@@ -63,7 +63,7 @@ fn approve(planner: Planner, edit tx: Tx, id: Int, choice: Choice) -> ApprovalVi
     values ({id}, {replay.item}, {choice.policy}, {trial.met_target}, {planner.account}, {json.AsText(adoption)})
     returning *
     """))
-  worklist.replace_tasks(planner, edit tx, replay.item, id, adoption)
+  worklist.replace_tasks(planner, edit tx, replay.item, id, trial, adoption)
   view(planner, edit tx, saved)
 }
 

@@ -240,6 +240,7 @@ pub Migrations is db.Schema {
           from_site text,
           to_site text not null,
           quantity bigint not null,
+          sender_level bigint,
           done bigint not null default 0,
           is_ordered boolean not null default false,
           is_cancelled boolean not null default false,
@@ -249,6 +250,7 @@ pub Migrations is db.Schema {
               when is_ordered then 'ordered'
               else 'open' end) stored,
           constraint done_is_within_quantity check (done between 0 and quantity),
+          check ((from_site is null) = (sender_level is null)),
           check (from_site is null or not is_ordered));
         create index unfinished_task on task (id) where state in ('open', 'ordered');
         create index task_by_state on task (state, id);

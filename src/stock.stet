@@ -5,7 +5,7 @@ import sql { Row }
 import server/db { Tx }
 import server/http
 import server/verbs { Verbs }
-import ./access { Bearer, Planner }
+import ./access { Bearer, Movements, Planner, Sites, Worker }
 import ./database { by_time }
 import ./items { Item }
 import ./names { Code }
@@ -20,8 +20,13 @@ data Held is Row { site: Text, units: Int }
 
 // A site holds its last count, and what has come and gone since. A transfer with no arrival yet is
 // already its destination's, so that the same units aren't sent for twice.
-fn units_by_site(planner: Planner, edit tx: Tx, sku: Str) -> List<Held> {
-  movements = access.all_movements(planner).where("item = {sku} and {by_time}")
+fn units_by_site(
+  edit tx: Tx,
+  sku: Str,
+  seen: sql.Rows<Movements>,
+  sites: sql.Rows<Sites>,
+) -> List<Held> {
+  movements = seen.where("item = {sku} and {by_time}")
   tx.all<Held>("""
     with last_count as (
       select distinct on (site) site, at, quantity from {movements}
@@ -37,11 +42,22 @@ fn units_by_site(planner: Planner, edit tx: Tx, sku: Str) -> List<Held> {
       where last_count.at is null or change.at > last_count.at
       group by change.site)
     select site.code as site, coalesce(last_count.quantity, 0) + coalesce(since_count.units, 0) as units
-    from {access.sites()}
+    from {sites}
       left join last_count on last_count.site = site.code
       left join since_count on since_count.site = site.code
     order by site.code
     """)
+}
+
+// Returns the units at each of these sites. A clerk only sees enough movements to know their own.
+pub fn units_at(worker: Worker, edit tx: Tx, sku: Str, codes: [Text]) -> Map<Text, Int> {
+  require codes.all(code => worker.acts_for(code))
+
+  movements = access.movements(worker).where("site = any({codes}) or to_site = any({codes})")
+  Map.of(
+    units_by_site(edit tx, sku, movements, access.sites().where("code = any({codes})")),
+    held => (copy held.site, held.units),
+  )
 }
 
 // `on_order` is what's left of the site's ordered purchases, and isn't part of `units`.
@@ -55,7 +71,7 @@ fn holdings(planner: Planner, edit tx: Tx, sku: Str) -> List<Holding> {
     where item = {sku} and state = 'ordered' group by to_site
     """)
   on_order = Map.of(orders, order => (copy order.site, order.units))
-  units_by_site(planner, edit tx, sku).map(held => Holding {
+  units_by_site(edit tx, sku, access.all_movements(planner), access.sites()).map(held => Holding {
     site: held.site,
     units: held.units,
     on_order: on_order.get(held.site) else 0,

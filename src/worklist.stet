@@ -1,5 +1,7 @@
 // The tasks that approvals give to the sites.
 import error
+import format
+import json { Json }
 import sql { Row }
 import server/db { Page, Tx }
 import server/http
@@ -10,7 +12,9 @@ import ./access { Bearer, Planner, Worker }
 import ./database { unfinished }
 import ./names { Code }
 import ./planning/adoption { Adoption }
+import ./planning/comparison { Trial }
 import ./planning/task { State, Task }
+import ./stock
 
 pub fn add_routes(edit router: http.Router<Bearer>) {
   router.query("GET /tasks", list_tasks)
@@ -19,22 +23,38 @@ pub fn add_routes(edit router: http.Router<Bearer>) {
   router.change("DELETE /tasks/:id", cancel_task)
 }
 
-data NewTask is Row { item: Text, replay_id: Int, from_site: Text?, to_site: Text, quantity: Size }
+data NewTask is Row {
+  item: Text,
+  replay_id: Int,
+  from_site: Text?,
+  to_site: Text,
+  quantity: Size,
+  sender_level: Size?,  // What the approval has the sender keep.
+}
 
 // Gives out a new approval's moves, in place of the item's earlier tasks. A supplier will still
 // deliver what was ordered, so those purchases stay.
-pub fn replace_tasks(planner: Planner, edit tx: Tx, item: Str, replay_id: Int, moves: Adoption) {
+pub fn replace_tasks(
+  planner: Planner,
+  edit tx: Tx,
+  item: Str,
+  replay_id: Int,
+  trial: Trial,
+  moves: Adoption,
+) {
   tx.execute("""
     update {access.tasks_to_edit(planner)} set is_cancelled = true
     where item = {item} and not is_cancelled and not is_ordered
     """)
 
+  levels = Map.of(trial.sites, site => (copy site.site, site.level))
   transfers = moves.transfers.map(move => NewTask {
     item,
     replay_id,
     from_site: move.from_site,
     to_site: move.to_site,
     quantity: move.quantity,
+    sender_level: levels[move.from_site],
   })
 
   purchases = moves.purchases.map(move => NewTask {
@@ -43,9 +63,50 @@ pub fn replace_tasks(planner: Planner, edit tx: Tx, item: Str, replay_id: Int, m
     from_site: none,
     to_site: move.to_site,
     quantity: move.quantity,
+    sender_level: none,
   })
 
   _ = tx.insert_all(access.tasks_to_edit(planner), transfers + purchases)
+}
+
+data TaskView is Json { task: format.Flat<Task>, can_send: Size? }
+
+fn views(worker: Worker, edit tx: Tx, shown: [Task]) -> List<TaskView> {
+  var senders = Map<Text, List<Text>>()
+  for each in shown {
+    if each.state == :open and each.from_site is some(site) and worker.acts_for(site) {
+      senders.get_or_insert(each.item, []).push_unique(site)
+    }
+  }
+
+  var can_send = Map<Int, Size>()
+  for sku, sites in senders {
+    for id, units in sendable(worker, edit tx, sku, sites) { can_send[id] = units }
+  }
+
+  shown.map(each => TaskView { task: format.Flat(each), can_send: can_send.get(each.id) })
+}
+
+data OpenTransfer is Row { id: Int, from_site: Text, sender_level: Size?, units_left: Size }
+
+// Returns what can go today for each of these sites' open transfers of the item, by its id. It
+// reads them all, since those that a page leaves out take their share too.
+fn sendable(worker: Worker, edit tx: Tx, sku: Str, senders: [Text]) -> Map<Int, Size> {
+  held = stock.units_at(worker, edit tx, sku, senders)
+  open = tx.all<OpenTransfer>("""
+    select id, from_site, sender_level, quantity - done as units_left from {access.tasks(worker)}
+    where item = {sku} and state = 'open' and from_site = any({senders}) order by id
+    """)
+
+  var can_send = Map<Int, Size>()
+  for site, queue in open.group_by(each => copy each.from_site) {
+    // They all come from the item's current approval, so they have the same level.
+    level = queue[0].sender_level else panic("a transfer has its sender's level")
+    shares = task.share(held[site] - level, queue.map(each => each.units_left))
+    for at, each in queue { can_send[each.id] = shares[at] }
+  }
+
+  can_send
 }
 
 data Filter is http.Query {
@@ -60,17 +121,18 @@ fn list_tasks(
   edit tx: Tx,
   filter: Filter,
   paging: owned.Wanted<200>,
-) -> Page<Task> {
+) -> Page<TaskView> {
   var rows = access.tasks(worker)
   if filter.item is some(sku) { rows = rows.where("item = {sku}") }
   if filter.from_site is some(site) { rows = rows.where("from_site = {site}") }
   if filter.to_site is some(site) { rows = rows.where("to_site = {site}") }
   rows = rows.where(if filter.state is some(state) { "state = {state}" } else { "{unfinished}" })
-  tx.page<Task>(rows, "id", paging.page())
+  page = tx.page<Task>(rows, "id", paging.page())
+  Page { items: views(worker, edit tx, page.items), next: page.next }
 }
 
-fn show_task(worker: Worker, edit tx: Tx, id: Int) -> Task {
-  error.found(tx.find<Task>(access.tasks(worker), id))
+fn show_task(worker: Worker, edit tx: Tx, id: Int) -> TaskView {
+  views(worker, edit tx, [error.found(tx.find<Task>(access.tasks(worker), id))])[0]
 }
 
 // Marks a purchase as placed with the supplier.

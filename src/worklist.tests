@@ -1,6 +1,5 @@
 // Sales, counts and tasks in README.md's network. In a replay of March 2026, `local` needs one unit
 // in each branch, and `central` one at the warehouse.
-import json
 import keys
 import tasks
 import server/scenarios { Reply, TestClient }
@@ -78,19 +77,27 @@ fn progress(id: Int) -> (State, Int) {
   (task.state, task.done)
 }
 
+fn can_send(client: TestClient, query: Str = "") -> List<Size?> {
+  json.decode<List<TaskView>>(client.get("/tasks?{query}").json_at("items"))
+    .map(view => view.can_send)
+}
+
 test "each of an approval's moves is a task, which only its own sites' clerks see" {
   with_transfers(() => {
     pat = add_planner("pat")
     expect pat.get("/tasks/{from_york}").body
-      == `{"id":1,"item":"PSU","replay_id":1,"kind":"transfer","from_site":"york","to_site":"warehouse","quantity":2,"done":0,"state":"open"}`
+      == `{"id":1,"item":"PSU","replay_id":1,"kind":"transfer","from_site":"york","to_site":"warehouse","quantity":2,"done":0,"state":"open","can_send":2}`
     expect ids(pat) == [from_york, from_leeds] and progress(from_leeds) == (:open, 0)
-    expect ids(pat, "from_site=leeds") == [from_leeds]
+    expect ids(pat, "from_site=leeds") == [from_leeds] and can_send(pat) == [2, 4]
 
     york = add_clerk("york")
     expect ids(york) == [from_york] and ids(york, "from_site=leeds").is_empty()
+    expect can_send(york) == [2]
     hidden = york.get("/tasks/{from_leeds}")
     expect hidden.status() == 404 and hidden.body == york.get("/tasks/99").body
-    expect ids(add_clerk("warehouse")) == [from_york, from_leeds]
+    warehouse = add_clerk("warehouse")
+    expect ids(warehouse) == [from_york, from_leeds]
+    expect not warehouse.get(each("/tasks", "/tasks/{from_york}")).contains("can_send")
     expect ids(add_clerk("bristol")).is_empty()
 
     expect approve_as(pat, 1, "central").status() == 200
@@ -249,6 +256,7 @@ test "a task is done in parts, and deleting one gives its units back" {
     expect post_entries(leeds, [t1]).int_at("added") == 1
     expect leeds.get("/items/PSU/movements/T1").int_at("task") == from_leeds
     expect progress(from_leeds) == (:open, 3) and demand_in_april() == 0
+    expect can_send(leeds) == [1]
     expect_conflict(post_entries(leeds, [Movement { ..t1, task: none }]), "ref_taken")
 
     expect_misfit(post_entries(leeds, [t1, t2, t3]), 2)
@@ -259,6 +267,7 @@ test "a task is done in parts, and deleting one gives its units back" {
 
     delete_movement(leeds, "T1")
     expect progress(from_leeds) == (:open, 1) and demand_in_april() == 0
+    expect can_send(leeds) == [3]
   })
 }
 
@@ -291,6 +300,7 @@ test "a movement that doesn't fit its task gets one refusal, whatever the reason
     }
 
     expect post_entries(york, [in_april(:sale, "S2", "york", 1)]).status() == 200
+    expect can_send(york) == [1]
     expect post_entries(york, [fitting, fitting]).body == `{"added":1,"repeated":1}`
     expect progress(from_york) == (:done, 2)
   })
@@ -386,13 +396,16 @@ test "an approval moves what's on order, and a receipt turns it into stock" {
     expect approved.json_at("transfers")
       == `[{"from_site":"york","to_site":"warehouse","quantity":1},{"from_site":"leeds","to_site":"warehouse","quantity":1}]`
     expect_conflict(order(4), "cannot_order")
+    expect can_send(admin(), "state=open") == [0, 0]
 
     york = add_clerk("york")
     expect post_entries(york, [received("G", "york", for_york)]).status() == 200
     expect progress(for_york) == (:done, 1) and supplies()[3] == (1, 0)
+    expect can_send(york, "from_site=york") == [1]
 
     delete_movement(york, "G")
     expect progress(for_york) == (:ordered, 0) and supplies()[3] == (0, 1)
+    expect can_send(york, "from_site=york") == [0]
   })
 }
 
@@ -409,5 +422,29 @@ test "a purchase that's ordered during an approval is either refused or not boug
     )
     expect listed(admin(), "to_site=york").map(task => (task.replay_id, task.state))
       == if ordered.status() == 200 { [(1, :ordered)] } else { [(id, :open)] }
+  })
+}
+
+// ## What can go today
+
+test "a sender's spare stock goes to its first open transfer, whichever are listed" {
+  with_approval("local", leeds: 3, york: 0, () => {
+    leeds = add_clerk("leeds")
+    expect listed(leeds).map(task => "{task.to_site} {task.quantity}") == ["york 1", "bristol 1"]
+    expect can_send(leeds) == [1, 1]
+
+    record_all([in_april(:sale, "S2", "leeds", 1)])
+    expect can_send(leeds) == [1, 0] and can_send(leeds, "to_site=bristol") == [0]
+    expect can_send(leeds, "after={leeds.get("/tasks?limit=1").text_at("next")}") == [0]
+    expect leeds.get("/tasks/2").int_at("can_send") == 0
+
+    cancel(1)
+    expect can_send(leeds) == [1] and can_send(leeds, "state=cancelled") == [none]
+
+    replies = tasks
+      .map_index(2, i => post_entries(leeds, [sent("T{i}", "leeds", "bristol", 1, 2)]))
+      .sorted_by(reply => reply.status())
+    expect replies[0].int_at("added") == 1
+    expect_misfit(replies[1], 0)
   })
 }

@@ -44,3 +44,18 @@ pub fn first_misfit(tasks: Map<Int, Task>, batch: [Work?]) -> Size? {
 
   none
 }
+
+// Shares a site's spare units among its open transfers, in order. `left` has what each still needs.
+pub fn share(spare: Int, left: [Size]) -> List<Size> {
+  var shares = List<Size>(), unshared = max(spare, 0)
+  for units in left {
+    given = min(units, unshared)
+    shares.push(given)
+    unshared -= given
+  }
+
+  shares
+}
+
+expect share(4, [1, 2, 3, 1]) == [1, 2, 1, 0]
+expect share(-1, [1]) == [0] and share(9, [1]) == [1] and share(9, []).is_empty()
