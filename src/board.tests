@@ -1,0 +1,291 @@
+// Planners and clerks work on tasks at random, beside a plain board. It's written from README.md,
+// keeps no totals, and uses none of the code that it checks.
+import json
+import keys
+import random { Rng }
+import server/scenarios { TestClient }
+import ./model { Days, pick, site_codes, units_at }
+import ./movement { Movement }
+import ./names { Code }
+import ./planning/adoption { Adoption }
+import ./planning/network { Policy }
+import ./replays { Findings }
+import ./scene {
+  add_clerk, admin, entry, item_body, noon_of, post_entries, record_all, server_keys, with_network,
+}
+import ./stock { Holding }
+
+with scenarios, keys.Keys, keys.KeyChecks = server_keys()
+
+const skus: List<Code> = ["PSU", "FAN"]
+
+data Card {
+  id: Int,
+  item: Code,
+  replay_id: Int,
+  from: Code?,
+  to: Code,
+  quantity: Int,
+  was_ordered: Bool = false,
+  was_cancelled: Bool = false,
+}
+
+type Board {
+  cards: List<Card> = [],
+  rows: List<Movement> = [],
+  levels: Map<Text, Map<Text, Int>> = Map(),  // By item, and then by site.
+}
+
+fn Board.left(self, card: Card) -> Int {
+  card.quantity - @rows.filter(row => row.task == card.id).sum(row => row.quantity)
+}
+
+fn Board.state(self, card: Card) -> Literal {
+  if @left(card) == 0 { return "done" }
+  if card.was_cancelled { return "cancelled" }
+  if card.was_ordered { "ordered" } else { "open" }
+}
+
+fn Board.is_to_do(self, card: Card) -> Bool { @state(card) == "open" or @state(card) == "ordered" }
+
+fn Board.holding(self, item: Str, site: Str) -> Holding {
+  orders =
+    @cards.filter(card => card.item == item and card.to == site and @state(card) == "ordered")
+  Holding {
+    site,
+    units: units_at(site, @rows.filter(row => row.item == item)),
+    on_order: orders.sum(card => @left(card)),
+  }
+}
+
+fn Board.can_send(self, card: Card, from: Str) -> Int {
+  ahead = @cards.filter(
+    other => other.id < card.id
+      and other.item == card.item
+      and other.from == card.from
+      and @state(other) == "open"
+  )
+  spare = @holding(card.item, from).units - @levels[card.item][from]
+  (spare - ahead.sum(other => @left(other))).clamp(0, @left(card))
+}
+
+// `site` is a clerk's, and none for a planner.
+fn Card.is_seen_from(self, site: Code?) -> Bool { site is none or @from == site or @to == site }
+
+fn Board.shown(self, card: Card, site: Code?) -> Text {
+  var shown =
+    json.object().put("id", card.id).put("item", card.item).put("replay_id", card.replay_id)
+  shown = match card.from {
+    some(from) => shown.put("kind", "transfer").put("from_site", from)
+    none => shown.put("kind", "purchase")
+  }
+
+  shown = shown
+    .put("to_site", card.to)
+    .put("quantity", card.quantity)
+    .put("done", card.quantity - @left(card))
+    .put("state", @state(card))
+  if card.from is some(from) and @state(card) == "open" and (site is none or site == from) {
+    shown = shown.put("can_send", @can_send(card, from))
+  }
+
+  shown.finish()
+}
+
+fn Board.fits(self, sent: Movement) -> Bool {
+  sent.task is none
+    or @cards.any(
+      card => sent.task == card.id
+        and card.item == sent.item
+        and @is_to_do(card)
+        and sent.quantity <= @left(card)
+        and if sent.kind == :transfer {
+          card.from == sent.site and sent.to_site == card.to
+        } else {
+          card.from is none and card.to == sent.site
+        }
+    )
+}
+
+// ## What people do
+
+fn Board.record(edit self, batch: [Movement]) {
+  reply = post_entries(admin(), batch)
+  var after = copy self
+  for index, sent in batch {
+    if after.rows.has(sent) { continue }
+    if not after.fits(sent) {
+      expect reply.text_at("code") == "task_does_not_fit"
+      expect reply.text_at("field") == "movements[{index}]"
+      return
+    }
+
+    after.rows.push(sent)
+  }
+
+  expect reply.int_at("added") == after.rows.size - @rows.size
+  self = after
+}
+
+fn Board.approve(edit self, item: Code, policy: Policy) {
+  replayed = Days { first: 1, last: 1 }.replay(item)
+  replay_id = replayed.int_at("id")
+  choice = json.object().put("policy", policy.name).put("accept_missed_target", true).finish()
+  reply = admin().put("/replays/{replay_id}/approval", choice)
+  holdings = site_codes.map(site => @holding(item, site))
+  if holdings.any(holding => holding.units < 0) {
+    expect reply.text_at("code") == "count_needed"
+    return
+  }
+
+  trial = json.decode<Findings>(replayed.body).policies[Int(policy)]
+  @levels[item] = Map.of(trial.sites, site => (copy site.site, Int(site.level)))
+  for edit card in @cards {
+    if card.item == item and not card.was_ordered { card.was_cancelled = true }
+  }
+
+  moves = json.decode<Adoption>(reply.body)
+  var ends = Map.of(holdings, holding => (copy holding.site, holding.units + holding.on_order))
+  expect moves.purchases.sum(move => move.quantity)
+    == max(trial.stock_units - ends.values().sum(), 0)
+  for (from, to, quantity) in moves.transfers.map(
+    move => (some(Code(move.from_site)), Code(move.to_site), move.quantity)
+  ) + moves.purchases.map(move => (none, Code(move.to_site), move.quantity)) {
+    @cards.push(Card { id: @cards.size + 1, item, replay_id, from, to, quantity })
+    if from is some(sender) { ends[sender] -= quantity }
+    ends[to] += quantity
+  }
+
+  ends["warehouse"] -= moves.surplus_units
+  expect ends == @levels[item]
+}
+
+fn Board.order(edit self, card: Card) {
+  reply = admin().put("/tasks/{card.id}/order", "")
+  if card.from is none and @is_to_do(card) {
+    @cards[card.id - 1].was_ordered = true
+    expect reply.body == @shown(@cards[card.id - 1], none)
+  } else {
+    expect reply.text_at("code") == "cannot_order"
+  }
+}
+
+// It's usually one that's still to do.
+fn Board.any_card(self, edit rng: Rng) -> Card? {
+  rng.choice(@cards.filter(card => @is_to_do(card) or rng.below(8) == 0))
+}
+
+// It's usually just what the card asks for. Every transfer has an arrival, so none is in doubt.
+fn any_work(edit rng: Rng, card: Card, ref: Code, at: Moment) -> Movement {
+  made = Movement {
+    item: card.item,
+    ref,
+    kind: :receipt,
+    site: card.to,
+    quantity: 1 + rng.below(2),
+    at,
+    task: card.id,
+  }
+
+  to = if rng.below(10) == 0 { pick(edit rng, site_codes) } else { copy card.to }
+  from = if rng.below(10) == 0 { some(pick(edit rng, site_codes)) } else { copy card.from }
+  if from is some(site) and site != to {
+    Movement { ..made, kind: :transfer, site, to_site: to, arrived_at: at }
+  } else {
+    Movement { ..made, site: to }
+  }
+}
+
+fn Board.take_a_step(edit self, edit rng: Rng, step: Int) {
+  (item, site, at) = (pick(edit rng, skus), pick(edit rng, site_codes), noon_of(2) + 1h * step)
+  card = @any_card(edit rng) else return @approve(item, pick(edit rng, Policy.all))
+  match rng.below(12) {
+    0 | 1 => @approve(item, pick(edit rng, Policy.all))
+    2 | 3 | 4 => @order(card)
+    5 => {
+      expect admin().delete("/tasks/{card.id}").status() == 204
+      @cards[card.id - 1].was_cancelled = true
+    }
+    6 => @record([
+      Movement { item, ref: "C{step}", kind: :count, site, quantity: rng.below(9), at },
+    ])
+    7 => if rng.choice(@rows.filter(row => row.task is not none)) is some(row) {
+      expect admin().delete("/items/{row.item}/movements/{row.ref}").status() == 204
+      @rows = @rows.filter(other => other != row)
+    }
+    else => {
+      choices = [
+        any_work(edit rng, card, "A{step}", at),
+        any_work(edit rng, card, "B{step}", at),
+        any_work(edit rng, @any_card(edit rng) else card, "C{step}", at),
+        pick(edit rng, @rows),
+      ]
+      @record(List.filled_by(1 + rng.below(3), _ => pick(edit rng, choices)))
+    }
+  }
+}
+
+// Reads a filtered list, and one task, as a clerk at `site` or as a planner.
+fn Board.check_views(self, edit rng: Rng, site: Code?, client: TestClient) {
+  (item, other) = (pick(edit rng, skus), pick(edit rng, site_codes))
+  state = pick(edit rng, ["open", "ordered", "done", "cancelled"])
+  seen = @cards.filter(card => card.is_seen_from(site))
+  to_do = seen.filter(card => @is_to_do(card))
+  (query, expected) = match rng.below(5) {
+    0 => ("state={state}", seen.filter(card => @state(card) == state))
+    1 => ("item={item}", to_do.filter(card => card.item == item))
+    2 => ("from_site={other}", to_do.filter(card => card.from == other))
+    3 => ("to_site={other}", to_do.filter(card => card.to == other))
+    else => ("", to_do)
+  }
+
+  expect client.get("/tasks?{query}").json_at("items")
+    == "[{expected.map(card => @shown(card, site)).join(",")}]"
+
+  card = @any_card(edit rng) else return
+  reply = client.get("/tasks/{card.id}")
+  expect if card.is_seen_from(site) {
+    reply.body == @shown(card, site)
+  } else {
+    reply.status() == 404
+  }
+}
+
+test "tasks, what can go and what's on order are a plain board's, for every caller" (seed: u64) {
+  set_time_limit(120s)
+  var rng = random.new(seed), board = Board {}
+  with_network(() => {
+    expect admin().put("/items/FAN", item_body()).status() == 200
+    clerks = site_codes.map(site => add_clerk(site))
+    for item in skus {
+      for site in site_codes {
+        counted = Movement {
+          ..entry(:count, "C-{site}", site, 1, rng.below(7) * rng.below(2)),
+          item,
+        }
+
+        board.rows.push(counted)
+        if site != "warehouse" {
+          board.rows.push(Movement {
+            ..counted,
+            ref: "S-{site}",
+            kind: :sale,
+            quantity: 1 + rng.below(3),
+          })
+        }
+      }
+    }
+
+    record_all(board.rows)
+    for step in 0..50 {
+      board.take_a_step(edit rng, step)
+      board.check_views(edit rng, none, admin())
+      turn = rng.below(site_codes.size)
+      board.check_views(edit rng, site_codes[turn], clerks[turn])
+
+      item = pick(edit rng, skus)
+      expect admin().get("/items/{item}/stock").json_at("sites")
+        == json.encode(site_codes.map(site => board.holding(item, site)))
+    }
+  })
+}
