@@ -39,7 +39,8 @@ def sale(item, number):
 def add_item(item, sales):
     """Every fourth sale is sent for, and every tenth has a return."""
     call("PUT", f"/items/{item}", {"name": "A part", "terms": TERMS})
-    movements = [movement(item, "count", site, 500_000, site=site) for site in ["leeds", "york"]]
+    movements = [movement(item, "count", site, 500_000, site=site, quantity=units)
+                 for site, units in [("leeds", 9), ("york", 1)]]
     for number in range(sales):
         sold = sale(item, number)
         movements.append(sold)
@@ -74,6 +75,7 @@ def work_on(item, sales):
         "the demand": read(f"/items/{item}/demand?first_day=2020-01-01&last_day=2020-12-31"),
         "the stock": read(f"/items/{item}/stock"),
         "a page of movements": read(f"/items/{item}/movements"),
+        "its tasks": read(f"/tasks?item={item}"),
         "the travel times": read("/travel-times"),
     }
 

@@ -1,5 +1,5 @@
 #!/usr/bin/env python3
-"""Takes the built server through the largest replay that its limits allow, up to its moves."""
+"""Takes the built server through the largest replay that its limits allow, up to its tasks."""
 import random
 import time
 from datetime import datetime, timedelta, timezone
@@ -54,6 +54,43 @@ def record(movements):
         call("POST", "/movements", {"movements": movements[first:first + 1000]})
 
 
+def all_tasks(query=""):
+    page = timed("GET", f"/tasks?{query}")
+    tasks = page["items"]
+    while page.get("next"):
+        page = call("GET", f"/tasks?{query}&after={page['next']}")
+        tasks += page["items"]
+    return tasks
+
+
+def check_tasks(approval):
+    """Orders every purchase, and does one unit of each task in the largest batches."""
+    tasks = all_tasks()
+    moves = approval["transfers"] + approval["purchases"]
+    assert [{key: task[key] for key in move} for task, move in zip(tasks, moves, strict=True)] == moves
+
+    work = []
+    for task in tasks:
+        made = movement("receipt", f"W{task['id']}", task["to_site"], 1, COUNTED_AT + 1, task=task["id"])
+        if task["kind"] == "transfer":
+            assert task["can_send"] == task["quantity"]
+            made |= {"kind": "transfer", "site": task["from_site"], "to_site": task["to_site"]}
+        else:
+            call("PUT", f"/tasks/{task['id']}/order")
+        work.append(made)
+
+    misfit = work[0] | {"ref": "misfit", "task": 0}
+    assert timed("POST", "/movements", {"movements": work[:999] + [misfit]}, 409)["field"] == "movements[999]"
+    assert timed("POST", "/movements", {"movements": work[:1000]})["added"] == 1000
+    record(work)
+    assert [task["done"] for task in all_tasks()] == [1 for task in tasks if task["quantity"] > 1]
+    on_order = sum(each["on_order"] for each in timed("GET", "/items/PSU/stock")["sites"])
+    assert on_order == sum(move["quantity"] - 1 for move in approval["purchases"])
+
+    replay = call("POST", "/items/PSU/replays", {"period": PERIOD}, 201)
+    assert timed("PUT", f"/replays/{replay['id']}/approval", {"policy": "regional"})["purchases"] == []
+
+
 def check_refusals():
     """Puts 20,000 transfers in doubt, and ends the largest batch with a return that doesn't fit."""
     replay = call("POST", "/items/PSU/replays", {"period": PERIOD}, 201)
@@ -104,6 +141,7 @@ def check():
     for path in ["/decisions", "/travel-times", "/branches", "/items/PSU/movements"]:
         timed("GET", path)
 
+    check_tasks(approval)
     check_refusals()
     call("POST", "/movements", {"movements": [movement("sale", "extra", BRANCHES[0], 1, 5)]})
     assert timed("POST", "/items/PSU/replays", {"period": PERIOD}, 422)["code"] == "period_too_busy"
