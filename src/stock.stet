@@ -51,7 +51,7 @@ fn units_by_site(
 
 // Returns the units at each of these sites. A clerk only sees enough movements to know their own.
 pub fn units_at(worker: Worker, edit tx: Tx, sku: Str, codes: [Text]) -> Map<Text, Int> {
-  require codes.all(code => worker.acts_for(code))
+  proved require every code in codes { worker.acts_for(code) }
 
   movements = access.movements(worker).where("site = any({codes}) or to_site = any({codes})")
   Map.of(

@@ -71,10 +71,23 @@ pub fn replace_tasks(
 
 data TaskView is Json { task: format.Flat<Task>, can_send: Size? }
 
+// Returns the task's sender, if this caller is to be told what it can send.
+fn advised_sender(worker: Worker, shown: Task) -> Text? {
+  site = try shown.from_site
+  if shown.state == :open and worker.acts_for(site) { site } else { none }
+}
+
 fn views(worker: Worker, edit tx: Tx, shown: [Task]) -> List<TaskView> {
+  // Nobody is told what can go from a site that they don't act for.
+  claim if succeeds {
+    every view in result {
+      view.can_send is none or (view.task.value.from_site is some(site) and worker.acts_for(site))
+    }
+  }
+
   var senders = Map<Text, List<Text>>()
   for each in shown {
-    if each.state == :open and each.from_site is some(site) and worker.acts_for(site) {
+    if advised_sender(worker, each) is some(site) {
       senders.get_or_insert(each.item, []).push_unique(site)
     }
   }
@@ -84,7 +97,10 @@ fn views(worker: Worker, edit tx: Tx, shown: [Task]) -> List<TaskView> {
     for id, units in sendable(worker, edit tx, sku, sites) { can_send[id] = units }
   }
 
-  shown.map(each => TaskView { task: format.Flat(each), can_send: can_send.get(each.id) })
+  shown.map(each => TaskView {
+    task: format.Flat(each),
+    can_send: advised_sender(worker, each).map(_ => can_send[each.id]),
+  })
 }
 
 data OpenTransfer is Row { id: Int, from_site: Text, sender_level: Size?, units_left: Size }
@@ -92,6 +108,8 @@ data OpenTransfer is Row { id: Int, from_site: Text, sender_level: Size?, units_
 // Returns what can go today for each of these sites' open transfers of the item, by its id. It
 // reads them all, since those that a page leaves out take their share too.
 fn sendable(worker: Worker, edit tx: Tx, sku: Str, senders: [Text]) -> Map<Int, Size> {
+  proved require every site in senders { worker.acts_for(site) }
+
   held = stock.units_at(worker, edit tx, sku, senders)
   open = tx.all<OpenTransfer>("""
     select id, from_site, sender_level, quantity - done as units_left from {access.tasks(worker)}

@@ -28,11 +28,38 @@ pub fn Task.left(self) -> Size { @quantity - @done }
 // What a new movement does toward the task that it names. A receipt has no `from_site`.
 pub data Work { task: Int, item: Text, from_site: Text?, to_site: Text, units: Size }
 
+spec fn units_for(id: Int, batch: [Work?]) -> Int {
+  batch.sum(entry => if entry is some(work) and work.task == id { work.units } else { 0 })
+}
+
+// Whether the entry at this place fits, after the batch's earlier ones.
+spec fn fits(tasks: Map<Int, Task>, batch: [Work?], at: Int) -> Bool {
+  some(some(work)) = batch.get(at) else return true
+  task = tasks.get(work.task) else return false
+  (task.state == :open or task.state == :ordered)
+    and task.item == work.item
+    and task.from_site == work.from_site
+    and task.to_site == work.to_site
+    and task.done + units_for(work.task, batch[..at]) + work.units <= task.quantity
+}
+
 // Returns the place of the first work that doesn't fit its task. A movement that names no task, or
 // is a repeat, has none in its place.
 pub fn first_misfit(tasks: Map<Int, Task>, batch: [Work?]) -> Size? {
+  claim every at in 0..(result else batch.size) { fits(tasks, batch, at) }
+  claim if result is some(at) { not fits(tasks, batch, at) }
+
+  // A batch that's accepted takes no task past its quantity.
+  claim if result is none {
+    every id, task in tasks { task.done + units_for(id, batch) <= task.quantity }
+  }
+
   var used = Map<Int, Size>()
   for at, entry in batch {
+    invariant every id: Int { (used.get(id) else 0) == units_for(id, batch[..at]) }
+    invariant every id, task in tasks { task.done + (used.get(id) else 0) <= task.quantity }
+    invariant every earlier in 0..at { fits(tasks, batch, earlier) }
+
     work = entry else continue
     task = tasks.get(work.task) else return at
     units = (used.get(work.task) else 0) + work.units
@@ -47,8 +74,18 @@ pub fn first_misfit(tasks: Map<Int, Task>, batch: [Work?]) -> Size? {
 
 // Shares a site's spare units among its open transfers, in order. `left` has what each still needs.
 pub fn share(spare: Int, left: [Size]) -> List<Size> {
+  claim result.size == left.size
+  claim every at, units in left { result[at] == min(units, max(spare - left[..at].sum(), 0)) }
+
+  // A site that sends it all is never taken below its level.
+  claim result.sum() <= max(spare, 0)
+
   var shares = List<Size>(), unshared = max(spare, 0)
-  for units in left {
+  for at, units in left {
+    invariant shares.size == at and unshared == max(spare - left[..at].sum(), 0)
+    invariant shares.sum() + unshared == max(spare, 0)
+    invariant every i in 0..at { shares[i] == min(left[i], max(spare - left[..i].sum(), 0)) }
+
     given = min(units, unshared)
     shares.push(given)
     unshared -= given
