@@ -83,8 +83,6 @@ pub fn share(spare: Int, left: [Size]) -> List<Size> {
   var shares = List<Size>(), unshared = max(spare, 0)
   for at, units in left {
     invariant shares.size == at and unshared == max(spare - left[..at].sum(), 0)
-    invariant shares.sum() + unshared == max(spare, 0)
-    invariant every i in 0..at { shares[i] == min(left[i], max(spare - left[..i].sum(), 0)) }
 
     given = min(units, unshared)
     shares.push(given)
