@@ -6,8 +6,9 @@ import sql { Statement }
 import server/scenarios
 import server/test_db
 import ./history { Dates }
+import ./main
 import ./names { Name }
-import ./scene { admin, replay_january, server_keys, with_network }
+import ./scene { admin, entry, post_entries, replay_january, server_keys, with_network }
 
 with scenarios, keys.Keys, keys.KeyChecks = server_keys()
 
@@ -107,4 +108,34 @@ test "each name and period that its type allows is stored as it was sent" (
     replayed = admin().post("/items/PSU/replays", `{"period":` + json.encode(dates) + "}")
     expect replayed.json_at("period") == json.encode(dates)
   })
+}
+
+const steps_before_tasks = 22
+
+const rows_before_tasks: Sql = """
+  insert into item values ('PSU', 'Power supply', 120, 5, 95, 240, 4320);
+  insert into movement (item, ref, kind, site, quantity, at)
+  values ('PSU', 'G', 'receipt', 'warehouse', 1, '2027-01-01T12:00:00Z');
+  insert into replay (item, first_day, last_day, findings, fingerprint)
+  values ('PSU', '2027-01-01', '2027-01-31', 'null', '');
+  insert into approval (replay_id, item, policy, met_target, approved_by, adoption)
+  values (1, 'PSU', 'central', true, 1, jsonb_build_object(
+    'transfers', jsonb_build_array(),
+    'purchases', jsonb_build_array(jsonb_build_object('to_site', 'warehouse', 'quantity', 1)),
+    'surplus_units', 0, 'surplus_value', 0))
+  """
+
+test "an approval from before there were tasks has none, and a stored movement can be repeated" {
+  test_db.run(
+    main.main,
+    Migrations.steps[..steps_before_tasks],
+    inserts: [rows_before_tasks],
+    () => {
+      expect admin().get("/items/PSU/policy").int_at("purchases.size") == 1
+      expect admin().get("/tasks").json_at("items") == "[]"
+      expect admin().get("/items/PSU/stock").json_at("sites")
+        == `[{"site":"warehouse","units":1,"on_order":0}]`
+      expect post_entries(admin(), [entry(:receipt, "G", "warehouse", 1)]).int_at("repeated") == 1
+    },
+  )
 }
