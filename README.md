@@ -3,7 +3,8 @@
 An HTTP service on Postgres that tells a parts distributor where to hold each item. Branch staff
 record movements. The service traces transfers back to the customer's branch, and replays that demand
 under local, regional and central stocking. A planner compares stock value with waiting time,
-approves a policy, and gets the moves that adopt it. NOTES.md has the finer rules.
+approves a policy, and gets the moves that adopt it. Those become tasks, which the branches follow
+until they're done. NOTES.md has the finer rules.
 
 ## Running it
 
@@ -30,9 +31,11 @@ installed. For your own database, set `DATABASE_URL` and run `tmp/main`. `HOST`,
     api GET '/items/PSU/demand?first_day=2026-01-01&last_day=2026-12-31'
     api POST /items/PSU/replays '{"period": {"first_day": "2026-01-01", "last_day": "2026-12-31"}}'
     api PUT /replays/1/approval '{"policy": "central"}'
+    api GET /tasks
 
 The demand is one unit, asked for in York at 10:00. The replay recommends `central`, with stock worth
 120.00 where `local` needs 360.00, and the approval moves Leeds's other two units to the warehouse.
+That's task 1.
 
 ## How it decides
 
@@ -54,6 +57,25 @@ The demand is one unit, asked for in York at 10:00. The replay recommends `centr
   at such a count, its units drop out of the stock with no warning until its arrival is recorded, and
   an approval may buy them again.
 
+## Tasks
+
+Each move of a new approval is a task, with ids in the order listed, transfers first. It shows `id`,
+`item`, `replay_id`, `kind` (`transfer` or `purchase`), a transfer's `from_site`, `to_site`,
+`quantity`, `done` and `state`. The state is the first that applies of `done` (nothing is left),
+`cancelled`, `ordered` and `open`. Approvals from before there were tasks have none.
+
+- **Doing one.** A receipt, or a transfer without `serves`, may name a `task`. `done` is the units of
+  the movements that name it, so deleting one gives them back. A new movement fits if the task is open
+  or ordered, is for the same item, and has enough left after the batch's earlier movements. A transfer
+  needs a transfer with the same two sites, and a receipt a purchase for its site. A repeat counts
+  once, whatever its task's state.
+- **`can_send`** says how much of an open transfer can go today. The sender's stock, less its approved
+  level, is shared among its open transfers of the item, lowest id first. Only planners and the
+  sender's clerks see it, and it refuses no movement.
+- **`on_order`** is what's left of a site's ordered purchases. The stock's other figures leave it out.
+  An approval plans as if it had arrived, so a move may send units that `can_send` still holds back.
+- **A new approval** cancels the item's earlier tasks, except purchases that were ordered.
+
 ## Routes
 
 Callers send a bearer token. A *clerk* works at one site, and sees only the movements at, from or to
@@ -72,13 +94,17 @@ Either end may record its arrival. A *planner* can do everything but manage acco
 | `GET /items/:sku/movements` | clerk | In order of time |
 | `GET`, `DELETE /items/:sku/movements/:ref` | clerk | Delete a mistake, and record it again |
 | `PUT /items/:sku/movements/:ref/arrival` | clerk | A transfer's `arrived_at` |
-| `GET /items/:sku/stock` | planner | Each site's last count and what's changed since, and `in_doubt` |
+| `GET /items/:sku/stock` | planner | Each site's last count and what's changed since, its `on_order`, and `in_doubt` |
 | `GET /items/:sku/demand` | planner | The requests, and where each transfer was traced to |
 | `GET /travel-times` | planner | Each lane's planned and real minutes |
 | `POST /items/:sku/replays`, `GET /replays/:id` | planner | Each policy's stock and service, in all and by site |
 | `GET /decisions` | planner | Each item's latest replay and approved policy. Takes `?recommended=central` |
 | `PUT`, `GET /replays/:id/approval` | planner | `policy`, and `accept_missed_target` if it missed |
 | `GET /items/:sku/policy` | planner | The approval that's in force, with its moves |
+| `GET /tasks` | clerk | Open and ordered tasks, by id. Takes `item`, `from_site`, `to_site`, and `state` to list that state instead |
+| `GET /tasks/:id` | clerk | A clerk sees only the tasks from or to their site, here and in the list |
+| `PUT /tasks/:id/order` | planner | Marks a purchase as placed with the supplier |
+| `DELETE /tasks/:id` | planner | Cancels it. It can still be read, and its movements stay |
 
 A movement's `kind` is `sale`, `return` (which names its `sale`), `transfer`, `receipt` (from a
 supplier) or `count`. Its `ref` is unique for the item across all sites, so sending it again is safe.
@@ -90,8 +116,10 @@ among the 409s:
 | Code | When | `field` |
 |-|-|-|
 | `return_does_not_fit` | A batch has a return that doesn't fit its sale | The first, as `movements[3]` |
+| `task_does_not_fit` | A batch has a new movement that doesn't fit its task, and nothing else is wrong | The first, as `movements[3]` |
+| `cannot_order` | A task is ordered that isn't an open or ordered purchase | |
 | `has_returns` | A sale is deleted before its returns | |
-| `branch_in_use` | A branch is deleted while movements, accounts or other branches refer to it. It says which | |
+| `branch_in_use` | A branch is deleted while movements, accounts, other branches or open or ordered tasks refer to it. It says which | |
 | `out_of_date` | What was replayed has changed before its approval | |
 | `arrival_needed` | A transfer is in doubt at a new approval | The first one's reference |
 | `count_needed` | A site's stock is below zero at a new approval, or too large to value | The site |
@@ -115,6 +143,9 @@ Those answers don't say which site has the movement, or anything more of one tha
 both ends of a transfer see its `serves`, so a branch that sends a part learns the reference of the
 sale that it's for, and its branch.
 
+A task shows both its sites to each of them, and gaps in the ids show how many tasks other sites have
+had. `task_does_not_fit` has the same words whatever the reason, even for another site's task.
+
 ## What's proved, and what's tested
 
 These are proved of the functions in src/planning/, for every input on which they return:
@@ -137,20 +168,30 @@ These are proved of the functions in src/planning/, for every input on which the
   `mean_wait_minutes` is the total wait over the units served, rounded up.
 - **The recommendation** met the target, and no other policy that did has a lower stock value, or
   would win a tie as NOTES.md ranks them. If any did, one is recommended.
-- **An approval's moves,** by the site codes that it returns, leave each site at exactly its level,
-  with the surplus at the warehouse. No site sends more than it has to spare, and just what the
-  network lacks is bought. Planning them fails exactly if a site's stock is below zero. The stock
-  that they start from, that the first site in the list is the warehouse, and which site supplies
-  which, are only tested.
+- **An approval's moves,** by the site codes that it returns, leave each site at exactly its level
+  once its orders have arrived, with the surplus at the warehouse. No site sends more than it will
+  then have to spare, and just what the network neither holds nor has on order is bought. Planning
+  them fails exactly if a site's real stock is below zero. The stock and orders that they start from,
+  that the first site in the list is the warehouse, and which site supplies which, are only tested.
+- **Fitting a task.** The movement that's named is exactly the first that doesn't fit, and a batch
+  with none takes no task past its quantity. Reading the tasks and their states, telling which
+  movements are repeats, and taking a movement's sites from its kind are only tested.
+- **Sharing spare stock.** Each transfer gets what the earlier ones leave, up to what it needs, and
+  together they get no more than is spare. The stock, the level and the transfers' order are only
+  tested.
 
 One rule is proved of every route: moves are only planned in a transaction that has read an item's
 stock, looked for its transfers in doubt, and found none. Finding them, and that the moves start from
 that stock, are only tested.
 
+The function that adds `can_send` to tasks is proved to add it only for a caller who acts for the
+sender. Which sites a caller acts for, and which tasks they see, are only tested.
+
 These are checked at run time:
 
 - The database checks on every write that a reference is used once, that no more is returned than was
-  sold, that only a movement's arrival changes, and that a replay is approved once.
+  sold, that only a movement's arrival changes, that a replay is approved once, and that a task's
+  `done` is its movements' units and no more than its quantity.
 - Each approval checks that the saved replay has the network's sites, and that their codes differ.
 
 Otherwise the proofs stop at the SQL and the routes, which are only tested:
@@ -162,6 +203,8 @@ Otherwise the proofs stop at the SQL and the routes, which are only tested:
   no van takes over 48 hours (src/doubt.tests).
 - Each reply to clerks who act at random has to be exactly a plain list's (src/ledger.tests). Another
   test looks through the routes for any sign of another branch's sale (src/access.tests).
+- As planners and clerks work at random, each caller's tasks, `can_send` and `on_order` have to be a
+  plain board's (src/board.tests).
 - A request that would break one of the database's links gets a code (src/links.tests).
 - No route serves a token that was revoked while its request was arriving (src/accounts.tests).
 - Requests are about as quick for an item that Postgres has no statistics on, and recording doesn't
