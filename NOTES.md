@@ -1,10 +1,11 @@
 # Notes
 
 ## Open questions about the spec
-- Does a new approval cancel a purchase that was ordered and is already done? It doesn't, since the
-  ticket excepts purchases that "were ordered". So if its receipt is deleted later, it shows `ordered`
-  and is on order again, where any other earlier task shows `cancelled`. The other reading could buy
-  those units twice.
+- What does a repeat of `PUT /tasks/:id/sender` get once its branch has been deleted? It gets the task
+  that was made then, since the ticket says that it's safe to repeat, and that task can still be read.
+  The other reading is `unknown_site`, which would suggest that the first request had been refused.
+- What does a branch keep back if it was added after the approval, and is then given a transfer? It
+  has no approved level, so `can_send` takes that as 0 and offers all of its stock.
 
 ## Rules that must always hold
 1. A transfer never counts as customer demand. Each sale counts once, at the branch where the
@@ -24,6 +25,11 @@
 10. A clerk can't record or delete a transfer out of another site.
 11. No more units are recorded against a task than its quantity.
 12. A clerk never sees another site's `can_send`, or a task that's neither from nor to their site.
+13. A new approval doesn't cancel a purchase that was ordered, even if it's done. So if its receipt is
+    deleted later, it's `ordered` and on order again.
+14. When a transfer is given another sender, the new task is for exactly what was left of the old one,
+    and a repeat never makes a second.
+15. Changing one task's sender cancels no other task.
 
 ## Other rules
 - **Demand.** Returned units come off their sale's request, as if they had never been asked for. A
@@ -59,6 +65,9 @@
   cancelled task can still be read after its branch is deleted, and belongs to any later branch with
   that code. A filter that names an unknown item or site lists nothing. A movement may be dated before
   its task's approval. `can_send` goes by the stock as it's shown, even while a transfer is in doubt.
+- **Another sender** needn't have the units, and its `can_send` says how many it has to spare. It can
+  be chosen while a transfer is in doubt. A task is given away once, so a later change is made to the
+  new task, which may go back to the first sender.
 - **Journeys.** Transfers that left and arrived together are one journey. One that took no time, or
   over a year, is ignored. A replay uses those that had arrived by the end of its period.
 - **Moves.** A shortage is met from its own region, then from other branches, then from the
