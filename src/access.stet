@@ -93,6 +93,9 @@ pub Worker is verbs.Caller<Bearer> {
   }
 }
 
+// A planner isn't limited to a site.
+pub fn Planner.as_worker(self) -> Worker { Worker { site: none } }
+
 // Whether they may record or delete it. A transfer belongs to the site that it leaves.
 pub fn Worker.may_edit(self, movement: Movement) -> Bool { @acts_for(movement.site) }
 
@@ -213,7 +216,7 @@ pub type Tasks {}
 
 Tasks is tables.Shared {
   name = "task"
-  fixed = ["item", "replay_id", "from_site", "to_site", "quantity", "sender_level"]
+  fixed = ["item", "replay_id", "from_site", "to_site", "quantity", "sender_level", "replaces"]
 }
 
 // A clerk sees the tasks from or to their own site.

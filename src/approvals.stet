@@ -47,8 +47,7 @@ fn approve(planner: Planner, edit tx: Tx, id: Int, choice: Choice) -> ApprovalVi
     )
   }
 
-  trial = replay.findings.value.policies.first_where(each => each.policy == choice.policy)
-    else panic("a replay tries every policy")
+  trial = replay.trial(choice.policy)
   if not trial.met_target and not choice.accept_missed_target {
     fail error.conflict(
       "That policy didn't meet the target. To approve it anyway, set accept_missed_target.",
@@ -108,6 +107,13 @@ fn plan_moves(
 
 fn find_approval(planner: Planner, edit tx: Tx, replay_id: Int) -> Approval? {
   tx.one<Approval>("select * from {access.approvals(planner)} where replay_id = {replay_id}")
+}
+
+// What an approved replay has the site keep. A branch that was added afterward keeps nothing.
+pub fn approved_level(planner: Planner, edit tx: Tx, replay_id: Int, site: Str) -> Size {
+  approval = find_approval(planner, edit tx, replay_id) else panic("the replay was approved")
+  replay = replays.get(planner, edit tx, replay_id)
+  replay.trial(approval.policy).sites.first_where(each => each.site == site)?.level else 0
 }
 
 // The replay that the item's policy comes from.

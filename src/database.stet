@@ -281,5 +281,15 @@ pub Migrations is db.Schema {
       "movement",
       "new.task is not distinct from old.task",
     ),
+    // A transfer that was given another sender is replaced by one task, which a repeat finds.
+    db.step("add_task_replaces", "alter table task add column replaces bigint references task")
+      .ignorable(),
+    db.step(
+      "index_tasks_by_what_they_replace",
+      """
+        create unique index concurrently if not exists replaced_once on task (replaces)
+        where replaces is not null
+        """,
+    ),
   ]
 }

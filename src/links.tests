@@ -88,7 +88,8 @@ fn try_to_break(link: Code) -> List<(Reply, Text)> {
 
     // These are written from rows that were just read, and that no route deletes.
     "replay_item_fkey" | "approval_item_fkey" | "approval_replay_id_fkey"
-      | "approval_approved_by_fkey" | "task_item_fkey" | "task_replay_id_fkey" => []
+      | "approval_approved_by_fkey" | "task_item_fkey" | "task_replay_id_fkey"
+      | "task_replaces_fkey" => []
     else => panic("say how a request could break this link")
   }
 }

@@ -4,9 +4,9 @@ import server/request_search
 import server/scenarios { TestClient, anonymous }
 import ./movement { Movement }
 import ./scene {
-  add_admin, add_clerk, add_planner, admin, approve_as, branch_body, entry, item_body, post_entries,
-  journey, record_all, record_slow_seller, return_of, replay_january, server_keys, transfer,
-  with_network, with_server,
+  add_admin, add_clerk, add_planner, admin, approve_as, branch_body, entry, give_as, item_body,
+  post_entries, journey, record_all, record_slow_seller, return_of, replay_january, server_keys,
+  transfer, with_network, with_server,
 }
 
 with scenarios, Keys, KeyChecks = server_keys()
@@ -77,6 +77,15 @@ fn order_and_receive(clerk: TestClient, branch: Str) {
   expect post_entries(clerk, [delivered]).status() == 200
 }
 
+// Gives the branch's first transfer to a new branch, and then back to its sender.
+fn change_sender(branch: Str) {
+  first = admin().get("/tasks?to_site={branch}&state=open")
+  expect admin().put("/branches/{branch}-spare", branch_body(60)).status() == 200
+  given = give_as(admin(), first.int_at("items.0.id"), "{branch}-spare")
+  expect give_as(admin(), given.int_at("id"), first.text_at("items.0.from_site")).status() == 200
+  expect admin().delete("/branches/{branch}-spare").status() == 204
+}
+
 // Each branch is a customer, whose clerk records its movements.
 fn set_up_branch(name: Str) -> Customer {
   expect admin().put("/branches/{name}", branch_body(60)).status() == 200
@@ -106,7 +115,10 @@ fn set_up_branch(name: Str) -> Customer {
   )
   for policy in ["local", "regional", "central"] {
     expect approve_as(admin(), replay_january().int_at("id"), policy).status() == 200
-    if policy == "local" { order_and_receive(clerk, name) }
+    if policy == "local" {
+      order_and_receive(clerk, name)
+      change_sender(name)
+    }
   }
 
   expect admin().put("/branches/{name}-closed", branch_body(60)).status() == 200
@@ -128,6 +140,7 @@ fn set_up_branch(name: Str) -> Customer {
       "PUT /branches/:code",
       "DELETE /branches/:code",
       "PUT /tasks/:id/order",
+      "PUT /tasks/:id/sender",
       "DELETE /tasks/:id",
     ],
   }

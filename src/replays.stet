@@ -38,6 +38,11 @@ pub data Replay is Row {
   fingerprint: List<u8>,
 }
 
+pub fn Replay.trial(self, policy: Policy) -> read Trial {
+  @findings.value.policies.first_where(each => each.policy == policy)
+    else panic("a replay tries every policy")
+}
+
 // Fails with 404 if there's no such replay.
 pub fn get(planner: Planner, edit tx: Tx, id: Int) -> Replay {
   error.found(tx.find<Replay>(access.replays(planner), id))

@@ -123,6 +123,10 @@ pub fn record_slow_seller() {
   record_all([entry(:sale, "S1", "york", 2), entry(:sale, "S2", "truro", 20)])
 }
 
+pub fn give_as(client: TestClient, task_id: Int, site: Str) -> Reply {
+  client.put("/tasks/{task_id}/sender", json.object().put("from_site", site).finish())
+}
+
 pub fn approve_as(client: TestClient, replay_id: Int, policy: Str) -> Reply {
   client.put("/replays/{replay_id}/approval", json.object().put("policy", policy).finish())
 }

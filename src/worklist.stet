@@ -9,6 +9,7 @@ import server/owned
 import server/row
 import server/verbs { Verbs }
 import ./access { Bearer, Planner, Worker }
+import ./approvals
 import ./database { unfinished }
 import ./names { Code }
 import ./planning/adoption { Adoption }
@@ -20,6 +21,7 @@ pub fn add_routes(edit router: http.Router<Bearer>) {
   router.query("GET /tasks", list_tasks)
   router.query("GET /tasks/:id", show_task)
   router.change("PUT /tasks/:id/order", order_task)
+  router.change("PUT /tasks/:id/sender", change_sender)
   router.change("DELETE /tasks/:id", cancel_task)
 }
 
@@ -164,6 +166,41 @@ fn order_task(planner: Planner, edit tx: Tx, id: Int) -> Task {
   row.required(
     tx.execute_one<Task>("update {rows} set is_ordered = true where id = {id} returning *")
   )
+}
+
+data NewSender is Json { from_site: Code }
+
+// Gives what's left of an open transfer to another site. A repeat returns the task that was made.
+fn change_sender(planner: Planner, edit tx: Tx, id: Int, sender: NewSender) -> TaskView {
+  rows = access.all_tasks(planner)
+  found = error.found(tx.find<Task>(rows, id))
+  given = tx.one<Task>(
+    "select * from {rows} where replaces = {id} and from_site = {sender.from_site}"
+  ) else hand_over(planner, edit tx, found, sender.from_site)
+  views(planner.as_worker(), edit tx, [given])[0]
+}
+
+// Cancels the transfer, and returns the task that replaces it.
+fn hand_over(planner: Planner, edit tx: Tx, transfer: Task, site: Str) -> Task {
+  if tx.one<Text>("select code from {access.sites()} where code = {site}") is none {
+    fail error.with_field(
+      error.conflict("There's no such site.", code: "unknown_site"),
+      "from_site",
+    )
+  }
+
+  units = transfer.units_to_give(site) else fail error.conflict(
+    "Only an open transfer can be given away, and not to its sender or its receiver.",
+    code: "cannot_change_sender",
+  )
+
+  level = approvals.approved_level(planner, edit tx, transfer.replay_id, site)
+  cancel_task(planner, edit tx, transfer.id)
+  row.required(tx.execute_one<Task>("""
+    insert into {access.tasks_to_edit(planner)} (item, replay_id, from_site, to_site, quantity, sender_level, replaces)
+    values ({transfer.item}, {transfer.replay_id}, {site}, {transfer.to_site}, {units}, {level}, {transfer.id})
+    returning *
+    """))
 }
 
 fn cancel_task(planner: Planner, edit tx: Tx, id: Int) {

@@ -6,8 +6,8 @@ import server/scenarios { Reply, TestClient }
 import ./movement { Kind, Movement, Quantity }
 import ./stock { Holding }
 import ./scene {
-  add_clerk, add_planner, admin, approve_as, entry, in_2026, item_body, post_entries, record_all,
-  return_of, server_keys, with_network,
+  add_clerk, add_planner, admin, approve_as, entry, give_as, in_2026, item_body, post_entries,
+  record_all, return_of, server_keys, with_network,
 }
 
 with scenarios, keys.Keys, keys.KeyChecks = server_keys()
@@ -446,5 +446,149 @@ test "a sender's spare stock goes to its first open transfer, whichever are list
       .sorted_by(reply => reply.status())
     expect replies[0].int_at("added") == 1
     expect_misfit(replies[1], 0)
+  })
+}
+
+// ## Another sender
+
+// York has sold 3, so `local` needs 3 there, and 1 each at Leeds and Bristol.
+fn with_busy_york(counts: [Movement], scene: fn()) {
+  with_network(() => {
+    expect admin().delete("/branches/truro").status() == 204
+    record_all([Movement { ..entry(:sale, "S1", "york", 1, 3), at: in_2026("03-02T11:00:00") }])
+    record_all(counts)
+    expect approve("local").status() == 200
+    scene()
+  })
+}
+
+// Leeds is to send 3 to York and 1 to Bristol, but now has just 2 to spare. The warehouse has 6.
+fn with_stuck_transfer(scene: fn()) {
+  counts = [
+    in_april(:count, "C1", "leeds", 5),
+    in_april(:count, "C2", "york", 0),
+    in_april(:count, "C3", "warehouse", 6),
+  ]
+  with_busy_york(counts, () => {
+    record_all([in_april(:sale, "S2", "leeds", 2)])
+    expect ids(admin()) == [to_york, to_bristol] and can_send(admin()) == [2, 0]
+    scene()
+  })
+}
+
+const to_york = 1
+const to_bristol = 2
+const replacement = 3
+
+fn give(id: Int, site: Str) -> Reply { give_as(admin(), id, site) }
+
+test "a transfer is given to another sender, and nothing else changes" {
+  with_stuck_transfer(() => {
+    paths = ["/items/PSU/stock", "/replays/1/approval", "/tasks/{to_york}"]
+    before = paths.map(path => copy admin().get(path).body)
+    given = give_as(add_planner("pat"), to_bristol, "warehouse")
+    expect given.status() == 200 and given.body == admin().get("/tasks/{replacement}").body
+    expect given.body
+      == `{"id":3,"item":"PSU","replay_id":1,"kind":"transfer","from_site":"warehouse","to_site":"bristol","quantity":1,"done":0,"state":"open","can_send":1}`
+    expect progress(to_bristol) == (:cancelled, 0)
+    expect ids(admin()) == [to_york, replacement] and can_send(admin()) == [2, 1]
+    expect paths.map(path => copy admin().get(path).body) == before
+  })
+}
+
+test "only a planner changes a sender, and the old sender doesn't see the new task" {
+  with_stuck_transfer(() => {
+    (leeds, bristol, warehouse) = (add_clerk("leeds"), add_clerk("bristol"), add_clerk("warehouse"))
+    expect give_as(leeds, to_bristol, "warehouse").status() == 403
+    before = leeds.get("/tasks/{to_bristol}").body.replace(`"open","can_send":0`, `"cancelled"`)
+    expect give(to_bristol, "warehouse").status() == 200
+
+    expect leeds.get("/tasks/{to_bristol}").body == before
+    expect leeds.get("/tasks/{to_bristol}").text_at("state") == "cancelled"
+    expect leeds.get("/tasks/{replacement}").status() == 404
+    expect ids(bristol) == [replacement] and can_send(bristol) == [none]
+    expect ids(warehouse) == [replacement] and can_send(warehouse) == [1]
+  })
+}
+
+test "the new task is for what was left, even once the old one's movement is deleted" {
+  with_stuck_transfer(() => {
+    (leeds, warehouse) = (add_clerk("leeds"), add_clerk("warehouse"))
+    expect post_entries(leeds, [sent("T1", "leeds", "york", 2, to_york)]).status() == 200
+    expect give(to_york, "warehouse").int_at("quantity") == 1
+    expect progress(to_york) == (:cancelled, 2)
+    expect_misfit(post_entries(leeds, [sent("T2", "leeds", "york", 1, to_york)]), 0)
+
+    expect post_entries(warehouse, [sent("T3", "warehouse", "york", 1, replacement)]).status()
+      == 200
+    expect progress(replacement) == (:done, 1) and supplies()[3] == (3, 0)
+
+    delete_movement(leeds, "T1")
+    expect progress(to_york) == (:cancelled, 0) and progress(replacement) == (:done, 1)
+    expect admin().get("/tasks/{replacement}").int_at("quantity") == 1
+  })
+}
+
+test "a repeat returns the task that was made, even at the same time or once that's cancelled" {
+  with_stuck_transfer(() => {
+    for reply in tasks.map_index(2, _ => give(to_bristol, "warehouse")) {
+      expect reply.status() == 200 and reply.body == admin().get("/tasks/{replacement}").body
+    }
+
+    expect ids(admin()) == [to_york, replacement]
+    expect_conflict(give(to_bristol, "leeds"), "cannot_change_sender")
+
+    cancel(replacement)
+    again = give(to_bristol, "warehouse")
+    expect again.status() == 200 and again.int_at("id") == replacement
+    expect again.text_at("state") == "cancelled" and ids(admin()) == [to_york]
+  })
+}
+
+test "a change of sender is refused for its task, then its site, and then what it asks" {
+  with_stuck_transfer(() => {
+    for site in ["leeds", "bristol"] {
+      expect_conflict(give(to_bristol, site), "cannot_change_sender")
+    }
+
+    unknown = give(to_bristol, "nowhere")
+    expect_conflict(unknown, "unknown_site")
+    expect unknown.text_at("field") == "from_site"
+    expect admin().put("/tasks/{to_bristol}/sender", `{}`).status() == 400
+    expect give(99, "nowhere").status() == 404
+    expect ids(admin(), "state=open") == [to_york, to_bristol]
+
+    cancel(to_bristol)
+    expect_conflict(give(to_bristol, "warehouse"), "cannot_change_sender")
+    expect_conflict(give(to_bristol, "nowhere"), "unknown_site")
+  })
+}
+
+test "the old sender's spare stock goes to its next transfer, and a new approval cancels both" {
+  with_stuck_transfer(() => {
+    given = give(to_york, "warehouse")
+    expect given.int_at("quantity") == 3 and given.int_at("can_send") == 3
+    expect admin().get("/tasks/{to_bristol}").int_at("can_send") == 1
+
+    expect approve("local").status() == 200
+    expect ids(admin(), "state=cancelled") == [to_york, to_bristol, replacement]
+    expect listed(admin())
+        .map(task => "{task.quantity} {task.from_site else "bought"} {task.to_site}")
+      == ["2 leeds york", "1 warehouse york", "1 warehouse bristol"]
+  })
+}
+
+test "an order that was done outlasts a new approval, and a purchase can't be given a sender" {
+  with_busy_york([in_april(:count, "C2", "york", 0)], () => {
+    expect order(for_york).int_at("quantity") == 3
+    record_all([Movement { ..received("G1", "york", for_york), quantity: 3 }])
+    expect approve("local").json_at("purchases")
+      == `[{"to_site":"bristol","quantity":1},{"to_site":"leeds","quantity":1}]`
+    delete_movement(admin(), "G1")
+    expect progress(for_york) == (:ordered, 0) and supplies()[3] == (0, 3)
+
+    record_all([in_april(:receipt, "G2", "warehouse", 5)])
+    open = ids(admin(), "to_site=bristol&state=open")[0]
+    expect_conflict(give(open, "warehouse"), "cannot_change_sender")
   })
 }

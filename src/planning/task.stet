@@ -25,6 +25,12 @@ pub fn Task.is_unfinished(self) -> Bool { @state is :open | :ordered }
 
 pub fn Task.left(self) -> Size { @quantity - @done }
 
+// Returns the units that the site would take over as its sender, or none if it can't.
+pub fn Task.units_to_give(self, site: Str) -> Size? {
+  if @kind != :transfer or @state != :open or @from_site == site or @to_site == site { return none }
+  @left()
+}
+
 // What a new movement does toward the task that it names. A receipt has no `from_site`.
 pub data Work { task: Int, item: Text, from_site: Text?, to_site: Text, units: Size }
 
