@@ -6,8 +6,8 @@ import server/scenarios { Reply, TestClient }
 import ./movement { Kind, Movement, Quantity }
 import ./stock { Holding }
 import ./scene {
-  add_clerk, add_planner, admin, approve_as, entry, give_as, in_2026, item_body, post_entries,
-  record_all, return_of, server_keys, with_network,
+  add_clerk, add_planner, admin, approve_as, branch_body, entry, give_as, in_2026, item_body,
+  post_entries, record_all, return_of, server_keys, with_network,
 }
 
 with scenarios, keys.Keys, keys.KeyChecks = server_keys()
@@ -590,5 +590,102 @@ test "an order that was done outlasts a new approval, and a purchase can't be gi
     record_all([in_april(:receipt, "G2", "warehouse", 5)])
     open = ids(admin(), "to_site=bristol&state=open")[0]
     expect_conflict(give(open, "warehouse"), "cannot_change_sender")
+  })
+}
+
+test "a new task can be given on in its turn, and each sender keeps its own level" {
+  with_stuck_transfer(() => {
+    record_all([in_april(:receipt, "G", "york", 3)])
+    expect give(to_bristol, "york").int_at("can_send") == 0
+    record_all([in_april(:receipt, "G2", "york", 1)])
+    expect can_send(admin(), "from_site=york") == [1]
+
+    back = give(replacement, "leeds")
+    expect back.int_at("id") == 4 and back.int_at("can_send") == 0
+    expect give(to_bristol, "york").body == admin().get("/tasks/{replacement}").body
+    expect_conflict(give(to_bristol, each("leeds", "warehouse")), "cannot_change_sender")
+    expect ids(admin()) == [to_york, 4]
+  })
+}
+
+fn add_hull() {
+  expect admin().put("/branches/hull", branch_body(60)).status() == 200
+}
+
+test "a branch that was added after the approval keeps nothing back" {
+  with_stuck_transfer(() => {
+    add_hull()
+    record_all([in_april(:receipt, "G", "hull", 2)])
+    expect give(to_york, "hull").int_at("can_send") == 2
+  })
+}
+
+test "a new sender is in use until its task is cancelled, and a repeat outlasts it" {
+  with_stuck_transfer(() => {
+    add_hull()
+    expect give(to_bristol, "hull").int_at("can_send") == 0
+    expect_conflict(admin().delete("/branches/hull"), "branch_in_use")
+    cancel(replacement)
+    expect admin().delete("/branches/hull").status() == 204
+    expect give(to_bristol, "hull").body == admin().get("/tasks/{replacement}").body
+    expect_conflict(give(to_york, "hull"), "unknown_site")
+  })
+}
+
+// Gives York's transfer to the site, at about the time of another request. Returns both replies.
+fn give_during(site: Str, other: fn() -> Reply) -> (Reply, Reply) {
+  (our_delay, their_delay) = each((0ms, 0ms), (0ms, 1ms), (1ms, 0ms), (0ms, 1s), (1s, 0ms))
+  tasks.all(
+    () => {
+      _ = tasks.sleep(our_delay)
+      give(to_york, site)
+    },
+    () => {
+      _ = tasks.sleep(their_delay)
+      other()
+    },
+  )
+}
+
+test "a transfer that's given to two sites at once goes to one of them" {
+  with_stuck_transfer(() => {
+    (ours, theirs) = give_during("warehouse", () => give(to_york, "bristol"))
+    replies = [ours, theirs].sorted_by(reply => reply.status())
+    expect ids(admin()) == [to_bristol, replies[0].int_at("id")]
+    expect_conflict(replies[1], "cannot_change_sender")
+  })
+}
+
+test "units that are sent as the sender changes are either refused or left out of the new task" {
+  with_stuck_transfer(() => {
+    (given, recorded) = give_during("warehouse", () => post_entries(admin(), [
+      sent("T", "leeds", "york", 2, to_york),
+    ]))
+    done = if recorded.status() == 200 { 2 } else { 0 }
+    if done == 0 { expect_misfit(recorded, 0) }
+    expect progress(to_york) == (:cancelled, done) and given.int_at("quantity") == 3 - done
+  })
+}
+
+test "a sender that's changed during an approval leaves no earlier task open" {
+  with_stuck_transfer(() => {
+    id = replay_march()
+    (given, _) = give_during("warehouse", () => approve_as(admin(), id, "local"))
+    if given.status() != 200 { expect_conflict(given, "cannot_change_sender") }
+    expect listed(admin()).map(task => task.replay_id) == [id, id, id]
+  })
+}
+
+test "a branch that's deleted as it's given a transfer is left with no task" {
+  with_stuck_transfer(() => {
+    add_hull()
+    (given, deleted) = give_during("hull", () => admin().delete("/branches/hull"))
+    if deleted.status() == 204 {
+      expect_conflict(given, "unknown_site")
+      expect ids(admin()) == [to_york, to_bristol]
+    } else {
+      expect_conflict(deleted, "branch_in_use")
+      expect ids(admin(), "from_site=hull") == [given.int_at("id")]
+    }
   })
 }
