@@ -291,5 +291,17 @@ pub Migrations is db.Schema {
         where replaces is not null
         """,
     ),
+    // It's checked just when the task is added, since the earlier one's movements may be deleted.
+    db_rules.on_insert(
+      "replacement_is_what_was_left",
+      "task",
+      """
+        new.replaces is null or exists (
+          select 1 from task earlier
+          where earlier.id = new.replaces and earlier.state = 'cancelled'
+            and (earlier.item, earlier.replay_id, earlier.to_site, earlier.quantity - earlier.done)
+              = (new.item, new.replay_id, new.to_site, new.quantity))
+        """,
+    ).ignorable(),
   ]
 }

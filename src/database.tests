@@ -86,6 +86,38 @@ test "no statement records more against a task than its quantity, or leaves its 
   })
 }
 
+fn new_replacement(quantity: Int, to_site: Str = "york") -> Statement {
+  """
+    insert into task (item, replay_id, from_site, sender_level, to_site, quantity, replaces)
+    values ('PSU', 1, 'warehouse', 0, {to_site}, {quantity}, 1)
+    """
+}
+
+test "no statement replaces a task twice, or with anything but what was left of it" {
+  with_network(() => {
+    expect refusal_of([
+      new_approval(replay_january().int_at("id"), "local"),
+      """
+        insert into task (item, replay_id, from_site, sender_level, to_site, quantity, done)
+        values ('PSU', 1, 'leeds', 0, 'york', 3, 1)
+        """,
+      """
+        insert into movement (item, ref, kind, site, to_site, quantity, at, task)
+        values ('PSU', 'T', 'transfer', 'leeds', 'york', 1, '2027-01-05T00:00:00Z', 1)
+        """,
+    ]) is none
+
+    expect refusal_of([new_replacement(2)]) == :rejected
+    expect refusal_of(["update task set is_cancelled = true"]) is none
+    for wrong in [new_replacement(1), new_replacement(3), new_replacement(2, "bristol")] {
+      expect refusal_of([wrong]) == :rejected
+    }
+
+    expect refusal_of([new_replacement(2)]) is none
+    expect refusal_of([new_replacement(2)]) == :duplicate("replaced_once")
+  })
+}
+
 test "a name or a day that Postgres can't hold is refused, and the reply says which" {
   with_network(() => {
     unnamed = admin().put("/branches/hull", `{"name":"a\u0000b","minutes_from_warehouse":9}`)
