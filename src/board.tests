@@ -11,7 +11,8 @@ import ./planning/adoption { Adoption }
 import ./planning/network { Policy }
 import ./replays { Findings }
 import ./scene {
-  add_clerk, admin, entry, item_body, noon_of, post_entries, record_all, server_keys, with_network,
+  add_clerk, admin, entry, give_as, item_body, noon_of, post_entries, record_all, server_keys,
+  with_network,
 }
 import ./stock { Holding }
 
@@ -28,6 +29,7 @@ data Card {
   quantity: Int,
   was_ordered: Bool = false,
   was_cancelled: Bool = false,
+  given_as: Int? = none,  // The card that was made when it was given another sender.
 }
 
 type Board {
@@ -170,6 +172,27 @@ fn Board.order(edit self, card: Card) {
   }
 }
 
+fn Board.give(edit self, card: Card, site: Code) {
+  reply = give_as(admin(), card.id, site)
+  if card.given_as is some(id) and @cards[id - 1].from == site {
+    expect reply.body == @shown(@cards[id - 1], none)
+  } else if card.from is some(from)
+      and @state(card) == "open"
+      and site != from
+      and site != card.to {
+    made = Card { ..card, id: @cards.size + 1, from: site, quantity: @left(card) }
+    @cards[card.id - 1] = Card { ..card, was_cancelled: true, given_as: made.id }
+    @cards.push(made)
+    expect reply.body == @shown(made, none)
+  } else {
+    expect reply.text_at("code") == "cannot_change_sender"
+  }
+
+  // No other task is cancelled, and no second one is made.
+  expect admin().get("/tasks").json_at("items")
+    == "[{@cards.filter(each => @is_to_do(each)).map(each => @shown(each, none)).join(",")}]"
+}
+
 // It's usually one that's still to do.
 fn Board.any_card(self, edit rng: Rng) -> Card? {
   rng.choice(@cards.filter(card => @is_to_do(card) or rng.below(8) == 0))
@@ -199,7 +222,7 @@ fn any_work(edit rng: Rng, card: Card, ref: Code, at: Moment) -> Movement {
 fn Board.take_a_step(edit self, edit rng: Rng, step: Int) {
   (item, site, at) = (pick(edit rng, skus), pick(edit rng, site_codes), noon_of(2) + 1h * step)
   card = @any_card(edit rng) else return @approve(item, pick(edit rng, Policy.all))
-  match rng.below(12) {
+  match rng.below(15) {
     0 | 1 => @approve(item, pick(edit rng, Policy.all))
     2 | 3 | 4 => @order(card)
     5 => {
@@ -212,6 +235,11 @@ fn Board.take_a_step(edit self, edit rng: Rng, step: Int) {
     7 => if rng.choice(@rows.filter(row => row.task is not none)) is some(row) {
       expect admin().delete("/items/{row.item}/movements/{row.ref}").status() == 204
       @rows = @rows.filter(other => other != row)
+    }
+    8 | 9 => @give(card, site)
+    10 => if rng.choice(@cards.filter(each => each.given_as is not none)) is some(given) {
+      sender = @cards.first_where(each => given.given_as == each.id)?.from else panic("it has one")
+      @give(given, pick(edit rng, [sender, site]))
     }
     else => {
       choices = [
@@ -277,7 +305,7 @@ test "tasks, what can go and what's on order are a plain board's, for every call
     }
 
     record_all(board.rows)
-    for step in 0..50 {
+    for step in 0..62 {
       board.take_a_step(edit rng, step)
       board.check_views(edit rng, none, admin())
       turn = rng.below(site_codes.size)
