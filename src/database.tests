@@ -8,7 +8,7 @@ import server/test_db
 import ./history { Dates }
 import ./main
 import ./names { Name }
-import ./scene { admin, entry, post_entries, replay_january, server_keys, with_network }
+import ./scene { admin, entry, give_as, post_entries, replay_january, server_keys, with_network }
 
 with scenarios, keys.Keys, keys.KeyChecks = server_keys()
 
@@ -168,6 +168,30 @@ test "an approval from before there were tasks has none, and a stored movement c
       expect admin().get("/items/PSU/stock").json_at("sites")
         == `[{"site":"warehouse","units":1,"on_order":0}]`
       expect post_entries(admin(), [entry(:receipt, "G", "warehouse", 1)]).int_at("repeated") == 1
+    },
+  )
+}
+
+const steps_before_senders = 27
+
+// It has the warehouse keep 1.
+const findings_before_senders: Str = `{"requests":0,"requested_units":0,"terms":{"unit_cost":120,"supplier_days":5,"target_percent":95,"promised_minutes":240,"patience_minutes":4320},"policies":[{"policy":"central","met_target":true,"stock_units":1,"stock_value":120,"service":{},"sites":[{"site":"warehouse","level":1,"supplied_from":"warehouse","travel_minutes":0,"service":{}}]}]}`
+
+test "a transfer from before senders could change can be given another" {
+  test_db.run(
+    main.main,
+    Migrations.steps[..steps_before_senders],
+    inserts: [
+      rows_before_tasks,
+      "update replay set findings = {findings_before_senders}::text::jsonb",
+      """
+        insert into task (item, replay_id, from_site, sender_level, to_site, quantity)
+        values ('PSU', 1, 'leeds', 0, 'york', 3)
+        """,
+    ],
+    () => {
+      expect give_as(admin(), 1, "warehouse").body
+        == `{"id":2,"item":"PSU","replay_id":1,"kind":"transfer","from_site":"warehouse","to_site":"york","quantity":3,"done":0,"state":"open","can_send":0}`
     },
   )
 }
