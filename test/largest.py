@@ -63,6 +63,26 @@ def all_tasks(query=""):
     return tasks
 
 
+def check_senders():
+    """Gives 20 transfers to the warehouse and back, and repeats each request."""
+    before = all_tasks()
+    transfers = [task for task in before if task["kind"] == "transfer" and task["from_site"] != "warehouse"]
+    chosen = transfers[:20]
+    assert len(chosen) == 20
+
+    made = []
+    for old in chosen:
+        task = old
+        for site in ["warehouse", old["from_site"]]:
+            path, body = f"/tasks/{task['id']}/sender", {"from_site": site}
+            task = (call if made else timed)("PUT", path, body)
+            assert (task["from_site"], task["quantity"]) == (site, old["quantity"] - old["done"])
+            assert call("PUT", path, body) == task
+        assert task["can_send"] == task["quantity"]
+        made.append(task)
+    assert all_tasks() == [task for task in before if task not in chosen] + made
+
+
 def check_tasks(approval):
     """Orders every purchase, and does one unit of each task in the largest batches."""
     tasks = all_tasks()
@@ -86,6 +106,7 @@ def check_tasks(approval):
     assert [task["done"] for task in all_tasks()] == [1 for task in tasks if task["quantity"] > 1]
     on_order = sum(each["on_order"] for each in timed("GET", "/items/PSU/stock")["sites"])
     assert on_order == sum(move["quantity"] - 1 for move in approval["purchases"])
+    check_senders()
 
     replay = call("POST", "/items/PSU/replays", {"period": PERIOD}, 201)
     assert timed("PUT", f"/replays/{replay['id']}/approval", {"policy": "regional"})["purchases"] == []
