@@ -27,6 +27,12 @@ pub fn Task.left(self) -> Size { @quantity - @done }
 
 // Returns the units that the site would take over as its sender, or none if it can't.
 pub fn Task.units_to_give(self, site: Str) -> Size? {
+  claim (result is not none)
+    == (@kind == :transfer and @state == :open and @from_site != site and @to_site != site)
+
+  // Between the two senders, the receiver gets just what was planned.
+  claim if result is some(units) { @done + units == @quantity }
+
   if @kind != :transfer or @state != :open or @from_site == site or @to_site == site { return none }
   @left()
 }
