@@ -65,9 +65,9 @@
   cancelled task can still be read after its branch is deleted, and belongs to any later branch with
   that code. A filter that names an unknown item or site lists nothing. A movement may be dated before
   its task's approval. `can_send` goes by the stock as it's shown, even while a transfer is in doubt.
-- **Another sender** needn't have the units, and its `can_send` says how many it has to spare. It can
-  be chosen while a transfer is in doubt. A task is given away once, so a later change is made to the
-  new task, which may go back to the first sender.
+- **Another sender** needn't have the units, since rule 5 is about an approval's own moves. Its
+  `can_send` says how many it has to spare. It can be chosen while a transfer is in doubt. A task is
+  given away once, so a later change is made to the new task, which may go back to the first sender.
 - **Journeys.** Transfers that left and arrived together are one journey. One that took no time, or
   over a year, is ignored. A replay uses those that had arrived by the end of its period.
 - **Moves.** A shortage is met from its own region, then from other branches, then from the

@@ -74,7 +74,12 @@ Each move of a new approval is a task, with ids in the order listed, transfers f
   sender's clerks see it, and it refuses no movement.
 - **`on_order`** is what's left of a site's ordered purchases. The stock's other figures leave it out.
   An approval plans as if it had arrived, so a move may send units that `can_send` still holds back.
-- **A new approval** cancels the item's earlier tasks, except purchases that were ordered.
+- **Another sender.** A planner can give what's left of an open transfer to another site. That cancels
+  it alone, and makes a new open task with the same `item`, `replay_id` and `to_site`, and a later id.
+  The old one keeps its `done` and its movements, and deleting one doesn't change the new task. The
+  stock and the approval's moves stay as they were. A repeat returns the task that was made, as it is now.
+- **A new approval** cancels the item's earlier tasks, except purchases that were ordered, even if
+  they're done.
 
 ## Routes
 
@@ -104,6 +109,7 @@ Either end may record its arrival. A *planner* can do everything but manage acco
 | `GET /tasks` | clerk | Open and ordered tasks, by id. Takes `item`, `from_site`, `to_site`, and `state` to list that state instead |
 | `GET /tasks/:id` | clerk | A clerk sees only the tasks from or to their site, here and in the list |
 | `PUT /tasks/:id/order` | planner | Marks a purchase as placed with the supplier |
+| `PUT /tasks/:id/sender` | planner | Gives a transfer to `from_site`, which has to exist (`unknown_site`), and returns the new task |
 | `DELETE /tasks/:id` | planner | Cancels it. It can still be read, and its movements stay |
 
 A movement's `kind` is `sale`, `return` (which names its `sale`), `transfer`, `receipt` (from a
@@ -118,6 +124,7 @@ among the 409s:
 | `return_does_not_fit` | A batch has a return that doesn't fit its sale | The first, as `movements[3]` |
 | `task_does_not_fit` | A batch has a new movement that doesn't fit its task, and nothing else is wrong | The first, as `movements[3]` |
 | `cannot_order` | A task is ordered that isn't an open or ordered purchase | |
+| `cannot_change_sender` | A task that isn't an open transfer is given to a site, or the site is its sender or its receiver | |
 | `has_returns` | A sale is deleted before its returns | |
 | `branch_in_use` | A branch is deleted while movements, accounts, other branches or open or ordered tasks refer to it. It says which | |
 | `out_of_date` | What was replayed has changed before its approval | |
@@ -179,6 +186,9 @@ These are proved of the functions in src/planning/, for every input on which the
 - **Sharing spare stock.** Each transfer gets what the earlier ones leave, up to what it needs, and
   together they get no more than is spare. The stock, the level and the transfers' order are only
   tested.
+- **Another sender.** A site can take a task over exactly if it's an open transfer and the site is at
+  neither end, and it's then given just the units that are left. Reading and saving the tasks, finding
+  a repeat, the new sender's level and that no other task is cancelled are only tested.
 
 One rule is proved of every route: moves are only planned in a transaction that has read an item's
 stock, looked for its transfers in doubt, and found none. Finding them, and that the moves start from
@@ -192,6 +202,8 @@ These are checked at run time:
 - The database checks on every write that a reference is used once, that no more is returned than was
   sold, that only a movement's arrival changes, that a replay is approved once, and that a task's
   `done` is its movements' units and no more than its quantity.
+- When a sender is changed, the database checks that the old task is cancelled, that the new one is for
+  exactly what was left of it, and that it's the only one to replace it.
 - Each approval checks that the saved replay has the network's sites, and that their codes differ.
 
 Otherwise the proofs stop at the SQL and the routes, which are only tested:
