@@ -155,47 +155,53 @@ had. `task_does_not_fit` has the same words whatever the reason, even for anothe
 
 ## What's proved, and what's tested
 
-These are proved of the functions in src/planning/, for every input on which they return:
+These rules are proved of the functions in src/planning/, whenever they return an answer. Those
+functions are handed the sales, returns, travel times, stock, orders and tasks. Working those out from
+the database, and saving and showing the answers, are only tested.
 
 - **Demand.** Each of the period's sales that wasn't wholly returned is exactly one request, at the
   sale's branch, for the units that were kept, and no later than the sale. There are no others,
   whatever the transfers are. Tracing, and so how much earlier a customer asked, is only tested.
-- **Time.** Requests are in order of time. A replay gives each to a shelf once, in that order, with
-  its own minute, units and journey.
-- **A shelf** fills exactly the units that it can deliver within the promise, and misses exactly those
-  that it can't within the customer's patience. A unit that's gone can't be used again until its
-  replacement arrives. Which shelf serves a branch, its starting level, its time to restock and that
-  it's the same shelf from one request to the next are only tested.
-- **A replay.** Every policy is replayed against the same requests, and its filled, delayed and missed
-  units add up to those asked for, in all and at each branch. Its totals are what its shelves did.
-- **Travel.** A branch that's too far from its stock has nothing filled, and its customers' total wait
-  is at least the journey for each unit that they got. Each unit's exact wait is only tested.
+- **Order.** A replay serves each request once, in order of time, with its own minute, units and journey.
+- **A shelf,** which is one site's stock in a replay, fills exactly the units that it can deliver within
+  the promise, and misses exactly those that it can't within the customer's patience. A unit that's gone
+  can't be used again until its replacement arrives. Which shelf serves a branch, its starting level,
+  its time to restock and that it's the same shelf from one request to the next are only tested.
+- **A replay.** Every policy is replayed against the same requests. Its filled, delayed and missed
+  units add up to those asked for, in all and at each branch. Over all branches, those three figures and
+  the total wait are what its shelves did. How they're split among the branches is only tested.
+- **Travel.** A branch that's further from its stock than the promise allows has nothing filled. Every
+  branch's total wait is at least its journey for each unit that its customers got. Each unit's exact
+  wait, and the longest wait, are only tested.
 - **A policy's figures.** `met_target` is true exactly if there was demand and the target's share was
   filled. `stock_units` is the sum of its sites' levels, `stock_value` is what those cost, and
   `mean_wait_minutes` is the total wait over the units served, rounded up.
 - **The recommendation** met the target, and no other policy that did has a lower stock value, or
-  would win a tie as NOTES.md ranks them. If any did, one is recommended.
-- **An approval's moves,** by the site codes that it returns, leave each site at exactly its level
-  once its orders have arrived, with the surplus at the warehouse. No site sends more than it will
-  then have to spare, and just what the network neither holds nor has on order is bought. Planning
-  them fails exactly if a site's real stock is below zero. The stock and orders that they start from,
-  that the first site in the list is the warehouse, and which site supplies which, are only tested.
-- **Fitting a task.** The movement that's named is exactly the first that doesn't fit, and a batch
-  with none takes no task past its quantity. Reading the tasks and their states, telling which
-  movements are repeats, and taking a movement's sites from its kind are only tested.
-- **Sharing spare stock.** Each transfer gets what the earlier ones leave, up to what it needs, and
-  together they get no more than is spare. The stock, the level and the transfers' order are only
-  tested.
+  would win a tie as NOTES.md ranks them. If any did, one is recommended. That compares the policies at
+  the stock levels shown, and choosing those is only tested. Each site is sized by itself, so a policy
+  could sometimes meet the target with much less stock.
+- **An approval's moves** leave each site at exactly its level once its orders have arrived, with the
+  surplus at the warehouse. No site sends more than it will then have to spare, and just what the
+  network neither holds nor has on order is bought. No moves are planned if a site's stock, without its
+  orders, is below zero. That the site taken for the warehouse is the real one, and which site supplies
+  which, are only tested.
+- **Fitting a task.** The check of a batch finds the first movement that doesn't fit its task, if there
+  is one. A batch that passes it takes no task past its quantity. Telling which movements are repeats,
+  and which sites a movement is from and to, is only tested.
+- **`can_send`.** Each of a sender's transfers gets the spare units that the earlier ones leave, up to
+  what it needs, and together they get no more than is spare. How much is spare, and the transfers'
+  order, are only tested.
 - **Another sender.** A site can take a task over exactly if it's an open transfer and the site is at
-  neither end, and it's then given just the units that are left. Reading and saving the tasks, finding
-  a repeat, the new sender's level and that no other task is cancelled are only tested.
+  neither end, and it's then given just the units that are left. Recognizing a repeat, and that no other
+  task is cancelled, are only tested.
 
-One rule is proved of every route: moves are only planned in a transaction that has read an item's
-stock, looked for its transfers in doubt, and found none. Finding them, and that the moves start from
-that stock, are only tested.
+Two more are proved of the server:
 
-The function that adds `can_send` to tasks is proved to add it only for a caller who acts for the
-sender. Which sites a caller acts for, and which tasks they see, are only tested.
+- On every route, moves are only planned in a transaction that has read an item's stock, looked for its
+  transfers in doubt, and found none. Finding them, and that the moves start from that stock, are only
+  tested.
+- The function that adds `can_send` to tasks only adds it for a caller who acts for the sender. Which
+  sites a caller acts for, and which tasks they see, are only tested.
 
 These are checked at run time:
 
@@ -206,7 +212,7 @@ These are checked at run time:
   exactly what was left of it, and that it's the only one to replace it.
 - Each approval checks that the saved replay has the network's sites, and that their codes differ.
 
-Otherwise the proofs stop at the SQL and the routes, which are only tested:
+The SQL and the routes are otherwise only tested:
 
 - On generated histories, the server has to agree with plain models (src/model.tests) on stock, the
   transfers in doubt, a period's requests and traces, a saved replay with its travel times, and an
@@ -221,5 +227,4 @@ Otherwise the proofs stop at the SQL and the routes, which are only tested:
 - No route serves a token that was revoked while its request was arriving (src/accounts.tests).
 - Requests are about as quick for an item that Postgres has no statistics on, and recording doesn't
   slow as movements pile up (`slow/run slow/growth.py`, which needs psql, and isn't run by CI).
-- Who may use each route, out-of-date replays, and choosing stock levels have tests of their own. The
-  levels are found by a search, and aren't proved to be the lowest possible.
+- Who may use each route, out-of-date replays, and choosing stock levels have tests of their own.
