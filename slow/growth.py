@@ -5,21 +5,15 @@ Postgres plans by statistics that it gathers now and then, so they may know noth
 history has just been recorded. Each time here is compared with another from the same run.
 """
 import itertools
-import os
-import subprocess
 import time
 from datetime import datetime, timedelta, timezone
 
-from harness import call, with_server
+from harness import call, run_sql, with_server
 
 TERMS = {"unit_cost": 1, "supplier_days": 5, "target_percent": 95, "promised_minutes": 240, "patience_minutes": 4320}
 PERIOD = {"first_day": "2020-01-01", "last_day": "2020-12-31"}
 START = datetime(2020, 1, 1, tzinfo=timezone.utc)
 numbers = itertools.count()
-
-
-def run_sql(statement):
-    subprocess.run(["psql", "-Xq", "-c", statement, os.environ["DATABASE_URL"]], check=True)
 
 
 def movement(item, kind, ref, minute, **rest):

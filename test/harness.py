@@ -22,6 +22,10 @@ def call(method, path, body=None, status=200):
     return json.loads(text)
 
 
+def run_sql(statement):
+    subprocess.run(["psql", "-Xq", "-c", statement, os.environ["DATABASE_URL"]], check=True)
+
+
 def wait_until_up():
     for _ in range(600):
         try:
