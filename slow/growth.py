@@ -2,7 +2,8 @@
 """Checks that no request's time grows faster than the history that it's about.
 
 Postgres plans by statistics that it gathers now and then, so they may know nothing of an item whose
-history has just been recorded. Each time here is compared with another from the same run.
+history has just been recorded, or may be all about one value that a great many movements share.
+Each time here is compared with another from the same run.
 """
 import itertools
 import time
@@ -133,12 +134,59 @@ def slow_on_a_pile(kind):
     return [f"1,000 {kind}s took {first:.2f} s, and later {later:.2f} s"] if later > 4 * first + 0.25 else []
 
 
+# Each column that movements are looked up by, with the nth of a great many that are alike in it.
+SENT = {"kind": "transfer", "site": "leeds", "to_site": "york"}
+LOPSIDED = {
+    "serve a placeholder": lambda n: SENT | {"serves": "STOCK"},
+    "serve one of three placeholders": lambda n: SENT | {"serves": f"STOCK{n % 3}"},
+    "serve one sale": lambda n: SENT | {"serves": "large"},
+    "return one sale": lambda n: {"kind": "return", "sale": "large"},
+    "do one task": lambda n: {"kind": "receipt", "task": 3},
+    "come in one van": lambda n: SENT | {"arrived_at": "2020-06-01T00:00:00Z"},
+}
+
+
+def times_with_statistics(nth):
+    """Times each request on a database whose movements are mostly made by `nth`, once Postgres knows that."""
+    item, sales = f"lopsided{next(numbers)}", 3000
+    call("PUT", f"/items/{item}", {"name": "A part", "terms": TERMS})
+    replay = call("POST", f"/items/{item}/replays", {"period": PERIOD}, 201)
+    call("PUT", f"/replays/{replay['id']}/approval", {"policy": "local", "accept_missed_target": True})
+    # That made tasks 1 and 2.
+    run_sql(f"""
+        insert into task (item, replay_id, to_site, quantity, is_ordered)
+        select '{item}', {replay['id']}, 'york', 100000, true from generate_series(1, 1000)""")
+    record([movement(item, "count", site, 500_000, site=site) for site in ["leeds", "york"]]
+           + [movement(item, "sale", "large", 0, quantity=100_000)]
+           + [sale(item, number) for number in range(sales)]
+           + [movement(item, ref=f"M{number}", minute=number, **nth(number)) for number in range(15_000)])
+
+    def do_tasks():
+        record([movement(item, "receipt", f"G{next(numbers)}", 0, task=task) for task in range(3, 1003)])
+
+    run_sql("analyze movement")
+    works = work_on(item, sales) | {"a batch for many tasks": do_tasks}
+    times = {name: seconds(work) for name, work in works.items()}
+    run_sql("delete from movement; delete from task")
+    run_sql("alter sequence task_id_seq restart")
+    run_sql("vacuum full movement")
+    return times
+
+
+def slow_on_lopsided_histories():
+    even = times_with_statistics(lambda n: SENT | {"serves": f"S{n}"})
+    return [f"if most movements {shape}, {name} took {took:.2f} s, and otherwise {even[name]:.2f} s"
+            for shape, nth in LOPSIDED.items()
+            for name, took in times_with_statistics(nth).items() if took > 4 * even[name] + 0.25]
+
+
 def check():
     call("PUT", "/branches/leeds", {"name": "A hub", "minutes_from_warehouse": 60})
     call("PUT", "/branches/york", {"name": "A branch", "minutes_from_warehouse": 60, "hub": "leeds", "minutes_from_hub": 9})
     run_sql("alter table movement set (autovacuum_enabled = false)")
 
-    slow = slow_on_a_new_item("a few movements")
+    slow = slow_on_lopsided_histories()
+    slow += slow_on_a_new_item("a few movements")
     slow += slow_on_a_new_item("one large item")
     add_many_small_items()
     slow += slow_on_a_new_item("many small items")
