@@ -225,6 +225,8 @@ The SQL and the routes are otherwise only tested:
   plain board's (src/board.tests).
 - A request that would break one of the database's links gets a code (src/links.tests).
 - No route serves a token that was revoked while its request was arriving (src/accounts.tests).
-- Requests are about as quick for an item that Postgres has no statistics on, and recording doesn't
-  slow as movements pile up (`slow/run slow/growth.py`, which needs psql, and isn't run by CI).
+- A replay stays quick if every transfer serves one placeholder (test/placeholder.py, which needs psql).
+- Requests are about as quick for an item that Postgres has no statistics on, or whose movements mostly
+  name one reference or task, and recording doesn't slow as movements pile up
+  (`slow/run slow/growth.py`, which needs psql too, and isn't run by CI).
 - Who may use each route, out-of-date replays, and choosing stock levels have tests of their own.

@@ -303,5 +303,23 @@ pub Migrations is db.Schema {
               = (new.item, new.replay_id, new.to_site, new.quantity))
         """,
     ).ignorable(),
+    // Statements and rules follow each of these links once for each of many rows. If most movements
+    // had the same value, Postgres would expect every search to find them all, and read the whole
+    // table each time. This has it expect one row, so that it always uses the link's index.
+    db.step(
+      "expect_links_to_differ",
+      """
+        alter table movement
+          alter column serves set (n_distinct = -1),
+          alter column sale set (n_distinct = -1),
+          alter column task set (n_distinct = -1)
+        """,
+    ).ignorable(),
+    // That setting waits for new statistics. An empty table is left without any, or Postgres would
+    // plan as if it were to stay empty.
+    db.step(
+      "analyze_movement",
+      "do $$ begin if exists (select 1 from movement) then analyze movement; end if; end $$",
+    ).ignorable(),
   ]
 }
