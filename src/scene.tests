@@ -75,6 +75,14 @@ pub fn with_network(scene: fn()) {
   })
 }
 
+// It has just README.md's three branches.
+pub fn with_three_branches(scene: fn()) {
+  with_network(() => {
+    expect admin().delete("/branches/truro").status() == 204
+    scene()
+  })
+}
+
 // Noon, where day 1 is 2027-01-01.
 pub fn noon_of(day: Int) -> Moment { Moment.from_seconds(1_798_804_800) + 24h * (day - 1) }
 
@@ -111,6 +119,11 @@ pub fn record_arrival(sku: Str, ref: Str, at: Moment) {
 pub fn replay_january() -> Reply {
   admin()
     .post("/items/PSU/replays", `{"period":{"first_day":"2027-01-01","last_day":"2027-01-31"}}`)
+}
+
+pub fn replay_march(sku: Str = "PSU") -> Reply {
+  admin()
+    .post("/items/{sku}/replays", `{"period":{"first_day":"2026-03-01","last_day":"2026-03-31"}}`)
 }
 
 // York and Truro each sell one unit in January, which only local and regional stock can supply in

@@ -1,7 +1,11 @@
 import keys
 import server/scenarios
 import ./movement { Movement }
-import ./scene { admin, journey, record_all, server_keys, with_network }
+import ./names { Code }
+import ./scene {
+  admin, branch_body, entry, in_2026, journey, record_all, replay_march, server_keys, transfer,
+  with_network, with_three_branches,
+}
 
 with scenarios, keys.Keys, keys.KeyChecks = server_keys()
 
@@ -66,5 +70,36 @@ test "a journey of a year is timed, and a longer one isn't" {
 
     record_all([-403, -404, -405].map(day => journey("leeds", "york", day, year)))
     expect minutes_to_york("leeds") == 365 * 24 * 60
+  })
+}
+
+// It leaves and arrives on one day of March 2026, at times such as "09:00:00".
+fn trip(ref: Code, from: Code, to: Code, day: Int, left: Str, arrived: Str) -> Movement {
+  Movement {
+    ..transfer(ref, from, to, 1),
+    at: in_2026("03-{day.zero_pad(2)}T{left}"),
+    arrived_at: in_2026("03-{day.zero_pad(2)}T{arrived}"),
+  }
+}
+
+// The journeys and minutes of the lane from the warehouse to York.
+fn direct_to_york() -> (Int, Int) {
+  lane = lane_to_york("warehouse")
+  (lane.journeys, lane.minutes)
+}
+
+test "transfers that arrive in the same hour are one journey, as slow as the slowest" {
+  with_three_branches(() => {
+    expect admin().put("/branches/york", branch_body(600, ("leeds", 45))).status() == 200
+    record_all([Movement { ..entry(:sale, "S1", "york", 1, 3), at: in_2026("03-02T11:00:00") }])
+    record_all([0, 1, 2].map(i => trip("A{i}", "warehouse", "york", 3, "09:00:0{i}", "12:00:00")))
+    expect direct_to_york() == (1, 600) and replay_march().text_at("recommended") == "regional"
+
+    record_all([
+      trip("B1", "warehouse", "york", 4, "09:00:00", "12:00:00"),
+      trip("B2", "warehouse", "york", 4, "08:00:00", "12:59:00"),
+      trip("C", "warehouse", "york", 5, "09:00:00", "13:10:00"),
+    ])
+    expect direct_to_york() == (3, 250)
   })
 }

@@ -7,7 +7,7 @@ import ./movement { Kind, Movement, Quantity }
 import ./stock { Holding }
 import ./scene {
   add_clerk, add_planner, admin, approve_as, branch_body, entry, give_as, in_2026, item_body,
-  post_entries, record_all, return_of, server_keys, with_network,
+  post_entries, record_all, return_of, server_keys, with_three_branches,
 }
 
 with scenarios, keys.Keys, keys.KeyChecks = server_keys()
@@ -17,17 +17,13 @@ fn in_april(kind: Kind, ref: Code, site: Code, quantity: Quantity) -> Movement {
   Movement { ..entry(kind, ref, site, 1, quantity), at }
 }
 
-fn replay_march(sku: Str = "PSU") -> Int {
-  march = `{"period":{"first_day":"2026-03-01","last_day":"2026-03-31"}}`
-  admin().post("/items/{sku}/replays", march).int_at("id")
-}
+fn replay_march(sku: Str = "PSU") -> Int { scene.replay_march(sku).int_at("id") }
 
 fn approve(policy: Str) -> Reply { approve_as(admin(), replay_march(), policy) }
 
 // Counts Leeds and York, and approves the policy in replay 1.
 fn with_approval(policy: Str, leeds: Quantity, york: Quantity, scene: fn()) {
-  with_network(() => {
-    expect admin().delete("/branches/truro").status() == 204
+  with_three_branches(() => {
     record_all([
       Movement { ..entry(:sale, "S1", "york", 1), at: in_2026("03-02T11:00:00") },
       in_april(:count, "C1", "leeds", leeds),
@@ -453,8 +449,7 @@ test "a sender's spare stock goes to its first open transfer, whichever are list
 
 // York has sold 3, so `local` needs 3 there, and 1 each at Leeds and Bristol.
 fn with_busy_york(counts: [Movement], scene: fn()) {
-  with_network(() => {
-    expect admin().delete("/branches/truro").status() == 204
+  with_three_branches(() => {
     record_all([Movement { ..entry(:sale, "S1", "york", 1, 3), at: in_2026("03-02T11:00:00") }])
     record_all(counts)
     expect approve("local").status() == 200
