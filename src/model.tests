@@ -217,19 +217,23 @@ fn trace_of(first: Movement, history: [Movement]) -> Trace {
 
 // ## The network
 
-fn lane_minutes(from: Str, to: Str, planned: Minutes, days: Days, all: [Movement]) -> Minutes {
-  var journeys = Set<(Moment, Moment)>()
+// Returns the minutes of the lane's journeys that count, from the earliest to the latest.
+pub fn journeys_on(from: Str, to: Str, days: Days, all: [Movement]) -> List<Minutes> {
+  var slowest_by_hour = Map<Int, Minutes>()
   for made in all {
     arrival = made.arrived_at else continue
-    if made.site == from and made.to_site == to and made.at < arrival < days.end() {
-      journeys.add((arrival, made.at))
-    }
+    took = arrival - made.at
+    if made.site != from or made.to_site != to or arrival >= days.end() { continue }
+    if took == 0s or took > 24h * 365 { continue }
+    hour = (arrival - Moment.epoch()).micros() / 3_600_000_000
+    slowest_by_hour[hour] = max(took.micros().ceil_div(60_000_000), slowest_by_hour.get(hour) else 0)
   }
 
-  recent = journeys.keys()
-    .sorted()
-    .last_items(15)
-    .map(((arrival, left)) => (arrival - left).seconds() / 60)
+  slowest_by_hour.keys().sorted().last_items(15).map(hour => slowest_by_hour[hour])
+}
+
+fn lane_minutes(from: Str, to: Str, planned: Minutes, days: Days, all: [Movement]) -> Minutes {
+  recent = journeys_on(from, to, days, all)
   if recent.size < 3 { planned } else { recent.sorted()[recent.size / 2] }
 }
 

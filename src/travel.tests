@@ -1,10 +1,13 @@
 import keys
+import random { Rng }
 import server/scenarios
+import ./model { Days, pick }
 import ./movement { Movement }
 import ./names { Code }
+import ./replays { Findings }
 import ./scene {
-  admin, branch_body, entry, in_2026, journey, record_all, replay_march, server_keys, transfer,
-  with_network, with_three_branches,
+  admin, branch_body, entry, in_2026, item_body, journey, noon_of, record_all, replay_march,
+  server_keys, transfer, with_network, with_three_branches,
 }
 
 with scenarios, keys.Keys, keys.KeyChecks = server_keys()
@@ -13,9 +16,10 @@ expect real_minutes(60, [5, 5]) == 60
 expect real_minutes(60, [900, 5, 70]) == 70
 expect real_minutes(60, [10, 40, 30, 20]) == 30
 
+fn listed_lanes() -> List<Lane> { json.decode<Lanes>(admin().get("/travel-times").body).items }
+
 fn lane_to_york(from: Str) -> Lane {
-  listed = json.decode<Lanes>(admin().get("/travel-times").body).items
-  listed.first_where(lane => lane.from_site == from and lane.to_site == "york")
+  listed_lanes().first_where(lane => lane.from_site == from and lane.to_site == "york")
     else panic("York has that lane")
 }
 
@@ -101,5 +105,60 @@ test "transfers that arrive in the same hour are one journey, as slow as the slo
       trip("C", "warehouse", "york", 5, "09:00:00", "13:10:00"),
     ])
     expect direct_to_york() == (3, 250)
+  })
+}
+
+// A lane gets a few vans or a great many, in the first four days of 2027. Each van's parts are
+// booked in at any time of one hour, and some of them weren't really timed.
+fn any_vans(edit rng: Rng, from: Code, to: Code) -> List<Movement> {
+  year = 24h * 365
+  var parts = List<Movement>()
+  for _ in 0..pick(edit rng, [0, 1, 2, 3, 4, 5, 6, 40]) {
+    hour = noon_of(1) - 12h + pick(edit rng, [1h * rng.below(96), 24h * rng.below(4)])
+    usual = pick(edit rng, [1us, 45m, 100m, 3h, 10h, 24h * 200, year])
+    for _ in 0..1 + rng.below(4) {
+      arrival = hour + pick(edit rng, [0s, 1s, 29m, 31m, 1h - 1us])
+      took = pick(edit rng, [usual, usual, usual + 1s, usual / 2, 0s, year + 1us])
+      parts.push(Movement {
+        ..transfer("{from}-{to}-{parts.size}", from, to, 1),
+        item: pick(edit rng, ["PSU", "FAN"]),
+        at: arrival - took,
+        arrived_at: arrival,
+      })
+    }
+  }
+
+  parts
+}
+
+test "each lane's journeys and minutes are the model's, now and in a replay" (seed: u64) {
+  set_time_limit(120s)
+  var rng = random.new(seed), all = List<Movement>()
+  with_network(() => {
+    expect admin().put("/items/FAN", item_body()).status() == 200
+    for lane in listed_lanes() { all += any_vans(edit rng, lane.from_site, lane.to_site) }
+    all += any_vans(edit rng, "york", "leeds")
+    record_all(all)
+
+    so_far = Days { first: 1, last: 31 }
+    sites = model.sites_in(so_far, all)
+    for lane in listed_lanes() {
+      site = sites.first_where(each => each.code == lane.to_site) else panic("it's a site")
+      expect lane.journeys == model.journeys_on(lane.from_site, lane.to_site, so_far, all).size
+      expect lane.minutes
+        == if lane.from_site == warehouse_code {
+          site.minutes_from_warehouse
+        } else {
+          site.minutes_from_hub
+        }
+    }
+
+    days = Days { first: 1, last: 1 + rng.below(3) }
+    [_, regional, central] =
+      json.decode<Findings>(days.replay("PSU").body).policies else panic("there are three policies")
+    for at, site in model.sites_in(days, all) {
+      expect regional.sites[at].travel_minutes == site.minutes_from_hub
+      expect central.sites[at].travel_minutes == site.minutes_from_warehouse
+    }
   })
 }
