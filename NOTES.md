@@ -30,6 +30,7 @@
 14. When a transfer is given another sender, the new task is for exactly what was left of the old one,
     and a repeat never makes a second.
 15. Changing one task's sender cancels no other task.
+16. A lane never has two journeys from one hour of the clock.
 
 ## Other rules
 - **Demand.** Returned units come off their sale's request, as if they had never been asked for. A
@@ -68,8 +69,8 @@
 - **Another sender** needn't have the units, since rule 5 is about an approval's own moves. Its
   `can_send` says how many it has to spare. It can be chosen while a transfer is in doubt. A task is
   given away once, so a later change is made to the new task, which may go back to the first sender.
-- **Journeys.** Transfers that left and arrived together are one journey. One that took no time, or
-  over a year, is ignored. A replay uses those that had arrived by the end of its period.
+- **Journeys.** A journey's transfers may be of any items. One that took no time, or over a year, is
+  ignored. A replay uses those that had arrived by the end of its period.
 - **Moves.** A shortage is met from its own region, then from other branches, then from the
   warehouse, and only then bought. An approval changes no stock: staff record each move as it's made.
 - **Approvals.** A planner may approve a policy that missed the target, if they accept the miss. A

@@ -45,7 +45,9 @@ That's task 1.
 - **Policies.** `local` holds stock in every branch, `regional` in each hub, and `central` at the site
   called `warehouse`. Each such site gets at least one unit, and more if the target needs them. A unit
   that's sold is reordered at once, and takes `supplier_days` plus the journey from the warehouse.
-- **Travel** takes the median of a lane's last 15 timed journeys, or the planned time until it has 3.
+- **A journey** is a lane's timed transfers that arrived in the same hour of the clock (UTC), and is as
+  slow as the slowest of them. That's the rule's limit: a van that's booked in across the hour counts twice.
+- **Travel** takes the median of a lane's last 15 journeys, or the planned time until it has 3.
 - **A unit** is *filled* if it reaches the customer within `promised_minutes`, *delayed* if within
   `patience_minutes`, and otherwise *missed*. Waiting times leave out the missed units.
 - **The recommendation** is the policy with the least stock value among those that filled
@@ -219,6 +221,7 @@ The SQL and the routes are otherwise only tested:
   approval's moves.
 - Those moves have to fit simulated shelves, whichever arrivals were recorded, if counts are right and
   no van takes over 48 hours (src/doubt.tests).
+- On generated vans, each lane's journeys and minutes have to be the model's (src/travel.tests).
 - Each reply to clerks who act at random has to be exactly a plain list's (src/ledger.tests). Another
   test looks through the routes for any sign of another branch's sale (src/access.tests).
 - As planners and clerks work at random, each caller's tasks, `can_send` and `on_order` have to be a

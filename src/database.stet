@@ -11,6 +11,9 @@ import server/db_rules
 // it would find one reference by reading the item's whole history.
 pub const by_time: Sql = "at >= '1970-01-01T00:00:00Z'"
 
+// The hour of the clock that a transfer arrived in, written as the index of journeys has it.
+pub const arrival_hour: Sql = "date_trunc('hour', arrived_at at time zone 'UTC')"
+
 // Every return that doesn't fit gets these words, so that a clerk can't tell the reasons apart.
 pub const misfit_return: Literal =
   "A return has to follow its sale, and can't take back more than is left of it."
@@ -321,5 +324,15 @@ pub Migrations is db.Schema {
       "analyze_movement",
       "do $$ begin if exists (select 1 from movement) then analyze movement; end if; end $$",
     ).ignorable(),
+    db.step(
+      "index_journeys_by_hour",
+      """
+        create index concurrently if not exists journey_by_hour
+        on movement (site, to_site, date_trunc('hour', arrived_at at time zone 'UTC')) include (arrived_at, at)
+        where arrived_at is not null
+        """,
+    ),
+    db.step("drop_journey_by_lane", "drop index concurrently if exists journey_by_lane")
+      .ignorable(),
   ]
 }

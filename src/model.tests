@@ -226,7 +226,8 @@ pub fn journeys_on(from: Str, to: Str, days: Days, all: [Movement]) -> List<Minu
     if made.site != from or made.to_site != to or arrival >= days.end() { continue }
     if took == 0s or took > 24h * 365 { continue }
     hour = (arrival - Moment.epoch()).micros() / 3_600_000_000
-    slowest_by_hour[hour] = max(took.micros().ceil_div(60_000_000), slowest_by_hour.get(hour) else 0)
+    slowest_by_hour[hour] =
+      max(took.micros().ceil_div(60_000_000), slowest_by_hour.get(hour) else 0)
   }
 
   slowest_by_hour.keys().sorted().last_items(15).map(hour => slowest_by_hour[hour])

@@ -5,6 +5,7 @@ import server/db { Tx }
 import server/http
 import server/verbs { Verbs }
 import ./access { Bearer, Planner }
+import ./database { arrival_hour }
 import ./names { warehouse_code }
 import ./planning/network { Site }
 import ./planning/terms { Minutes }
@@ -39,16 +40,17 @@ fn real_minutes(planned: Minutes, recent: [Minutes]) -> Minutes {
   if recent.size < fewest_journeys { planned } else { recent.sorted()[recent.size / 2] }
 }
 
-// Transfers of any items that left and arrived together are one journey. One that took no time, or
-// over a year, wasn't really timed.
+// Transfers of any items that arrived in the same hour of the clock are one journey, as slow as the
+// slowest. One that took no time, or over a year, wasn't really timed. The limit on the hour says
+// nothing new, but lets the index skip the journeys after `until`.
 fn lanes(planner: Planner, edit tx: Tx, until: Moment) -> List<Lane> {
   rows = tx.all<LaneRow>("""
     select lane.*, array(
-      select ceil(extract(epoch from arrived_at - at) / 60)::bigint from (
-        select distinct arrived_at, at from {access.all_movements(planner)}
-        where movement.site = lane.from_site and movement.to_site = lane.to_site
-          and arrived_at < {until} and arrived_at > at and arrived_at - at <= interval '365 days'
-        order by arrived_at desc, at desc limit {recent_journeys}) journey) as recent
+      select ceil(extract(epoch from max(arrived_at - at)) / 60)::bigint from {access.all_movements(planner)}
+      where movement.site = lane.from_site and movement.to_site = lane.to_site
+        and arrived_at < {until} and arrived_at > at and arrived_at - at <= interval '365 days'
+        and {arrival_hour} < {until}::timestamptz at time zone 'UTC'
+      group by {arrival_hour} order by {arrival_hour} desc limit {recent_journeys}) as recent
     from (
       select {warehouse_code}::text as from_site, code as to_site, minutes_from_warehouse as planned_minutes
       from {access.sites()} where code <> {warehouse_code}
