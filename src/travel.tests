@@ -162,3 +162,45 @@ test "each lane's journeys and minutes are the model's, now and in a replay" (se
     }
   })
 }
+
+// ## By way of a hub
+
+// A part leaves the warehouse, and reaches Leeds at 10:00 and York at 10:45, where it's sold.
+fn sell_by_way_of_leeds(day: Int, left: Str) {
+  record_all([
+    Movement { ..trip("T{day}", "warehouse", "leeds", day, left, "10:00:00"), serves: "U{day}" },
+    Movement { ..trip("U{day}", "leeds", "york", day, "10:00:00", "10:45:00"), serves: "S{day}" },
+    Movement { ..entry(:sale, "S{day}", "york", 1), at: in_2026("03-{day.zero_pad(2)}T11:00:00") },
+  ])
+}
+
+test "a lane takes the time by way of its hub, until it has three journeys of its own" {
+  with_three_branches(() => {
+    for day in [2, 9] { sell_by_way_of_leeds(day, left: "00:00:00") }
+    expect direct_to_york() == (0, 240) and replay_march().text_at("recommended") == "central"
+
+    sell_by_way_of_leeds(16, left: "00:00:00")
+    expect direct_to_york() == (0, 645) and lane_to_york("warehouse").planned_minutes == 240
+    slower = replay_march()
+    expect slower.int_at("requested_units") == 3 and slower.int_at("policies.2.service.filled") == 0
+    expect slower.text_at("recommended") == "regional"
+    expect slower.text_at("policies.1.stock_value") == "240.00"
+
+    direct =
+      [20, 21, 22].map(day => trip("D{day}", "warehouse", "york", day, "09:00:00", "12:20:00"))
+    record_all(direct[..2])
+    expect direct_to_york() == (2, 645)
+    record_all(direct)
+    expect direct_to_york() == (3, 200) and replay_march().text_at("recommended") == "central"
+  })
+}
+
+test "the time by way of a hub is never less than the plan, or more than a year" {
+  with_three_branches(() => {
+    for day in [2, 9, 16] { sell_by_way_of_leeds(day, left: "07:00:00") }
+    expect direct_to_york() == (0, 240)
+
+    record_all([-401, -402, -403].map(day => journey("warehouse", "leeds", day, 24h * 365)))
+    expect direct_to_york() == (0, 365 * 24 * 60)
+  })
+}
