@@ -238,6 +238,13 @@ fn lane_minutes(from: Str, to: Str, planned: Minutes, days: Days, all: [Movement
   if recent.size < 3 { planned } else { recent.sorted()[recent.size / 2] }
 }
 
+// The minutes from the warehouse to the hub and on to the branch, if both of those lanes are timed.
+fn minutes_by_way_of(hub: Str, branch: Str, days: Days, all: [Movement]) -> Int? {
+  legs = [("warehouse", hub), (hub, branch)]
+  if legs.any(((from, to)) => journeys_on(from, to, days, all).size < 3) { return none }
+  legs.sum(((from, to)) => Int(lane_minutes(from, to, 0, days, all)))
+}
+
 // The sites of `with_network`, timed by every item's journeys up to the period's end.
 pub fn sites_in(days: Days, all: [Movement]) -> List<Site> {
   planned = [
@@ -247,10 +254,14 @@ pub fn sites_in(days: Days, all: [Movement]) -> List<Site> {
     ("truro", 1, 600, 200),
     ("york", 2, 240, 45),
   ]
-  planned.map(((code, hub, from_warehouse, from_hub)) => Site {
-    code,
-    hub,
-    minutes_from_warehouse: lane_minutes("warehouse", code, from_warehouse, days, all),
-    minutes_from_hub: lane_minutes(planned[hub].0, code, from_hub, days, all),
+  planned.map(((code, hub, from_warehouse, from_hub)) => {
+    by_hub = minutes_by_way_of(planned[hub].0, code, days, all) else 0
+    until_timed = min(max(by_hub, from_warehouse), 525_600)
+    Site {
+      code,
+      hub,
+      minutes_from_warehouse: lane_minutes("warehouse", code, until_timed, days, all),
+      minutes_from_hub: lane_minutes(planned[hub].0, code, from_hub, days, all),
+    }
   })
 }
