@@ -47,7 +47,11 @@ That's task 1.
   that's sold is reordered at once, and takes `supplier_days` plus the journey from the warehouse.
 - **A journey** is a lane's timed transfers that arrived in the same hour of the clock (UTC), and is as
   slow as the slowest of them. That's the rule's limit: a van that's booked in across the hour counts twice.
-- **Travel** takes the median of a lane's last 15 journeys, or the planned time until it has 3.
+- **Travel** takes the median of a lane's last 15 journeys, or the planned time until it has 3. While
+  a branch's lane from the warehouse has under 3, and both lanes by way of its hub have 3 or more, it
+  takes the sum of their minutes, but no less than its planned time and no more than 365 days. Its
+  `journeys` still counts only direct ones. Time spent waiting at the hub isn't counted, so the sum can
+  be too low.
 - **A unit** is *filled* if it reaches the customer within `promised_minutes`, *delayed* if within
   `patience_minutes`, and otherwise *missed*. Waiting times leave out the missed units.
 - **The recommendation** is the policy with the least stock value among those that filled

@@ -8,7 +8,7 @@ import ./access { Bearer, Planner }
 import ./database { arrival_hour }
 import ./names { warehouse_code }
 import ./planning/network { Site }
-import ./planning/terms { Minutes }
+import ./planning/terms { Minutes, most_minutes }
 
 pub fn add_routes(edit router: http.Router<Bearer>) {
   router.query("GET /travel-times", list_lanes)
@@ -31,13 +31,24 @@ data Lane is Json {
 data LaneRow is Row {
   from_site: Text,
   to_site: Text,
+  by_way_of: Text?,  // The branch's hub, if the lane goes past it.
   planned_minutes: Minutes,
   recent: List<Minutes>,
 }
 
 // A lane takes the median of its recent journeys, or the slower of the two middle ones.
-fn real_minutes(planned: Minutes, recent: [Minutes]) -> Minutes {
-  if recent.size < fewest_journeys { planned } else { recent.sorted()[recent.size / 2] }
+fn timed_minutes(recent: [Minutes]) -> Minutes? {
+  if recent.size < fewest_journeys { none } else { recent.sorted()[recent.size / 2] }
+}
+
+// Until a lane is timed, the way through its hub can show that its plan is too hopeful. That leaves
+// out any wait at the hub, so it can't show that the lane is quicker.
+fn LaneRow.minutes(self, timed: Map<(Text, Text), Minutes>) -> Minutes {
+  if timed.get((@from_site, @to_site)) is some(own) { return own }
+  hub = @by_way_of else return @planned_minutes
+  to_hub = timed.get((@from_site, hub)) else return @planned_minutes
+  from_hub = timed.get((hub, @to_site)) else return @planned_minutes
+  (to_hub + from_hub).clamp(@planned_minutes, most_minutes)
 }
 
 // Transfers of any items that arrived in the same hour of the clock are one journey, as slow as the
@@ -52,18 +63,22 @@ fn lanes(planner: Planner, edit tx: Tx, until: Moment) -> List<Lane> {
         and {arrival_hour} < {until}::timestamptz at time zone 'UTC'
       group by {arrival_hour} order by {arrival_hour} desc limit {recent_journeys}) as recent
     from (
-      select {warehouse_code}::text as from_site, code as to_site, minutes_from_warehouse as planned_minutes
+      select {warehouse_code}::text as from_site, code as to_site, nullif(hub, code) as by_way_of,
+        minutes_from_warehouse as planned_minutes
       from {access.sites()} where code <> {warehouse_code}
       union all
-      select hub, code, minutes_from_hub from {access.sites()} where hub <> code) lane
+      select hub, code, null, minutes_from_hub from {access.sites()} where hub <> code) lane
     order by to_site, from_site
     """)
+  timed = Map.of_pairs(
+    rows.filter_map(row => ((copy row.from_site, copy row.to_site), try timed_minutes(row.recent)))
+  )
   rows.map(row => Lane {
     from_site: row.from_site,
     to_site: row.to_site,
     planned_minutes: row.planned_minutes,
     journeys: row.recent.size,
-    minutes: real_minutes(row.planned_minutes, row.recent),
+    minutes: row.minutes(timed),
   })
 }
 

@@ -12,9 +12,9 @@ import ./scene {
 
 with scenarios, keys.Keys, keys.KeyChecks = server_keys()
 
-expect real_minutes(60, [5, 5]) == 60
-expect real_minutes(60, [900, 5, 70]) == 70
-expect real_minutes(60, [10, 40, 30, 20]) == 30
+expect timed_minutes([5, 5]) is none
+expect timed_minutes([900, 5, 70]) == 70
+expect timed_minutes([10, 40, 30, 20]) == 30
 
 fn listed_lanes() -> List<Lane> { json.decode<Lanes>(admin().get("/travel-times").body).items }
 

@@ -6,8 +6,9 @@ pub type Money = Decimal(2)
 pub type UnitCost = Money where 0 < it <= 1_000_000
 pub type Percent = Decimal(2) where 0 < it <= 100
 pub type Days = Int where 0 <= it <= 365
-pub type Minutes = Int where 0 <= it <= 365 * 24 * 60
+pub type Minutes = Int where 0 <= it <= most_minutes
 
+pub const most_minutes = 365 * 24 * 60
 pub const hundred_percent: Percent = 100
 
 pub data Terms is Json, Row {
