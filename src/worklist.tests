@@ -2,12 +2,12 @@
 // in each branch, and `central` one at the warehouse.
 import keys
 import tasks
-import server/scenarios { Reply, TestClient }
+import server/scenarios { Reply, TestClient, move_clock }
 import ./movement { Kind, Movement, Quantity }
 import ./stock { Holding }
 import ./scene {
   add_clerk, add_planner, admin, approve_as, branch_body, entry, give_as, in_2026, item_body,
-  post_entries, record_all, return_of, server_keys, with_three_branches,
+  post_entries, record_all, record_arrival, return_of, server_keys, with_three_branches,
 }
 
 with scenarios, keys.Keys, keys.KeyChecks = server_keys()
@@ -445,17 +445,72 @@ test "a sender's spare stock goes to its first open transfer, whichever are list
   })
 }
 
-// ## Another sender
-
-// York has sold 3, so `local` needs 3 there, and 1 each at Leeds and Bristol.
-fn with_busy_york(counts: [Movement], scene: fn()) {
+// York has sold 3, so `local` needs 3 there, and 1 each at Leeds and Bristol. `central` needs 3.
+fn with_busy_york(counts: [Movement], policy: Str = "local", scene: fn()) {
   with_three_branches(() => {
     record_all([Movement { ..entry(:sale, "S1", "york", 1, 3), at: in_2026("03-02T11:00:00") }])
     record_all(counts)
-    expect approve("local").status() == 200
+    expect approve(policy).status() == 200
     scene()
   })
 }
+
+// The warehouse sends 2 for the sale S2.
+fn sent_for_customer(to: Code, ago: Duration) -> Movement {
+  Movement { ..sent("K", "warehouse", to, 2, none), at: Clock.now() - ago, serves: "S2" }
+}
+
+// York has just those 2, and task 1 is to send them back.
+fn with_customers_parts(sent_ago: Duration, scene: fn()) {
+  counts = [in_april(:count, "C1", "warehouse", 5), in_april(:count, "C2", "york", 0)]
+  with_busy_york(counts, "central", () => {
+    record_all([sent_for_customer("york", sent_ago)])
+    expect approve("central").json_at("transfers")
+      == `[{"from_site":"york","to_site":"warehouse","quantity":2}]`
+    expect ids(admin()) == [1] and supplies()[3] == (2, 0)
+    scene()
+  })
+}
+
+test "parts that were sent for a customer aren't offered back" {
+  with_customers_parts(sent_ago: 24h, () => {
+    york = add_clerk("york")
+    expect can_send(york) == [0] and can_send(admin()) == [0]
+    record_all([in_april(:receipt, "G", "york", 1)])
+    expect can_send(york) == [1]
+    record_all([Movement { ..in_april(:sale, "S2", "york", 2), at: Clock.now() }])
+    expect can_send(york) == [1]
+  })
+}
+
+test "parts are kept for a customer until 7 days after they left" {
+  with_customers_parts(sent_ago: 24h * 8, () => { expect can_send(admin()) == [2] })
+
+  with_customers_parts(sent_ago: 24h * 7 - 1m, () => {
+    record_arrival("PSU", "K", Clock.now())
+    expect can_send(admin()) == [0]
+    move_clock(1m)
+    expect can_send(admin()) == [2]
+  })
+}
+
+test "only a sale at the site, or a transfer from it, ends the keeping sooner" {
+  (served, spare) = each(
+    (in_april(:sale, "S2", "york", 1), 2),
+    (sent("S2", "york", "leeds", 1, none), 2),
+    (in_april(:sale, "S2", "leeds", 1), 1),
+    (sent("S2", "leeds", "bristol", 1, none), 1),
+    (in_april(:count, "S2", "york", 0), 1),
+    (Movement { ..in_april(:sale, "S2", "york", 1), item: "FAN" }, 1),
+  )
+  with_customers_parts(sent_ago: 24h, () => {
+    expect admin().put("/items/FAN", item_body()).status() == 200
+    record_all([in_april(:receipt, "G", "york", 1), served])
+    expect can_send(admin()) == [spare] and can_send(add_clerk("york")) == [spare]
+  })
+}
+
+// ## Another sender
 
 // Leeds is to send 3 to York and 1 to Bristol, but now has just 2 to spare. The warehouse has 6.
 fn with_stuck_transfer(scene: fn()) {
