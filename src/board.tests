@@ -3,7 +3,7 @@
 import json
 import keys
 import random { Rng }
-import server/scenarios { TestClient }
+import server/scenarios { TestClient, move_clock }
 import ./model { Days, pick, site_codes, units_at }
 import ./movement { Movement }
 import ./names { Code }
@@ -60,6 +60,16 @@ fn Board.holding(self, item: Str, site: Str) -> Holding {
   }
 }
 
+fn Board.kept(self, item: Str, site: Str) -> Int {
+  rows = @rows.filter(row => row.item == item)
+  gone = rows.filter(row => row.site == site and row.kind is :sale | :transfer)
+  now = Clock.now()
+  rows
+    .filter(row => row.to_site == site and row.serves is not none and now < row.at + 24h * 7)
+    .filter(row => not gone.any(served => row.serves == served.ref))
+    .sum(row => row.quantity)
+}
+
 fn Board.can_send(self, card: Card, from: Str) -> Int {
   ahead = @cards.filter(
     other => other.id < card.id
@@ -67,7 +77,7 @@ fn Board.can_send(self, card: Card, from: Str) -> Int {
       and other.from == card.from
       and @state(other) == "open"
   )
-  spare = @holding(card.item, from).units - @levels[card.item][from]
+  spare = @holding(card.item, from).units - @levels[card.item][from] - @kept(card.item, from)
   (spare - ahead.sum(other => @left(other))).clamp(0, @left(card))
 }
 
@@ -219,10 +229,40 @@ fn any_work(edit rng: Rng, card: Card, ref: Code, at: Moment) -> Movement {
   }
 }
 
+// Parts come to the site for one of a few references, up to 8 days ago. The sender is restocked.
+fn Board.send_for_customer(edit self, edit rng: Rng, item: Code, to: Code, ref: Code) {
+  at = Clock.now() - pick(edit rng, [0h, 24h, 24h * 6, 24h * 7 - 1h, 24h * 7, 24h * 8])
+  site = pick(edit rng, site_codes.filter(other => other != to))
+  got = Movement { item, ref: "{ref}-in", kind: :receipt, site, quantity: 1 + rng.below(3), at }
+  serves: Code = "for{rng.below(6)}"
+  @record([got, Movement { ..got, ref, kind: :transfer, to_site: to, serves, arrived_at: at }])
+}
+
+// Records something that a transfer serves. It's usually a sale or a transfer where that one went.
+fn Board.record_what_is_served(edit self, edit rng: Rng, at: Moment) {
+  waiting = @rows.filter(
+    row => row.serves is not none
+      and not @rows.any(other => other.item == row.item and row.serves == other.ref)
+  )
+  leg = rng.choice(waiting) else return
+  (some(ref), some(to)) =
+    (leg.serves, leg.to_site) else panic("it's a transfer that serves something")
+  site = pick(edit rng, [to, to, pick(edit rng, site_codes)])
+  made = Movement { item: leg.item, ref, kind: :receipt, site, quantity: 1, at }
+  onward = pick(edit rng, site_codes.filter(other => other != site))
+  @record([
+    match rng.below(5) {
+      0 => made
+      1 | 2 if site != "warehouse" => Movement { ..made, kind: :sale }
+      else => Movement { ..made, kind: :transfer, to_site: onward, arrived_at: at }
+    },
+  ])
+}
+
 fn Board.take_a_step(edit self, edit rng: Rng, step: Int) {
   (item, site, at) = (pick(edit rng, skus), pick(edit rng, site_codes), noon_of(2) + 1h * step)
   card = @any_card(edit rng) else return @approve(item, pick(edit rng, Policy.all))
-  match rng.below(15) {
+  match rng.below(19) {
     0 | 1 => @approve(item, pick(edit rng, Policy.all))
     2 | 3 | 4 => @order(card)
     5 => {
@@ -241,6 +281,9 @@ fn Board.take_a_step(edit self, edit rng: Rng, step: Int) {
       sender = @cards.first_where(each => given.given_as == each.id)?.from else panic("it has one")
       @give(given, pick(edit rng, [sender, site]))
     }
+    11 | 12 => @send_for_customer(edit rng, card.item, card.from else site, "K{step}")
+    13 => @record_what_is_served(edit rng, at)
+    14 => move_clock(pick(edit rng, [1h, 24h]))
     else => {
       choices = [
         any_work(edit rng, card, "A{step}", at),
@@ -305,7 +348,7 @@ test "tasks, what can go and what's on order are a plain board's, for every call
     }
 
     record_all(board.rows)
-    for step in 0..62 {
+    for step in 0..78 {
       board.take_a_step(edit rng, step)
       board.check_views(edit rng, none, admin())
       turn = rng.below(site_codes.size)
