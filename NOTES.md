@@ -31,6 +31,7 @@
     and a repeat never makes a second.
 15. Changing one task's sender cancels no other task.
 16. A lane never has two journeys from one hour of the clock.
+17. `can_send` never offers units that are kept for a customer.
 
 ## Other rules
 - **Demand.** Returned units come off their sale's request, as if they had never been asked for. A
@@ -66,6 +67,9 @@
   cancelled task can still be read after its branch is deleted, and belongs to any later branch with
   that code. A filter that names an unknown item or site lists nothing. A movement may be dated before
   its task's approval. `can_send` goes by the stock as it's shown, even while a transfer is in doubt.
+- **Kept units** are all of the transfer's, whether or not it has arrived, and come on top of the site's
+  level. What it serves frees them all, whatever its own quantity and time. If that's deleted, they're
+  kept again. The 7 days are 168 hours by the server's clock.
 - **Another sender** needn't have the units, since rule 5 is about an approval's own moves. Its
   `can_send` says how many it has to spare. It can be chosen while a transfer is in doubt. A task is
   given away once, so a later change is made to the new task, which may go back to the first sender.

@@ -76,8 +76,12 @@ Each move of a new approval is a task, with ids in the order listed, transfers f
   needs a transfer with the same two sites, and a receipt a purchase for its site. A repeat counts
   once, whatever its task's state.
 - **`can_send`** says how much of an open transfer can go today. The sender's stock, less its approved
-  level, is shared among its open transfers of the item, lowest id first. Only planners and the
-  sender's clerks see it, and it refuses no movement.
+  level and the units kept for customers, is shared among its open transfers of the item, lowest id
+  first. Only planners and the sender's clerks see it, and it refuses no movement.
+- **Kept units.** A transfer with `serves` keeps its units for the customer at its destination, until 7
+  days after it left. That ends sooner once what it serves is recorded, as a sale at that site or a
+  transfer from it. Any `serves` keeps units, even a placeholder such as `STOCK`. The stock's figures and
+  an approval's moves still count them, so a move may send units that `can_send` holds back.
 - **`on_order`** is what's left of a site's ordered purchases. The stock's other figures leave it out.
   An approval plans as if it had arrived, so a move may send units that `can_send` still holds back.
 - **Another sender.** A planner can give what's left of an open transfer to another site. That cancels
@@ -195,8 +199,8 @@ the database, and saving and showing the answers, are only tested.
   is one. A batch that passes it takes no task past its quantity. Telling which movements are repeats,
   and which sites a movement is from and to, is only tested.
 - **`can_send`.** Each of a sender's transfers gets the spare units that the earlier ones leave, up to
-  what it needs, and together they get no more than is spare. How much is spare, and the transfers'
-  order, are only tested.
+  what it needs, and a sender that sends any of them still has its level and the units kept for
+  customers. Finding its stock, its level and those units, and the transfers' order, are only tested.
 - **Another sender.** A site can take a task over exactly if it's an open transfer and the site is at
   neither end, and it's then given just the units that are left. Recognizing a repeat, and that no other
   task is cancelled, are only tested.

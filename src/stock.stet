@@ -60,13 +60,34 @@ pub fn units_at(worker: Worker, edit tx: Tx, sku: Str, codes: [Text]) -> Map<Tex
   )
 }
 
+data SiteUnits is Row { site: Text, units: Size }
+
+// A customer who hasn't collected a part this long after it left is taken to have given up.
+const time_to_collect = 24h * 7
+
+// Returns the units that each of these sites is keeping for customers, if it has any. They came by
+// transfers that serve something which hasn't yet been sold at that site, or sent on from it.
+pub fn kept_at(worker: Worker, edit tx: Tx, sku: Str, codes: [Text]) -> Map<Text, Size> {
+  proved require every code in codes { worker.acts_for(code) }
+
+  movements = access.movements(worker).where("item = {sku}")
+  kept = tx.all<SiteUnits>("""
+    select to_site as site, sum(quantity) as units from (
+      select to_site, quantity, serves from {movements}
+      where {by_time} and at > {Clock.now() - time_to_collect}
+        and to_site = any({codes}) and serves is not null) sent
+    where to_site is distinct from (
+      select site from {movements} where movement.ref = sent.serves and kind in ('sale', 'transfer'))
+    group by to_site
+    """)
+  Map.of(kept, each => (copy each.site, each.units))
+}
+
 // `on_order` is what's left of the site's ordered purchases, and isn't part of `units`.
 pub data Holding is Json { site: Text, units: Int, on_order: Size }
 
-data Ordered is Row { site: Text, units: Size }
-
 fn holdings(planner: Planner, edit tx: Tx, sku: Str) -> List<Holding> {
-  orders = tx.all<Ordered>("""
+  orders = tx.all<SiteUnits>("""
     select to_site as site, sum(quantity - done) as units from {access.all_tasks(planner)}
     where item = {sku} and state = 'ordered' group by to_site
     """)

@@ -14,7 +14,7 @@ import ./database { unfinished }
 import ./names { Code }
 import ./planning/adoption { Adoption }
 import ./planning/comparison { Trial }
-import ./planning/task { State, Task }
+import ./planning/task { Sender, State, Task }
 import ./stock
 
 pub fn add_routes(edit router: http.Router<Bearer>) {
@@ -113,6 +113,7 @@ fn sendable(worker: Worker, edit tx: Tx, sku: Str, senders: [Text]) -> Map<Int, 
   proved require every site in senders { worker.acts_for(site) }
 
   held = stock.units_at(worker, edit tx, sku, senders)
+  kept = stock.kept_at(worker, edit tx, sku, senders)
   open = tx.all<OpenTransfer>("""
     select id, from_site, sender_level, quantity - done as units_left from {access.tasks(worker)}
     where item = {sku} and state = 'open' and from_site = any({senders}) order by id
@@ -122,7 +123,8 @@ fn sendable(worker: Worker, edit tx: Tx, sku: Str, senders: [Text]) -> Map<Int, 
   for site, queue in open.group_by(each => copy each.from_site) {
     // They all come from the item's current approval, so they have the same level.
     level = queue[0].sender_level else panic("a transfer has its sender's level")
-    shares = task.share(held[site] - level, queue.map(each => each.units_left))
+    sender = Sender { held: held[site], level, kept: kept.get(site) else 0 }
+    shares = task.share(sender, queue.map(each => each.units_left))
     for at, each in queue { can_send[each.id] = shares[at] }
   }
 

@@ -84,14 +84,22 @@ pub fn first_misfit(tasks: Map<Int, Task>, batch: [Work?]) -> Size? {
   none
 }
 
+// What a site holds of an item, what the approval has it keep, and what it's keeping for customers.
+pub data Sender { held: Int, level: Size, kept: Size }
+
+fn Sender.spare(self) -> Int { @held - @level - @kept }
+
 // Shares a site's spare units among its open transfers, in order. `left` has what each still needs.
-pub fn share(spare: Int, left: [Size]) -> List<Size> {
+pub fn share(sender: Sender, left: [Size]) -> List<Size> {
   claim result.size == left.size
-  claim every at, units in left { result[at] == min(units, max(spare - left[..at].sum(), 0)) }
+  claim every at, units in left {
+    result[at] == min(units, max(sender.held - sender.level - sender.kept - left[..at].sum(), 0))
+  }
 
-  // A site that sends it all is never taken below its level.
-  claim result.sum() <= max(spare, 0)
+  // A site that sends it all still has its level, and its customers' units too.
+  claim result.sum() == 0 or sender.held - result.sum() >= sender.level + sender.kept
 
+  spare = sender.spare()
   var shares = List<Size>(), unshared = max(spare, 0)
   for at, units in left {
     invariant shares.size == at and unshared == max(spare - left[..at].sum(), 0)
@@ -104,5 +112,7 @@ pub fn share(spare: Int, left: [Size]) -> List<Size> {
   shares
 }
 
-expect share(4, [1, 2, 3, 1]) == [1, 2, 1, 0]
-expect share(-1, [1]) == [0] and share(9, [1]) == [1] and share(9, []).is_empty()
+expect share(Sender { held: 7, level: 2, kept: 1 }, [1, 2, 3, 1]) == [1, 2, 1, 0]
+expect share(Sender { held: 1, level: 1, kept: 1 }, [1]) == [0]
+expect share(Sender { held: 9, level: 0, kept: 0 }, [1]) == [1]
+expect share(Sender { held: 9, level: 0, kept: 0 }, []).is_empty()
