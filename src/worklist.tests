@@ -739,3 +739,120 @@ test "a branch that's deleted as it's given a transfer is left with no task" {
     }
   })
 }
+
+// ## What a new sender can spare
+
+fn leeds_counts(units: Quantity) -> List<Movement> {
+  [in_april(:count, "C1", "leeds", units), in_april(:count, "C2", "york", 0)]
+}
+
+fn expect_cannot_spare(id: Int, site: Str) {
+  before = admin().get("/tasks")
+  expect_conflict(give(id, site), "cannot_spare")
+  expect admin().get("/tasks").body == before.body
+}
+
+test "a transfer is only given to a site that can spare it, beside its other transfers" {
+  with_busy_york(leeds_counts(5), () => {
+    expect_cannot_spare(to_york, "warehouse")
+    expect progress(to_york) == (:open, 0) and can_send(admin()) == [3, 1]
+
+    record_all([in_april(:receipt, "G", "warehouse", 3)])
+    given = give(to_york, "warehouse")
+    expect given.status() == 200 and given.int_at("can_send") == 3
+    expect_cannot_spare(to_bristol, "warehouse")
+    again = give(to_york, "warehouse")
+    expect again.status() == 200 and again.body == given.body
+  })
+}
+
+test "of two transfers that are given to a site at once, it gets just the one that it can spare" {
+  with_busy_york(leeds_counts(5), () => {
+    record_all([in_april(:receipt, "G", "warehouse", 3)])
+    (ours, theirs) = give_during("warehouse", () => give(to_bristol, "warehouse"))
+    replies = [ours, theirs].sorted_by(reply => reply.status())
+    expect_conflict(replies[1], "cannot_spare")
+    expect ids(admin(), "from_site=warehouse") == [replies[0].int_at("id")]
+  })
+}
+
+test "a new sender has to spare just what's left, beyond its level and its customers' units" {
+  is_for_customer = each(false, true)
+  with_busy_york(leeds_counts(4) + [in_april(:count, "C3", "bristol", 1)], () => {
+    record_all([
+      if is_for_customer {
+        sent_for_customer("bristol", 24h)
+      } else {
+        in_april(:receipt, "G", "bristol", 2)
+      },
+    ])
+    expect_cannot_spare(to_york, "bristol")
+
+    record_all([sent("T", "leeds", "york", 1, to_york)])
+    if is_for_customer { return expect_cannot_spare(to_york, "bristol") }
+    given = give(to_york, "bristol")
+    expect given.int_at("quantity") == 2 and given.int_at("can_send") == 2
+  })
+}
+
+test "a new sender can spare what it has on order" {
+  with_busy_york(leeds_counts(2), () => {
+    expect listed(admin()).map(task => "{task.kind} {task.quantity} {task.to_site}")
+      == ["transfer 1 york", "purchase 1 bristol", "purchase 2 york"]
+    record_all([in_april(:receipt, "G", "bristol", 1)])
+    expect_cannot_spare(to_york, "bristol")
+
+    expect order(2).status() == 200
+    given = give(to_york, "bristol")
+    expect given.status() == 200 and given.int_at("can_send") == 0
+  })
+}
+
+test "a site whose stock is below zero can spare nothing, whatever it has on order" {
+  with_busy_york([in_april(:count, "C2", "york", 0)], () => {
+    // York orders 3, and `central` then has it and Leeds send theirs to the warehouse.
+    expect order(for_york).int_at("quantity") == 3
+    record_all([in_april(:receipt, "G", "leeds", 1)])
+    expect approve("central").status() == 200
+    cancel(ids(admin(), "from_site=york")[0])
+    from_leeds_now = ids(admin(), "from_site=leeds")[0]
+
+    record_all([in_april(:sale, "S2", "york", 1)])
+    expect_cannot_spare(from_leeds_now, "york")
+    delete_movement(admin(), "S2")
+    expect give(from_leeds_now, "york").status() == 200
+  })
+}
+
+// Leeds sends the warehouse T1, which may have been on the road when the warehouse counted 6.
+fn put_in_doubt() {
+  record_all([
+    sent("T1", "leeds", "warehouse", 1, none),
+    Movement { ..in_april(:count, "C4", "warehouse", 6), at: in_2026("04-02T10:00:00") },
+  ])
+}
+
+test "no sender is changed while a transfer is in doubt" {
+  with_busy_york(leeds_counts(5) + [in_april(:count, "C3", "warehouse", 6)], () => {
+    put_in_doubt()
+    for site in ["warehouse", "york"] {
+      refused = give(to_bristol, site)
+      expect_conflict(refused, "arrival_needed")
+      expect refused.text_at("field") == "T1" and refused.body == approve("local").body
+    }
+
+    expect_conflict(give(to_bristol, "bristol"), "cannot_change_sender")
+    expect_conflict(give(to_bristol, "nowhere"), "unknown_site")
+
+    record_arrival("PSU", "T1", in_2026("04-02T12:00:00"))
+    expect give(to_bristol, "warehouse").int_at("can_send") == 1
+  })
+}
+
+test "a repeat is answered while a transfer is in doubt" {
+  with_stuck_transfer(() => {
+    given = give(to_bristol, "warehouse")
+    put_in_doubt()
+    expect given.status() == 200 and give(to_bristol, "warehouse").body == given.body
+  })
+}
