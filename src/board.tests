@@ -3,16 +3,16 @@
 import json
 import keys
 import random { Rng }
-import server/scenarios { TestClient, move_clock }
-import ./model { Days, pick, site_codes, units_at }
+import server/scenarios { Reply, TestClient, move_clock }
+import ./model { Days, in_doubt, pick, site_codes, units_at }
 import ./movement { Movement }
 import ./names { Code }
 import ./planning/adoption { Adoption }
 import ./planning/network { Policy }
 import ./replays { Findings }
 import ./scene {
-  add_clerk, admin, entry, give_as, item_body, noon_of, post_entries, record_all, server_keys,
-  with_network,
+  add_clerk, admin, entry, give_as, item_body, noon_of, post_entries, record_all, record_arrival,
+  server_keys, with_network,
 }
 import ./stock { Holding }
 
@@ -81,6 +81,16 @@ fn Board.can_send(self, card: Card, from: Str) -> Int {
   (spare - ahead.sum(other => @left(other))).clamp(0, @left(card))
 }
 
+// Whether the site could send these units after all its open transfers, once its orders had come,
+// and still have its level and its customers' units. Nobody knows what a site that's below zero
+// has.
+fn Board.can_spare(self, item: Code, site: Code, units: Int) -> Bool {
+  holding = @holding(item, site)
+  open = @cards.filter(card => card.item == item and card.from == site and @state(card) == "open")
+  remaining = holding.units + holding.on_order - open.sum(card => @left(card)) - units
+  holding.units >= 0 and remaining >= @levels[item][site] + @kept(item, site)
+}
+
 // `site` is a clerk's, and none for a planner.
 fn Card.is_seen_from(self, site: Code?) -> Bool { site is none or @from == site or @to == site }
 
@@ -139,11 +149,26 @@ fn Board.record(edit self, batch: [Movement]) {
   self = after
 }
 
+// If a transfer is in doubt, the reply has to name it, and its arrival is then recorded.
+fn Board.is_refused_for_doubt(edit self, item: Code, reply: Reply) -> Bool {
+  doubts = in_doubt(@rows.filter(row => row.item == item))
+  ref = doubts.first() else return false
+  expect reply.text_at("code") == "arrival_needed" and reply.text_at("field") == ref
+  for edit row in @rows {
+    if row.item != item or row.ref != ref { continue }
+    record_arrival(item, ref, row.at + 1m)
+    row.arrived_at = row.at + 1m
+  }
+
+  true
+}
+
 fn Board.approve(edit self, item: Code, policy: Policy) {
   replayed = Days { first: 1, last: 1 }.replay(item)
   replay_id = replayed.int_at("id")
   choice = json.object().put("policy", policy.name).put("accept_missed_target", true).finish()
   reply = admin().put("/replays/{replay_id}/approval", choice)
+  if @is_refused_for_doubt(item, reply) { return }
   holdings = site_codes.map(site => @holding(item, site))
   if holdings.any(holding => holding.units < 0) {
     expect reply.text_at("code") == "count_needed"
@@ -182,6 +207,18 @@ fn Board.order(edit self, card: Card) {
   }
 }
 
+fn Board.hand_over(edit self, card: Card, site: Code, reply: Reply) {
+  if not @can_spare(card.item, site, @left(card)) {
+    expect reply.text_at("code") == "cannot_spare"
+    return
+  }
+
+  made = Card { ..card, id: @cards.size + 1, from: site, quantity: @left(card) }
+  @cards[card.id - 1] = Card { ..card, was_cancelled: true, given_as: made.id }
+  @cards.push(made)
+  expect reply.body == @shown(made, none)
+}
+
 fn Board.give(edit self, card: Card, site: Code) {
   reply = give_as(admin(), card.id, site)
   if card.given_as is some(id) and @cards[id - 1].from == site {
@@ -190,10 +227,7 @@ fn Board.give(edit self, card: Card, site: Code) {
       and @state(card) == "open"
       and site != from
       and site != card.to {
-    made = Card { ..card, id: @cards.size + 1, from: site, quantity: @left(card) }
-    @cards[card.id - 1] = Card { ..card, was_cancelled: true, given_as: made.id }
-    @cards.push(made)
-    expect reply.body == @shown(made, none)
+    if not @is_refused_for_doubt(card.item, reply) { @hand_over(card, site, reply) }
   } else {
     expect reply.text_at("code") == "cannot_change_sender"
   }
@@ -201,6 +235,24 @@ fn Board.give(edit self, card: Card, site: Code) {
   // No other task is cancelled, and no second one is made.
   expect admin().get("/tasks").json_at("items")
     == "[{@cards.filter(each => @is_to_do(each)).map(each => @shown(each, none)).join(",")}]"
+}
+
+// The site receives a unit at a time, so it's asked with one too few, and then with just enough.
+fn Board.give_as_stock_comes_in(edit self, card: Card, site: Code, at: Moment) {
+  for _ in 0..3 {
+    @give(@cards[card.id - 1], site)
+    if @cards[card.id - 1].was_cancelled or card.from is none { return }
+    @record([
+      Movement {
+        item: card.item,
+        ref: "G{@rows.size}-{at.seconds()}",
+        kind: :receipt,
+        site,
+        quantity: 1,
+        at,
+      },
+    ])
+  }
 }
 
 // It's usually one that's still to do.
@@ -262,7 +314,7 @@ fn Board.record_what_is_served(edit self, edit rng: Rng, at: Moment) {
 fn Board.take_a_step(edit self, edit rng: Rng, step: Int) {
   (item, site, at) = (pick(edit rng, skus), pick(edit rng, site_codes), noon_of(2) + 1h * step)
   card = @any_card(edit rng) else return @approve(item, pick(edit rng, Policy.all))
-  match rng.below(19) {
+  match rng.below(21) {
     0 | 1 => @approve(item, pick(edit rng, Policy.all))
     2 | 3 | 4 => @order(card)
     5 => {
@@ -276,7 +328,31 @@ fn Board.take_a_step(edit self, edit rng: Rng, step: Int) {
       expect admin().delete("/items/{row.item}/movements/{row.ref}").status() == 204
       @rows = @rows.filter(other => other != row)
     }
-    8 | 9 => @give(card, site)
+    8 => @give(card, site)
+    9 | 15 => @give_as_stock_comes_in(card, site, at)
+    16 => {
+      counted = Movement {
+        item,
+        ref: "C{step}",
+        kind: :count,
+        site,
+        quantity: 1 + rng.below(8),
+        at,
+      }
+
+      from = pick(edit rng, site_codes.filter(other => other != site))
+      @record([
+        counted,
+        Movement {
+          ..counted,
+          ref: "V{step}",
+          kind: :transfer,
+          site: from,
+          to_site: site,
+          quantity: 1,
+        },
+      ])
+    }
     10 => if rng.choice(@cards.filter(each => each.given_as is not none)) is some(given) {
       sender = @cards.first_where(each => given.given_as == each.id)?.from else panic("it has one")
       @give(given, pick(edit rng, [sender, site]))
@@ -348,7 +424,7 @@ test "tasks, what can go and what's on order are a plain board's, for every call
     }
 
     record_all(board.rows)
-    for step in 0..78 {
+    for step in 0..86 {
       board.take_a_step(edit rng, step)
       board.check_views(edit rng, none, admin())
       turn = rng.below(site_codes.size)

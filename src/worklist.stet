@@ -184,6 +184,12 @@ fn change_sender(planner: Planner, edit tx: Tx, id: Int, sender: NewSender) -> T
 
 // Cancels the transfer, and returns the task that replaces it.
 fn hand_over(planner: Planner, edit tx: Tx, transfer: Task, site: Str) -> Task {
+  claim if succeeds {
+    any stock.transfers_in_doubt(_, _, sku) returned in_doubt {
+      sku == transfer.item and in_doubt.is_empty()
+    }
+  }
+
   if tx.one<Text>("select code from {access.sites()} where code = {site}") is none {
     fail error.with_field(
       error.conflict("There's no such site.", code: "unknown_site"),
