@@ -16,12 +16,13 @@
 4. A policy is recommended only if it met the item's service target in that replay.
 5. The moves leave every branch with the approved stock, once what's on order has arrived. They never
    send what a site neither has nor has on order, and never buy what the network holds or has on order.
+   That covers a change of sender, though the old sender then keeps the units that it was to send.
 6. A movement that's sent twice is recorded once, and no more is returned than was sold.
 7. Branch staff see and record only their own branch's movements, and only planners approve. A
    refusal tells them no more of another site than README.md lists.
 8. Once a token has been revoked or replaced, no request is served with it, even one that had begun
    to arrive.
-9. No moves are approved from stock that has a transfer in doubt.
+9. No moves are approved, and no sender is changed, from stock that has a transfer in doubt.
 10. A clerk can't record or delete a transfer out of another site.
 11. No more units are recorded against a task than its quantity.
 12. A clerk never sees another site's `can_send`, or a task that's neither from nor to their site.
@@ -32,6 +33,7 @@
 15. Changing one task's sender cancels no other task.
 16. A lane never has two journeys from one hour of the clock.
 17. `can_send` never offers units that are kept for a customer.
+18. A transfer is never given to a site that can't spare it, even when two are given at once.
 
 ## Other rules
 - **Demand.** Returned units come off their sale's request, as if they had never been asked for. A
@@ -70,9 +72,10 @@
 - **Kept units** are all of the transfer's, whether or not it has arrived, and come on top of the site's
   level. What it serves frees them all, whatever its own quantity and time. If that's deleted, they're
   kept again. The 7 days are 168 hours by the server's clock.
-- **Another sender** needn't have the units, since rule 5 is about an approval's own moves. Its
-  `can_send` says how many it has to spare. It can be chosen while a transfer is in doubt. A task is
-  given away once, so a later change is made to the new task, which may go back to the first sender.
+- **Another sender** is refused with `unknown_site`, `cannot_change_sender`, `arrival_needed` and
+  `cannot_spare`, in that order, and a repeat gets none of them. Any of the item's transfers that's in
+  doubt stops it, but another site's stock being below zero doesn't. A task is given away once, so a
+  later change is made to the new task, which may go back to the first sender.
 - **Journeys.** A journey's transfers may be of any items. One that took no time, or over a year, is
   ignored. A replay uses those that had arrived by the end of its period.
 - **Moves.** A shortage is met from its own region, then from other branches, then from the

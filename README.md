@@ -88,6 +88,9 @@ Each move of a new approval is a task, with ids in the order listed, transfers f
   it alone, and makes a new open task with the same `item`, `replay_id` and `to_site`, and a later id.
   The old one keeps its `done` and its movements, and deleting one doesn't change the new task. The
   stock and the approval's moves stay as they were. A repeat returns the task that was made, as it is now.
+- **The new sender has to be able to spare** all that's left. It can spare its stock and `on_order`, less
+  its approved level, what's left of its open transfers of the item, and the units kept for customers.
+  If its stock is below zero, it can spare nothing.
 - **A new approval** cancels the item's earlier tasks, except purchases that were ordered, even if
   they're done.
 
@@ -135,10 +138,11 @@ among the 409s:
 | `task_does_not_fit` | A batch has a new movement that doesn't fit its task, and nothing else is wrong | The first, as `movements[3]` |
 | `cannot_order` | A task is ordered that isn't an open or ordered purchase | |
 | `cannot_change_sender` | A task that isn't an open transfer is given to a site, or the site is its sender or its receiver | |
+| `cannot_spare` | A transfer is given to a site that can't spare what's left of it | |
 | `has_returns` | A sale is deleted before its returns | |
 | `branch_in_use` | A branch is deleted while movements, accounts, other branches or open or ordered tasks refer to it. It says which | |
 | `out_of_date` | What was replayed has changed before its approval | |
-| `arrival_needed` | A transfer is in doubt at a new approval | The first one's reference |
+| `arrival_needed` | A transfer is in doubt at a new approval or change of sender | The first one's reference |
 | `count_needed` | A site's stock is below zero at a new approval, or too large to value | The site |
 
 The limits are 1,000 branches, 1,000 movements in a batch, 100,000 units in a movement, and 100,000
@@ -201,15 +205,20 @@ the database, and saving and showing the answers, are only tested.
 - **`can_send`.** Each of a sender's transfers gets the spare units that the earlier ones leave, up to
   what it needs, and a sender that sends any of them still has its level and the units kept for
   customers. Finding its stock, its level and those units, and the transfers' order, are only tested.
-- **Another sender.** A site can take a task over exactly if it's an open transfer and the site is at
-  neither end, and it's then given just the units that are left. Recognizing a repeat, and that no other
-  task is cancelled, are only tested.
+- **Another sender.** A task can be offered to a site exactly if it's an open transfer and the site is
+  at neither end, and the offer is of just the units that are left. The site can spare them exactly if
+  its stock isn't below zero, and it would still have its level and its customers' units once its orders
+  had come and all its transfers had gone. Recognizing a repeat, and that no other task is cancelled,
+  are only tested.
 
-Two more are proved of the server:
+Three more are proved of the server:
 
 - On every route, moves are only planned in a transaction that has read an item's stock, looked for its
   transfers in doubt, and found none. Finding them, and that the moves start from that stock, are only
   tested.
+- The function that changes a sender only succeeds if it found none of the item's transfers in doubt,
+  and the check of what can be spared passed for all that's left. That the check gets the new sender's
+  own figures, and that two changes at once can't use the same units, are only tested.
 - The function that adds `can_send` to tasks only adds it for a caller who acts for the sender. Which
   sites a caller acts for, and which tasks they see, are only tested.
 
@@ -232,8 +241,8 @@ The SQL and the routes are otherwise only tested:
 - On generated vans, each lane's journeys and minutes have to be the model's (src/travel.tests).
 - Each reply to clerks who act at random has to be exactly a plain list's (src/ledger.tests). Another
   test looks through the routes for any sign of another branch's sale (src/access.tests).
-- As planners and clerks work at random, each caller's tasks, `can_send` and `on_order` have to be a
-  plain board's (src/board.tests).
+- As planners and clerks work at random, each caller's tasks, `can_send` and `on_order`, and the reply
+  to each change of sender, have to be a plain board's (src/board.tests).
 - A request that would break one of the database's links gets a code (src/links.tests).
 - No route serves a token that was revoked while its request was arriving (src/accounts.tests).
 - A replay stays quick if every transfer serves one placeholder (test/placeholder.py, which needs psql).

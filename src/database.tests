@@ -190,8 +190,11 @@ test "a transfer from before senders could change can be given another" {
         """,
     ],
     () => {
+      expect post_entries(admin(), [entry(:receipt, "G2", "warehouse", 1, 2)]).status() == 200
+      expect give_as(admin(), 1, "warehouse").text_at("code") == "cannot_spare"
+      expect post_entries(admin(), [entry(:receipt, "G3", "warehouse", 1)]).status() == 200
       expect give_as(admin(), 1, "warehouse").body
-        == `{"id":2,"item":"PSU","replay_id":1,"kind":"transfer","from_site":"warehouse","to_site":"york","quantity":3,"done":0,"state":"open","can_send":0}`
+        == `{"id":2,"item":"PSU","replay_id":1,"kind":"transfer","from_site":"warehouse","to_site":"york","quantity":3,"done":0,"state":"open","can_send":3}`
     },
   )
 }

@@ -81,8 +81,10 @@ fn order_and_receive(clerk: TestClient, branch: Str) {
 fn change_sender(branch: Str) {
   first = admin().get("/tasks?to_site={branch}&state=open")
   expect admin().put("/branches/{branch}-spare", branch_body(60)).status() == 200
+  record_all([entry(:receipt, "spare-{branch}", "{branch}-spare", 45, quantity: 50)])
   given = give_as(admin(), first.int_at("items.0.id"), "{branch}-spare")
   expect give_as(admin(), given.int_at("id"), first.text_at("items.0.from_site")).status() == 200
+  expect admin().delete("/items/PSU/movements/spare-{branch}").status() == 204
   expect admin().delete("/branches/{branch}-spare").status() == 204
 }
 

@@ -149,8 +149,7 @@ fn show_stock(planner: Planner, edit tx: Tx, sku: Code) -> Stock {
   Stock { stock_units, stock_value: value_of(item, sites, stock_units), sites, in_doubt }
 }
 
-// The stock to plan moves from. Fails with 409 while a transfer is in doubt.
-pub fn settled_holdings(planner: Planner, edit tx: Tx, sku: Str) -> List<Holding> {
+fn check_none_in_doubt(planner: Planner, edit tx: Tx, sku: Str) {
   in_doubt = transfers_in_doubt(planner, edit tx, sku)
   if in_doubt.first() is some(ref) {
     fail error.with_field(
@@ -161,7 +160,19 @@ pub fn settled_holdings(planner: Planner, edit tx: Tx, sku: Str) -> List<Holding
       ref,
     )
   }
+}
 
+// One site's stock, to give it a move. Fails with 409 while any of the item's transfers is in
+// doubt.
+pub fn settled_holding(planner: Planner, edit tx: Tx, sku: Str, site: Str) -> Holding {
+  check_none_in_doubt(planner, edit tx, sku)
+  holdings(planner, edit tx, sku).first_where(each => each.site == site)
+    else panic("the site exists")
+}
+
+// The stock to plan moves from. Fails with 409 while a transfer is in doubt.
+pub fn settled_holdings(planner: Planner, edit tx: Tx, sku: Str) -> List<Holding> {
+  check_none_in_doubt(planner, edit tx, sku)
   item = items.get(edit tx, sku)
   sites = holdings(planner, edit tx, sku)
   _ = value_of(item, sites, sites.sum(site => site.units))

@@ -107,6 +107,13 @@ fn views(worker: Worker, edit tx: Tx, shown: [Task]) -> List<TaskView> {
 
 data OpenTransfer is Row { id: Int, from_site: Text, sender_level: Size?, units_left: Size }
 
+fn open_transfers(worker: Worker, edit tx: Tx, sku: Str, senders: [Text]) -> List<OpenTransfer> {
+  tx.all<OpenTransfer>("""
+    select id, from_site, sender_level, quantity - done as units_left from {access.tasks(worker)}
+    where item = {sku} and state = 'open' and from_site = any({senders}) order by id
+    """)
+}
+
 // Returns what can go today for each of these sites' open transfers of the item, by its id. It
 // reads them all, since those that a page leaves out take their share too.
 fn sendable(worker: Worker, edit tx: Tx, sku: Str, senders: [Text]) -> Map<Int, Size> {
@@ -114,10 +121,7 @@ fn sendable(worker: Worker, edit tx: Tx, sku: Str, senders: [Text]) -> Map<Int, 
 
   held = stock.units_at(worker, edit tx, sku, senders)
   kept = stock.kept_at(worker, edit tx, sku, senders)
-  open = tx.all<OpenTransfer>("""
-    select id, from_site, sender_level, quantity - done as units_left from {access.tasks(worker)}
-    where item = {sku} and state = 'open' and from_site = any({senders}) order by id
-    """)
+  open = open_transfers(worker, edit tx, sku, senders)
 
   var can_send = Map<Int, Size>()
   for site, queue in open.group_by(each => copy each.from_site) {
@@ -190,6 +194,11 @@ fn hand_over(planner: Planner, edit tx: Tx, transfer: Task, site: Str) -> Task {
     }
   }
 
+  // The site was found able to spare all that's left.
+  claim if succeeds {
+    any task.can_spare(_, _, _, asked) returned true { transfer.done + asked == transfer.quantity }
+  }
+
   if tx.one<Text>("select code from {access.sites()} where code = {site}") is none {
     fail error.with_field(
       error.conflict("There's no such site.", code: "unknown_site"),
@@ -203,6 +212,22 @@ fn hand_over(planner: Planner, edit tx: Tx, transfer: Task, site: Str) -> Task {
   )
 
   level = approvals.approved_level(planner, edit tx, transfer.replay_id, site)
+  holding = stock.settled_holding(planner, edit tx, transfer.item, site)
+  kept = stock.kept_at(planner.as_worker(), edit tx, transfer.item, [site]).get(site) else 0
+  left =
+    open_transfers(planner.as_worker(), edit tx, transfer.item, [site]).map(each => each.units_left)
+  if not task.can_spare(
+    Sender { held: holding.units, level, kept },
+    holding.on_order,
+    left,
+    units,
+  ) {
+    fail error.conflict(
+      "That site can't spare all that's left of the transfer.",
+      code: "cannot_spare",
+    )
+  }
+
   cancel_task(planner, edit tx, transfer.id)
   row.required(tx.execute_one<Task>("""
     insert into {access.tasks_to_edit(planner)} (item, replay_id, from_site, to_site, quantity, sender_level, replaces)

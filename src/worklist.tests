@@ -646,34 +646,41 @@ test "an order that was done outlasts a new approval, and a purchase can't be gi
 test "a new task can be given on in its turn, and each sender keeps its own level" {
   with_stuck_transfer(() => {
     record_all([in_april(:receipt, "G", "york", 3)])
-    expect give(to_bristol, "york").int_at("can_send") == 0
+    expect_cannot_spare(to_bristol, "york")
     record_all([in_april(:receipt, "G2", "york", 1)])
-    expect can_send(admin(), "from_site=york") == [1]
+    expect give(to_bristol, "york").int_at("can_send") == 1
+    record_all([in_april(:sale, "S3", "york", 1)])
+    expect can_send(admin(), "from_site=york") == [0]
 
+    expect_cannot_spare(replacement, "leeds")
+    record_all([in_april(:receipt, "G3", "leeds", 2)])
     back = give(replacement, "leeds")
-    expect back.int_at("id") == 4 and back.int_at("can_send") == 0
+    expect back.int_at("id") == 4 and back.int_at("can_send") == 1
     expect give(to_bristol, "york").body == admin().get("/tasks/{replacement}").body
     expect_conflict(give(to_bristol, each("leeds", "warehouse")), "cannot_change_sender")
     expect ids(admin()) == [to_york, 4]
   })
 }
 
+// It has 3 units, from its only movement, G.
 fn add_hull() {
   expect admin().put("/branches/hull", branch_body(60)).status() == 200
+  record_all([in_april(:receipt, "G", "hull", 3)])
 }
 
 test "a branch that was added after the approval keeps nothing back" {
   with_stuck_transfer(() => {
     add_hull()
-    record_all([in_april(:receipt, "G", "hull", 2)])
-    expect give(to_york, "hull").int_at("can_send") == 2
+    expect give(to_york, "hull").int_at("can_send") == 3
   })
 }
 
 test "a new sender is in use until its task is cancelled, and a repeat outlasts it" {
   with_stuck_transfer(() => {
     add_hull()
-    expect give(to_bristol, "hull").int_at("can_send") == 0
+    expect give(to_bristol, "hull").int_at("can_send") == 1
+    delete_movement(admin(), "G")
+    expect can_send(admin(), "from_site=hull") == [0]
     expect_conflict(admin().delete("/branches/hull"), "branch_in_use")
     cancel(replacement)
     expect admin().delete("/branches/hull").status() == 204
@@ -699,6 +706,7 @@ fn give_during(site: Str, other: fn() -> Reply) -> (Reply, Reply) {
 
 test "a transfer that's given to two sites at once goes to one of them" {
   with_stuck_transfer(() => {
+    record_all([in_april(:receipt, "G", "bristol", 4)])
     (ours, theirs) = give_during("warehouse", () => give(to_york, "bristol"))
     replies = [ours, theirs].sorted_by(reply => reply.status())
     expect ids(admin()) == [to_bristol, replies[0].int_at("id")]
@@ -729,9 +737,14 @@ test "a sender that's changed during an approval leaves no earlier task open" {
 test "a branch that's deleted as it's given a transfer is left with no task" {
   with_stuck_transfer(() => {
     add_hull()
-    (given, deleted) = give_during("hull", () => admin().delete("/branches/hull"))
+    (given, deleted) = give_during("hull", () => {
+      delete_movement(admin(), "G")
+      admin().delete("/branches/hull")
+    })
+
     if deleted.status() == 204 {
-      expect_conflict(given, "unknown_site")
+      // The request came after both deletions, or between them.
+      expect given.status() == 409 and given.text_at("code") is "unknown_site" | "cannot_spare"
       expect ids(admin()) == [to_york, to_bristol]
     } else {
       expect_conflict(deleted, "branch_in_use")

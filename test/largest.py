@@ -70,6 +70,11 @@ def check_senders():
     chosen = transfers[:20]
     assert len(chosen) == 20
 
+    # The warehouse has nothing to spare until it gets enough for any one of them.
+    refused = timed("PUT", f"/tasks/{chosen[0]['id']}/sender", {"from_site": "warehouse"}, 409)
+    assert refused["code"] == "cannot_spare"
+    record([movement("receipt", "spare", "warehouse", 100_000, COUNTED_AT + 1)])
+
     made = []
     for old in chosen:
         task = old

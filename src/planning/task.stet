@@ -116,3 +116,13 @@ expect share(Sender { held: 7, level: 2, kept: 1 }, [1, 2, 3, 1]) == [1, 2, 1, 0
 expect share(Sender { held: 1, level: 1, kept: 1 }, [1]) == [0]
 expect share(Sender { held: 9, level: 0, kept: 0 }, [1]) == [1]
 expect share(Sender { held: 9, level: 0, kept: 0 }, []).is_empty()
+
+// Whether the site can take on a transfer of `units`, beside its open ones, which still need
+// `left`.
+pub fn can_spare(sender: Sender, on_order: Size, left: [Size], units: Size) -> Bool {
+  claim result
+    == (sender.held >= 0
+      and sender.held + on_order - left.sum() - units >= sender.level + sender.kept)
+
+  sender.held >= 0 and sender.spare() + on_order - left.sum() >= units
+}
