@@ -1,11 +1,7 @@
 # Notes
 
 ## Open questions about the spec
-- What does a repeat of `PUT /tasks/:id/sender` get once its branch has been deleted? It gets the task
-  that was made then, since the ticket says that it's safe to repeat, and that task can still be read.
-  The other reading is `unknown_site`, which would suggest that the first request had been refused.
-- What does a branch keep back if it was added after the approval, and is then given a transfer? It
-  has no approved level, so `can_send` takes that as 0 and offers all of its stock.
+None.
 
 ## Rules that must always hold
 1. A transfer never counts as customer demand. Each sale counts once, at the branch where the
@@ -75,7 +71,10 @@
 - **Another sender** is refused with `unknown_site`, `cannot_change_sender`, `arrival_needed` and
   `cannot_spare`, in that order, and a repeat gets none of them. Any of the item's transfers that's in
   doubt stops it, but another site's stock being below zero doesn't. A task is given away once, so a
-  later change is made to the new task, which may go back to the first sender.
+  later change is made to the new task, which may go back to the first sender. A repeat gets the task
+  that was made even once its branch has been deleted.
+- **A branch that's added after an approval** has an approved level of 0, so it can spare all of its
+  stock that isn't kept for customers.
 - **Journeys.** A journey's transfers may be of any items. One that took no time, or over a year, is
   ignored. A replay uses those that had arrived by the end of its period.
 - **Moves.** A shortage is met from its own region, then from other branches, then from the
