@@ -32,10 +32,12 @@ def sale(item, number):
 
 
 def add_item(item, sales):
-    """Every fourth sale is sent for, and every tenth has a return."""
+    """Every fourth sale is sent for. Every tenth has a return, and a part that Leeds is keeping for a customer."""
     call("PUT", f"/items/{item}", {"name": "A part", "terms": TERMS})
     movements = [movement(item, "count", site, 500_000, site=site, quantity=units)
                  for site, units in [("leeds", 9), ("york", 1)]]
+    now = datetime.now(timezone.utc).isoformat()
+    movements.append(movement(item, "count", "warehouse", 0, site="warehouse", quantity=9, at=now))
     for number in range(sales):
         sold = sale(item, number)
         movements.append(sold)
@@ -44,6 +46,8 @@ def add_item(item, sales):
                                       serves=sold["ref"], arrived_at=sold["at"]))
         if number % 10 == 0:
             movements.append(movement(item, "return", f"R{number}", 400_000, sale=sold["ref"]))
+            movements.append(movement(item, "transfer", f"K{number}", 0, site="warehouse", to_site="leeds",
+                                      serves=f"uncollected{number}", at=now))
     record(movements)
 
 
