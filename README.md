@@ -249,4 +249,5 @@ The SQL and the routes are otherwise only tested:
 - Requests are about as quick for an item that Postgres has no statistics on, or whose movements mostly
   name one reference or task, and recording doesn't slow as movements pile up
   (`slow/run slow/growth.py`, which needs psql too, and isn't run by CI).
+- The largest network and history go through the built server (`slow/run slow/largest.py`, not run by CI).
 - Who may use each route, out-of-date replays, and choosing stock levels have tests of their own.
