@@ -148,6 +148,14 @@ among the 409s:
 The limits are 1,000 branches, 1,000 movements in a batch, 100,000 units in a movement, and 100,000
 sales and transfers in one item's replay, which takes a second or two.
 
+## Limits to know about
+
+- A customer who left with nothing isn't recorded, so a replay doesn't see that demand.
+- An approval changes no stock. Staff record each move as it's made.
+- The receiver doesn't confirm a transfer, and nothing says who recorded it or its arrival.
+- `can_send` goes by the stock as it's shown, even while a transfer is in doubt.
+- A branch that has movements can't be deleted, so there's no way yet to close one that has a history.
+
 ## What a clerk can learn of other sites
 
 A clerk is never shown another site's movement. But a reference is unique across all sites, and any
@@ -165,7 +173,8 @@ both ends of a transfer see its `serves`, so a branch that sends a part learns t
 sale that it's for, and its branch.
 
 A task shows both its sites to each of them, and gaps in the ids show how many tasks other sites have
-had. `task_does_not_fit` has the same words whatever the reason, even for another site's task.
+had. `task_does_not_fit` has the same words whatever the reason, even for another site's task. How
+long a reply takes isn't hidden from a clerk.
 
 ## What's proved, and what's tested
 
