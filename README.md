@@ -150,10 +150,17 @@ sales and transfers in one item's replay, which takes a second or two.
 
 ## Limits to know about
 
+- A period's days are in UTC. A sale at `2026-04-01T00:00:00+01:00` is in March.
 - A customer who left with nothing isn't recorded, so a replay doesn't see that demand.
+- A transfer of any age moves a request back. A mistyped year or a wrong `serves` can spread out
+  requests that came together, and a policy then seems to need less stock.
+- An approved policy isn't marked when its item's terms change. It still shows `met_target` and
+  `is_current`, and `/decisions` keeps its recommendation, so run a new replay.
 - An approval changes no stock. Staff record each move as it's made.
+- A transfer that doesn't name its task leaves the task open, so its units could be sent twice.
+- `can_send` counts units that are still on a van to the sender. It goes by the stock as it's shown,
+  even while a transfer is in doubt.
 - The receiver doesn't confirm a transfer, and nothing says who recorded it or its arrival.
-- `can_send` goes by the stock as it's shown, even while a transfer is in doubt.
 - A branch that has movements can't be deleted, so there's no way yet to close one that has a history.
 
 ## What a clerk can learn of other sites
