@@ -67,7 +67,7 @@ const time_to_collect = 24h * 7
 
 // Returns the units that each of these sites is keeping for customers, if it has any. They came by
 // transfers that serve something which hasn't yet been sold at that site, or sent on from it.
-pub fn kept_at(worker: Worker, edit tx: Tx, sku: Str, codes: [Text]) -> Map<Text, Size> {
+pub fn kept_for_customers(worker: Worker, edit tx: Tx, sku: Str, codes: [Text]) -> Map<Text, Size> {
   proved require every code in codes { worker.acts_for(code) }
 
   movements = access.movements(worker).where("item = {sku}")
@@ -83,15 +83,20 @@ pub fn kept_at(worker: Worker, edit tx: Tx, sku: Str, codes: [Text]) -> Map<Text
   Map.of(kept, each => (copy each.site, each.units))
 }
 
-// `on_order` is what's left of the site's ordered purchases, and isn't part of `units`.
-pub data Holding is Json { site: Text, units: Int, on_order: Size }
-
-fn holdings(planner: Planner, edit tx: Tx, sku: Str) -> List<Holding> {
+// Returns what's left of each site's ordered purchases, if it has any.
+pub fn on_order_by_site(planner: Planner, edit tx: Tx, sku: Str) -> Map<Text, Size> {
   orders = tx.all<SiteUnits>("""
     select to_site as site, sum(quantity - done) as units from {access.all_tasks(planner)}
     where item = {sku} and state = 'ordered' group by to_site
     """)
-  on_order = Map.of(orders, order => (copy order.site, order.units))
+  Map.of(orders, order => (copy order.site, order.units))
+}
+
+// What's on order isn't part of `units`.
+pub data Holding is Json { site: Text, units: Int, on_order: Size }
+
+fn holdings(planner: Planner, edit tx: Tx, sku: Str) -> List<Holding> {
+  on_order = on_order_by_site(planner, edit tx, sku)
   units_by_site(edit tx, sku, access.all_movements(planner), access.sites()).map(held => Holding {
     site: held.site,
     units: held.units,
@@ -149,7 +154,8 @@ fn show_stock(planner: Planner, edit tx: Tx, sku: Code) -> Stock {
   Stock { stock_units, stock_value: value_of(item, sites, stock_units), sites, in_doubt }
 }
 
-fn check_none_in_doubt(planner: Planner, edit tx: Tx, sku: Str) {
+// Fails with 409 while any of the item's transfers is in doubt.
+pub fn check_none_in_doubt(planner: Planner, edit tx: Tx, sku: Str) {
   in_doubt = transfers_in_doubt(planner, edit tx, sku)
   if in_doubt.first() is some(ref) {
     fail error.with_field(
@@ -162,15 +168,8 @@ fn check_none_in_doubt(planner: Planner, edit tx: Tx, sku: Str) {
   }
 }
 
-// One site's stock, to give it a move. Fails with 409 while any of the item's transfers is in
-// doubt.
-pub fn settled_holding(planner: Planner, edit tx: Tx, sku: Str, site: Str) -> Holding {
-  check_none_in_doubt(planner, edit tx, sku)
-  holdings(planner, edit tx, sku).first_where(each => each.site == site)
-    else panic("the site exists")
-}
-
-// The stock to plan moves from. Fails with 409 while a transfer is in doubt.
+// The stock to plan moves from. Fails with 409 while a transfer is in doubt, or if the stock is too
+// large to value.
 pub fn settled_holdings(planner: Planner, edit tx: Tx, sku: Str) -> List<Holding> {
   check_none_in_doubt(planner, edit tx, sku)
   item = items.get(edit tx, sku)

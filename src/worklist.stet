@@ -14,7 +14,8 @@ import ./database { unfinished }
 import ./names { Code }
 import ./planning/adoption { Adoption }
 import ./planning/comparison { Trial }
-import ./planning/task { Sender, State, Task }
+import ./planning/task { State, Task }
+import ./spare
 import ./stock
 
 pub fn add_routes(edit router: http.Router<Bearer>) {
@@ -96,43 +97,13 @@ fn views(worker: Worker, edit tx: Tx, shown: [Task]) -> List<TaskView> {
 
   var can_send = Map<Int, Size>()
   for sku, sites in senders {
-    for id, units in sendable(worker, edit tx, sku, sites) { can_send[id] = units }
+    for id, units in spare.sendable(worker, edit tx, sku, sites) { can_send[id] = units }
   }
 
   shown.map(each => TaskView {
     task: format.Flat(each),
     can_send: advised_sender(worker, each).map(_ => can_send[each.id]),
   })
-}
-
-data OpenTransfer is Row { id: Int, from_site: Text, sender_level: Size?, units_left: Size }
-
-fn open_transfers(worker: Worker, edit tx: Tx, sku: Str, senders: [Text]) -> List<OpenTransfer> {
-  tx.all<OpenTransfer>("""
-    select id, from_site, sender_level, quantity - done as units_left from {access.tasks(worker)}
-    where item = {sku} and state = 'open' and from_site = any({senders}) order by id
-    """)
-}
-
-// Returns what can go today for each of these sites' open transfers of the item, by its id. It
-// reads them all, since those that a page leaves out take their share too.
-fn sendable(worker: Worker, edit tx: Tx, sku: Str, senders: [Text]) -> Map<Int, Size> {
-  proved require every site in senders { worker.acts_for(site) }
-
-  held = stock.units_at(worker, edit tx, sku, senders)
-  kept = stock.kept_at(worker, edit tx, sku, senders)
-  open = open_transfers(worker, edit tx, sku, senders)
-
-  var can_send = Map<Int, Size>()
-  for site, queue in open.group_by(each => copy each.from_site) {
-    // They all come from the item's current approval, so they have the same level.
-    level = queue[0].sender_level else panic("a transfer has its sender's level")
-    sender = Sender { held: held[site], level, kept: kept.get(site) else 0 }
-    shares = task.share(sender, queue.map(each => each.units_left))
-    for at, each in queue { can_send[each.id] = shares[at] }
-  }
-
-  can_send
 }
 
 data Filter is http.Query {
@@ -212,16 +183,8 @@ fn hand_over(planner: Planner, edit tx: Tx, transfer: Task, site: Str) -> Task {
   )
 
   level = approvals.approved_level(planner, edit tx, transfer.replay_id, site)
-  holding = stock.settled_holding(planner, edit tx, transfer.item, site)
-  kept = stock.kept_at(planner.as_worker(), edit tx, transfer.item, [site]).get(site) else 0
-  left =
-    open_transfers(planner.as_worker(), edit tx, transfer.item, [site]).map(each => each.units_left)
-  if not task.can_spare(
-    Sender { held: holding.units, level, kept },
-    holding.on_order,
-    left,
-    units,
-  ) {
+  stock.check_none_in_doubt(planner, edit tx, transfer.item)
+  if not spare.can_take_on(planner, edit tx, transfer.item, site, level, units) {
     fail error.conflict(
       "That site can't spare all that's left of the transfer.",
       code: "cannot_spare",

@@ -67,7 +67,7 @@ fn Transfer.ends_as(self, purpose: Purpose) -> Trace {
 pub data CustomerRequest is Json { sale: Text, branch: Text, asked_at: Moment, units: Size }
 
 // The units that a branch's customers bought in the period and kept. Transfers play no part in it.
-pub spec fn kept_at(sales: [Sale], period: Period, branch: Str) -> Int {
+pub spec fn net_sales_at(sales: [Sale], period: Period, branch: Str) -> Int {
   sales.sum(sale => if sale.branch == branch and period.start <= sale.at < period.end {
     sale.sold - sale.returned
   } else {
@@ -100,7 +100,7 @@ pub spec fn is_in_order(asked: [CustomerRequest]) -> Bool {
 pub fn requests(history: History, period: Period) -> List<CustomerRequest> {
   claim every branch: Text {
     result.sum(request => if request.branch == branch { request.units } else { 0 })
-      == kept_at(history.sales, period, branch)
+      == net_sales_at(history.sales, period, branch)
   }
 
   // Each of those sales is requested once, and no request is anything but such a sale.
