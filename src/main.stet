@@ -15,6 +15,7 @@ import ./approvals
 import ./branches
 import ./database
 import ./decisions
+import ./handover
 import ./history
 import ./items
 import ./movements
@@ -49,6 +50,7 @@ fn add_routes(edit router: http.Router<Bearer>) {
   replays.add_routes(edit router)
   approvals.add_routes(edit router)
   worklist.add_routes(edit router)
+  handover.add_routes(edit router)
   decisions.add_routes(edit router)
   router.health("/healthz", () => true)
 }

@@ -9,22 +9,26 @@ import server/owned
 import server/row
 import server/verbs { Verbs }
 import ./access { Bearer, Planner, Worker }
-import ./approvals
 import ./database { unfinished }
 import ./names { Code }
 import ./planning/adoption { Adoption }
 import ./planning/comparison { Trial }
 import ./planning/task { State, Task }
 import ./spare
-import ./stock
 
 pub fn add_routes(edit router: http.Router<Bearer>) {
   router.query("GET /tasks", list_tasks)
   router.query("GET /tasks/:id", show_task)
   router.change("PUT /tasks/:id/order", order_task)
-  router.change("PUT /tasks/:id/sender", change_sender)
   router.change("DELETE /tasks/:id", cancel_task)
 }
+
+// Fails with 404 if there's no such task, or if the caller can't see it.
+pub fn get(worker: Worker, edit tx: Tx, id: Int) -> Task {
+  error.found(tx.find<Task>(access.tasks(worker), id))
+}
+
+// ## Making tasks
 
 data NewTask is Row {
   item: Text,
@@ -72,7 +76,30 @@ pub fn replace_tasks(
   _ = tx.insert_all(access.tasks_to_edit(planner), transfers + purchases)
 }
 
-data TaskView is Json { task: format.Flat<Task>, can_send: Size? }
+// What's left of a transfer, as another site is to send it.
+pub data Replacement { from_site: Text, quantity: Size, sender_level: Size }
+
+// Cancels the transfer, and returns the task that's made in its place.
+pub fn replace_transfer(planner: Planner, edit tx: Tx, transfer: Task, new: Replacement) -> Task {
+  cancel_task(planner, edit tx, transfer.id)
+  row.required(tx.execute_one<Task>("""
+    insert into {access.tasks_to_edit(planner)} (item, replay_id, from_site, to_site, quantity, sender_level, replaces)
+    values ({transfer.item}, {transfer.replay_id}, {new.from_site}, {transfer.to_site}, {new.quantity},
+      {new.sender_level}, {transfer.id})
+    returning *
+    """))
+}
+
+// Returns the task that replaced this one, if it was given to that site.
+pub fn find_replacement(planner: Planner, edit tx: Tx, id: Int, site: Str) -> Task? {
+  tx.one<Task>(
+    "select * from {access.all_tasks(planner)} where replaces = {id} and from_site = {site}"
+  )
+}
+
+// ## Showing tasks
+
+pub data TaskView is Json { task: format.Flat<Task>, can_send: Size? }
 
 // Returns the task's sender, if this caller is to be told what it can send.
 fn advised_sender(worker: Worker, shown: Task) -> Text? {
@@ -106,6 +133,10 @@ fn views(worker: Worker, edit tx: Tx, shown: [Task]) -> List<TaskView> {
   })
 }
 
+pub fn view_of(worker: Worker, edit tx: Tx, shown: Task) -> TaskView {
+  views(worker, edit tx, [shown])[0]
+}
+
 data Filter is http.Query {
   item: Code? = none,
   from_site: Code? = none,
@@ -129,8 +160,10 @@ fn list_tasks(
 }
 
 fn show_task(worker: Worker, edit tx: Tx, id: Int) -> TaskView {
-  views(worker, edit tx, [error.found(tx.find<Task>(access.tasks(worker), id))])[0]
+  view_of(worker, edit tx, get(worker, edit tx, id))
 }
+
+// ## Ordering and cancelling
 
 // Marks a purchase as placed with the supplier.
 fn order_task(planner: Planner, edit tx: Tx, id: Int) -> Task {
@@ -143,60 +176,6 @@ fn order_task(planner: Planner, edit tx: Tx, id: Int) -> Task {
   row.required(
     tx.execute_one<Task>("update {rows} set is_ordered = true where id = {id} returning *")
   )
-}
-
-data NewSender is Json { from_site: Code }
-
-// Gives what's left of an open transfer to another site. A repeat returns the task that was made.
-fn change_sender(planner: Planner, edit tx: Tx, id: Int, sender: NewSender) -> TaskView {
-  rows = access.all_tasks(planner)
-  found = error.found(tx.find<Task>(rows, id))
-  given = tx.one<Task>(
-    "select * from {rows} where replaces = {id} and from_site = {sender.from_site}"
-  ) else hand_over(planner, edit tx, found, sender.from_site)
-  views(planner.as_worker(), edit tx, [given])[0]
-}
-
-// Cancels the transfer, and returns the task that replaces it.
-fn hand_over(planner: Planner, edit tx: Tx, transfer: Task, site: Str) -> Task {
-  claim if succeeds {
-    any stock.transfers_in_doubt(_, _, sku) returned in_doubt {
-      sku == transfer.item and in_doubt.is_empty()
-    }
-  }
-
-  // The site was found able to spare all that's left.
-  claim if succeeds {
-    any task.can_spare(_, _, _, asked) returned true { transfer.done + asked == transfer.quantity }
-  }
-
-  if tx.one<Text>("select code from {access.sites()} where code = {site}") is none {
-    fail error.with_field(
-      error.conflict("There's no such site.", code: "unknown_site"),
-      "from_site",
-    )
-  }
-
-  units = transfer.units_to_give(site) else fail error.conflict(
-    "Only an open transfer can be given away, and not to its sender or its receiver.",
-    code: "cannot_change_sender",
-  )
-
-  level = approvals.approved_level(planner, edit tx, transfer.replay_id, site)
-  stock.check_none_in_doubt(planner, edit tx, transfer.item)
-  if not spare.can_take_on(planner, edit tx, transfer.item, site, level, units) {
-    fail error.conflict(
-      "That site can't spare all that's left of the transfer.",
-      code: "cannot_spare",
-    )
-  }
-
-  cancel_task(planner, edit tx, transfer.id)
-  row.required(tx.execute_one<Task>("""
-    insert into {access.tasks_to_edit(planner)} (item, replay_id, from_site, to_site, quantity, sender_level, replaces)
-    values ({transfer.item}, {transfer.replay_id}, {site}, {transfer.to_site}, {units}, {level}, {transfer.id})
-    returning *
-    """))
 }
 
 fn cancel_task(planner: Planner, edit tx: Tx, id: Int) {
