@@ -9,6 +9,7 @@ import server/owned
 import server/row
 import server/verbs { Verbs }
 import ./access { Admin, Bearer, Role, first_admin }
+import ./branches
 import ./names { Code, Name }
 
 pub fn add_routes(edit router: http.Router<Bearer>) {
@@ -33,11 +34,7 @@ fn add_account(admin: Admin, edit tx: Tx, new: NewAccount) -> Created<Account> {
     fail error.conflict("An account has that name.", code: "name_taken")
   }
 
-  if new.site is some(site)
-      and tx.one<Text>("select code from {access.sites()} where code = {site}") is none {
-    fail error.with_field(error.conflict("There's no such site.", code: "unknown_site"), "site")
-  }
-
+  if new.site is some(site) { branches.check_site(edit tx, site, field: "site") }
   Created(row.required(tx.execute_one<Account>("""
     insert into {accounts} (name, role, site) values ({new.name}, {new.role}, {new.site}) returning *
     """)))

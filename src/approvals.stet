@@ -95,13 +95,7 @@ fn plan_moves(
     holding => (copy holding.site, Supply { held: holding.units, on_order: holding.on_order }),
   )
   adopt(scenario, trial, supplies) catch CountNeeded(needed) {
-    fail error.with_field(
-      error.conflict(
-        "A site's stock is below zero. Record a count there first.",
-        code: "count_needed",
-      ),
-      needed.site,
-    )
+    fail stock.count_needed(needed.site, "below zero")
   }
 }
 

@@ -55,6 +55,8 @@ test "stock that's below zero has to be counted, and what's lacking is bought" {
     id = replay_january().int_at("id")
     refused = approve_as(admin(), id, "central")
     expect refused.text_at("code") == "count_needed" and refused.text_at("field") == "york"
+    expect refused.text_at("error")
+      == "york: A site's stock is below zero. Record a count there first."
 
     record_all([entry(:count, "C", "york", 40, quantity: 0)])
     expect approve_as(admin(), id, "central").json_at("purchases")

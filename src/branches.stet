@@ -17,6 +17,22 @@ pub fn add_routes(edit router: http.Router<Bearer>) {
   router.change("DELETE /branches/:code", delete_branch)
 }
 
+// Returns those of the codes that are a branch's or the warehouse's.
+pub fn known_sites(edit tx: Tx, codes: Set<Text>) -> Set<Text> {
+  Set.of(tx.all<Text>("select code from {access.sites()} where code = any({codes})"))
+}
+
+fn is_site(edit tx: Tx, code: Text) -> Bool { known_sites(edit tx, Set.of([code])).has(code) }
+
+pub fn unknown_site() -> error.Error {
+  error.conflict("There's no such site.", code: "unknown_site")
+}
+
+// Fails with 409 unless the site exists. `field` is where the request named it.
+pub fn check_site(edit tx: Tx, code: Str, field: Str) {
+  if not is_site(edit tx, code) { fail error.with_field(unknown_site(), field) }
+}
+
 const max_branches = 1000
 
 data Branch is Json, Row {
@@ -55,11 +71,11 @@ fn put_branch(planner: Planner, edit tx: Tx, code: Code, body: BranchBody) -> Br
     body.minutes_from_hub else fail error.bad_request("A branch with a hub needs minutes_from_hub.")
   }
 
-  sites = access.sites_to_edit(planner)
-  if hub != code and tx.one<Text>("select code from {sites} where code = {hub}") is none {
+  if hub != code and not is_site(edit tx, hub) {
     fail error.conflict("The hub has to be added first.", code: "unknown_hub")
   }
 
+  sites = access.sites_to_edit(planner)
   others = row.required(
     tx.one<Int>("select count(*) from {sites} where code not in ({code}, {warehouse_code})")
   )

@@ -6,6 +6,7 @@ import server/http
 import server/verbs { Verbs }
 import ./access { Bearer, Planner }
 import ./approvals
+import ./branches
 import ./names { Code }
 import ./planning/task { Task }
 import ./spare
@@ -45,13 +46,7 @@ fn hand_over(planner: Planner, edit tx: Tx, transfer: Task, site: Str) -> Task {
 
 // Returns what the site would take over, or fails with the first refusal that applies.
 fn check_sender(planner: Planner, edit tx: Tx, transfer: Task, site: Str) -> Replacement {
-  if tx.one<Text>("select code from {access.sites()} where code = {site}") is none {
-    fail error.with_field(
-      error.conflict("There's no such site.", code: "unknown_site"),
-      "from_site",
-    )
-  }
-
+  branches.check_site(edit tx, site, field: "from_site")
   units = transfer.units_to_give(site) else fail error.conflict(
     "Only an open transfer can be given away, and not to its sender or its receiver.",
     code: "cannot_change_sender",

@@ -7,6 +7,7 @@ import server/http
 import server/owned
 import server/verbs { Verbs }
 import ./access { Bearer, Worker }
+import ./branches
 import ./database { by_time, misfit_return }
 import ./items
 import ./movement { Movement }
@@ -85,7 +86,8 @@ fn check_batch(worker: Worker, edit tx: Tx, movements: [Movement]) {
   now = Clock.now()
   skus: List<Text> = movements.map(sent => copy sent.item)
   known_skus = Set.of(tx.all<Text>("select sku from {access.items()} where sku = any({skus})"))
-  known_sites = Set.of(tx.all<Text>("select code from {access.sites()}"))
+  sites: List<Text> = movements.flat_map(sent => [copy sent.site, sent.to_site else sent.site])
+  known_sites = branches.known_sites(edit tx, Set.of(sites))
   for index, sent in movements {
     if not worker.may_edit(sent) { fail about(index, another_sites_movement()) }
     if sent.fault(now) is some(reason) { fail about(index, error.bad_request(reason)) }
@@ -94,7 +96,7 @@ fn check_batch(worker: Worker, edit tx: Tx, movements: [Movement]) {
     }
 
     if not known_sites.has(sent.site) or not known_sites.has(sent.to_site else sent.site) {
-      fail about(index, error.conflict("There's no such site.", code: "unknown_site"))
+      fail about(index, branches.unknown_site())
     }
   }
 }

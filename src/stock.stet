@@ -131,18 +131,23 @@ data Stock is Json {
   in_doubt: List<Text>,
 }
 
+// The refusal for a site whose records can't be right.
+pub fn count_needed(site: Str, problem: Literal) -> error.Error {
+  error.with_field(
+    error.conflict(
+      "A site's stock is {problem}. Record a count there first.",
+      code: "count_needed",
+    ),
+    site,
+  )
+}
+
 // Fails with 409 if the value doesn't fit in an amount of money, which only wrong records can
 // cause.
 fn value_of(item: Item, sites: [Holding], units: Int) -> Money {
   Money(item.terms.unit_cost).mul_div(units, 1, :half_even) else {
     largest = sites.max_by(site => site.units.abs()) else panic("the warehouse is a site")
-    fail error.with_field(
-      error.conflict(
-        "A site's stock is too large to value. Record a count there first.",
-        code: "count_needed",
-      ),
-      largest.site,
-    )
+    fail count_needed(largest.site, "too large to value")
   }
 }
 

@@ -111,6 +111,8 @@ test "stock that's worth too much to add up has to be counted" {
     refused = admin().get("/items/PSU/stock")
     expect refused.status() == 409
     expect refused.text_at("code") == "count_needed" and refused.text_at("field") == "york"
+    expect refused.text_at("error")
+      == "york: A site's stock is too large to value. Record a count there first."
 
     record_all([entry(:count, "C", "york", 2, quantity: 3)])
     expect admin().get("/items/PSU/stock").text_at("stock_value") == "3000000.00"
