@@ -121,11 +121,17 @@ fn what_refers_to(planner: Planner, edit tx: Tx, code: Str) -> error.Sentence? {
   if access.has_accounts_at(planner, edit tx, code) { kinds.push("accounts") }
   if branch is not none { kinds.push("other branches") }
   if task is not none { kinds.push("tasks") }
-  match kinds {
-    [only] => "{only}"
-    [first, last] => "{first} and {last}"
-    [first, second, last] => "{first}, {second} and {last}"
-    [first, second, third, last] => "{first}, {second}, {third} and {last}"
-    else => none
+  in_words(kinds)
+}
+
+// Writes a list as "a, b and c", or returns none if it's empty. A refusal can only hold the
+// program's own words, so this can't use `join`.
+fn in_words(names: [Literal]) -> error.Sentence? {
+  var words: error.Sentence = "{try names.first()}"
+  for at in 1..names.size {
+    separator: Literal = if at == names.size - 1 { " and " } else { ", " }
+    words = "{words}{separator}{names[at]}"
   }
+
+  words
 }

@@ -5,6 +5,14 @@ import ./scene { add_branches, admin, branch_body, server_keys, with_server }
 
 with scenarios, keys.Keys, keys.KeyChecks = server_keys()
 
+test "a list of any length is put into words" {
+  names: List<Literal> = ["a", "b", "c", "d", "e"]
+  expect in_words([]) is none
+  for at, expected in ["a", "a and b", "a, b and c", "a, b, c and d", "a, b, c, d and e"] {
+    expect in_words(names[..at + 1]) is some(words) and "{words}" == expected
+  }
+}
+
 test "branches are listed with their hubs, and one that nothing refers to can be deleted" {
   with_server(() => {
     add_branches()

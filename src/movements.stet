@@ -30,6 +30,9 @@ data Recorded is Json { added: Int, repeated: Int }
 // Records all of the batch or none of it.
 fn record(worker: Worker, edit tx: Tx, batch: Batch) -> Recorded {
   check_batch(worker, edit tx, batch.movements)
+
+  // This has to come before the insert. Afterward every movement is stored, so they'd all look like
+  // repeats, and no task would be checked.
   work = new_work(worker, edit tx, batch.movements)
   added = tx.insert_all(access.movements_to_edit(worker), batch.movements, "(item, ref) do nothing")
   if added < batch.movements.size { check_repeats(worker, edit tx, batch.movements) }
@@ -48,8 +51,10 @@ data Reference is Row { item: Text, ref: Text }
 // Returns what each movement does toward a task, which for a repeat is nothing. A repeat has its
 // stored movement's task, or it gets `ref_taken`, so only the named tasks' movements are searched.
 fn new_work(worker: Worker, edit tx: Tx, movements: [Movement]) -> List<Work?> {
+  claim if succeeds { result.size == movements.size }
+
   ids = movements.filter_map(sent => sent.task)
-  if ids.is_empty() { return [] }
+  if ids.is_empty() { return List.filled(movements.size, none) }
   refs: List<Text> = movements.map(sent => copy sent.ref)
   var seen = Set.of(
     tx.all<Reference>(
