@@ -6,23 +6,23 @@ import ./model { site_codes }
 import ./movement { Kind }
 import ./names { Code }
 import ./scene {
-  add_clerk, add_planner, admin, branch_body, entry, item_body, post_entries, record_all, return_of,
-  server_keys, transfer, with_network, with_server,
+  add_clerk, add_planner, admin, branch_body, entry, item_body, january, post_entries, record_all,
+  return_of, server_keys, transfer, with_network, with_server,
 }
 
 with scenarios, keys.Keys, keys.KeyChecks = server_keys()
 
 fn take_back(clerk: TestClient, sale: Str, day: Int, quantity: movement.Quantity) -> Reply {
-  post_entries(clerk, [Movement { ..return_of(sale, "R-york", "york", day), quantity }])
+  post_entries(clerk, [return_of(sale, "R-york", "york", january(day), quantity)])
 }
 
 fn leeds_history() -> List<Movement> {
   [
-    entry(:sale, "S", "leeds", 5, quantity: 3),
-    return_of("S", "R", "truro", 6),
-    transfer("T", "truro", "leeds", 4, serves: "S"),
-    entry(:receipt, "G", "leeds", 2),
-    entry(:count, "C", "leeds", 1),
+    entry(:sale, "S", "leeds", january(5), quantity: 3),
+    return_of("S", "R", "truro", january(6)),
+    transfer("T", "truro", "leeds", january(4), serves: "S"),
+    entry(:receipt, "G", "leeds", january(2)),
+    entry(:count, "C", "leeds", january(1)),
   ]
 }
 
@@ -52,16 +52,16 @@ fn every_movement_at(site: Code) -> List<Movement> {
     [:sale, :receipt, :count]
   }
 
-  kinds.map(kind => entry(kind, "{site}-{kind}", site, 2))
-    + [return_of("S", "{site}-return", site, 2)]
-    + site_codes.filter(to => to != site).map(to => transfer("{site}-{to}", site, to, 2))
+  kinds.map(kind => entry(kind, "{site}-{kind}", site, january(2)))
+    + [return_of("S", "{site}-return", site, january(2))]
+    + site_codes.filter(to => to != site).map(to => transfer("{site}-{to}", site, to, january(2)))
 }
 
 test "a clerk adds to and takes from only their own site's records" {
   own = each("york", "warehouse")
   with_network(() => {
     (clerk, planner) = (add_clerk(own), add_planner("pat"))
-    record_all([entry(:sale, "S", "leeds", 1, quantity: 9)])
+    record_all([entry(:sale, "S", "leeds", january(1), quantity: 9)])
     for made in site_codes.flat_map(site => every_movement_at(site)) {
       path = "/items/PSU/movements/{made.ref}"
       tried = [
@@ -100,12 +100,12 @@ test "a clerk can't tell that another branch has made a sale" {
     worlds => {
       (york, leeds) = (add_clerk("york"), add_clerk("leeds"))
       _ = worlds.secretly(owner: leeds, outsiders: [york], () => post_entries(leeds, [
-        entry(:sale, "S", "leeds", 5),
+        entry(:sale, "S", "leeds", january(5)),
       ]))
 
       _ = take_back(york, "S", day: 4, quantity: 1)
       _ = take_back(york, "S", day: 5, quantity: 2)
-      _ = york.put("/items/PSU/movements/S/arrival", `{"arrived_at":"2027-01-06T00:00:00Z"}`)
+      _ = york.put("/items/PSU/movements/S/arrival", `{"arrived_at":"2026-01-06T00:00:00Z"}`)
       _ = york.delete("/items/PSU/movements/S")
     },
     except: ["POST /movements"],

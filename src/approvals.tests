@@ -5,7 +5,7 @@ import server/scenarios { Reply }
 import ./model { Recorded }
 import ./movement { Movement }
 import ./scene {
-  add_planner, admin, approve_as, branch_body, entry, item_body, noon_of, record_all,
+  add_planner, admin, approve_as, branch_body, entry, item_body, january, record_all,
   record_arrival, record_slow_seller, replay_january, return_of, server_keys, with_network,
 }
 
@@ -20,12 +20,7 @@ test "recording an approval's moves leaves each site with the policy's stock" {
     approved = approve_as(add_planner("pat"), id, "regional")
     expect approved.int_at("approved_by") == 2 and approved.text_at("surplus_value") == "480.00"
     for i, sent in json.decode<Adoption>(approved.body).transfers {
-      record_all([
-        Movement {
-          ..scene.transfer("M{i}", sent.from_site, sent.to_site, 50),
-          quantity: sent.quantity,
-        },
-      ])
+      record_all([scene.transfer("M{i}", sent.from_site, sent.to_site, january(50), sent.quantity)])
     }
 
     held = json.decode<List<stock.Holding>>(admin().get("/items/PSU/stock").json_at("sites"))
@@ -51,14 +46,14 @@ test "a policy that missed the target has to be accepted as such" {
 
 test "stock that's below zero has to be counted, and what's lacking is bought" {
   with_network(() => {
-    record_all([entry(:sale, "S", "york", 2)])
+    record_all([entry(:sale, "S", "york", january(2))])
     id = replay_january().int_at("id")
     refused = approve_as(admin(), id, "central")
     expect refused.text_at("code") == "count_needed" and refused.text_at("field") == "york"
     expect refused.text_at("error")
       == "york: A site's stock is below zero. Record a count there first."
 
-    record_all([entry(:count, "C", "york", 40, quantity: 0)])
+    record_all([entry(:count, "C", "york", january(40), quantity: 0)])
     expect approve_as(admin(), id, "central").json_at("purchases")
       == `[{"to_site":"warehouse","quantity":1}]`
   })
@@ -75,8 +70,8 @@ test "a replay can't be approved once what it replayed has changed" {
       :terms => _ = admin().put("/items/PSU", item_body(target_percent: 99))
       :new_branch => _ = admin().put("/branches/hull", branch_body(100))
       :travel_time => _ = admin().put("/branches/york", branch_body(240, ("leeds", 46)))
-      :late_sale => record_all([entry(:sale, "S3", "leeds", 31)])
-      :late_return => record_all([return_of("S1", "R", "york", 45)])
+      :late_sale => record_all([entry(:sale, "S3", "leeds", january(31))])
+      :late_return => record_all([return_of("S1", "R", "york", january(45))])
     }
 
     expect approve_as(admin(), id, "regional").text_at("code") == "out_of_date"
@@ -120,9 +115,9 @@ fn time_where_needed(edit item: Recorded, replay_id: Int, policy: Policy) {
   for ref in model.in_doubt(item.history) {
     refused = approve_anyway(replay_id, policy)
     expect refused.text_at("code") == "arrival_needed" and refused.text_at("field") == ref
-    record_arrival(item.sku, ref, noon_of(30))
+    record_arrival(item.sku, ref, january(30))
     for edit made in item.history {
-      if made.ref == ref { made.arrived_at = noon_of(30) }
+      if made.ref == ref { made.arrived_at = january(30) }
     }
   }
 }
@@ -143,7 +138,10 @@ fn count_where_needed(
     expect refused.text_at("code") == "count_needed" and refused.text_at("field") == site.site
     held[site.site] = rng.below(4)
     record_all([
-      Movement { ..entry(:count, "C-{site.site}", site.site, 40, held[site.site]), item: item.sku },
+      Movement {
+        ..entry(:count, "C-{site.site}", site.site, january(40), held[site.site]),
+        item: item.sku,
+      },
     ])
   }
 

@@ -11,7 +11,7 @@ import ./planning/adoption { Adoption }
 import ./planning/network { Policy }
 import ./replays { Findings }
 import ./scene {
-  add_clerk, admin, entry, give_as, item_body, noon_of, post_entries, record_all, record_arrival,
+  add_clerk, admin, entry, give_as, item_body, january, post_entries, record_all, record_arrival,
   server_keys, with_network,
 }
 import ./stock { Holding }
@@ -312,7 +312,7 @@ fn Board.record_what_is_served(edit self, edit rng: Rng, at: Moment) {
 }
 
 fn Board.take_a_step(edit self, edit rng: Rng, step: Int) {
-  (item, site, at) = (pick(edit rng, skus), pick(edit rng, site_codes), noon_of(2) + 1h * step)
+  (item, site, at) = (pick(edit rng, skus), pick(edit rng, site_codes), january(2) + 1h * step)
   card = @any_card(edit rng) else return @approve(item, pick(edit rng, Policy.all))
   match rng.below(21) {
     0 | 1 => @approve(item, pick(edit rng, Policy.all))
@@ -407,7 +407,7 @@ test "tasks, what can go and what's on order are a plain board's, for every call
     for item in skus {
       for site in site_codes {
         counted = Movement {
-          ..entry(:count, "C-{site}", site, 1, rng.below(7) * rng.below(2)),
+          ..entry(:count, "C-{site}", site, january(1), rng.below(7) * rng.below(2)),
           item,
         }
 

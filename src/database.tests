@@ -8,7 +8,9 @@ import server/test_db
 import ./history { Dates }
 import ./main
 import ./names { Name }
-import ./scene { admin, entry, give_as, post_entries, replay_january, server_keys, with_network }
+import ./scene {
+  admin, entry, give_as, january, post_entries, replay_january, server_keys, with_network,
+}
 
 with scenarios, keys.Keys, keys.KeyChecks = server_keys()
 
@@ -26,7 +28,7 @@ fn refusal_of(statements: [Statement]) -> error.Cause? {
 fn new_row(ref: Str, kind: Str, quantity: Int, sale: Str? = none) -> Statement {
   """
     insert into movement (item, ref, kind, site, quantity, at, sale)
-    values ('PSU', {ref}, {kind}, 'york', {quantity}, '2027-01-05T00:00:00Z', {sale})
+    values ('PSU', {ref}, {kind}, 'york', {quantity}, '2026-01-05T00:00:00Z', {sale})
     """
 }
 
@@ -65,7 +67,7 @@ test "no statement approves a replay twice" {
 fn new_receipt(ref: Str, quantity: Int) -> Statement {
   """
     insert into movement (item, ref, kind, site, quantity, at, task)
-    values ('PSU', {ref}, 'receipt', 'york', {quantity}, '2027-01-05T00:00:00Z', 1)
+    values ('PSU', {ref}, 'receipt', 'york', {quantity}, '2026-01-05T00:00:00Z', 1)
     """
 }
 
@@ -103,7 +105,7 @@ test "no statement replaces a task twice, or with anything but what was left of 
         """,
       """
         insert into movement (item, ref, kind, site, to_site, quantity, at, task)
-        values ('PSU', 'T', 'transfer', 'leeds', 'york', 1, '2027-01-05T00:00:00Z', 1)
+        values ('PSU', 'T', 'transfer', 'leeds', 'york', 1, '2026-01-05T00:00:00Z', 1)
         """,
     ]) is none
 
@@ -124,7 +126,7 @@ test "a name or a day that Postgres can't hold is refused, and the reply says wh
     expect unnamed.status() == 400 and unnamed.text_at("field") == "name"
 
     undated = admin()
-      .post("/items/PSU/replays", `{"period":{"first_day":"0000-01-01","last_day":"2027-01-31"}}`)
+      .post("/items/PSU/replays", `{"period":{"first_day":"0000-01-01","last_day":"2026-01-31"}}`)
     expect undated.status() == 400 and undated.text_at("field") == "period"
   })
 }
@@ -147,9 +149,9 @@ const steps_before_tasks = 22
 const rows_before_tasks: Sql = """
   insert into item values ('PSU', 'Power supply', 120, 5, 95, 240, 4320);
   insert into movement (item, ref, kind, site, quantity, at)
-  values ('PSU', 'G', 'receipt', 'warehouse', 1, '2027-01-01T12:00:00Z');
+  values ('PSU', 'G', 'receipt', 'warehouse', 1, '2026-01-01T12:00:00Z');
   insert into replay (item, first_day, last_day, findings, fingerprint)
-  values ('PSU', '2027-01-01', '2027-01-31', 'null', '');
+  values ('PSU', '2026-01-01', '2026-01-31', 'null', '');
   insert into approval (replay_id, item, policy, met_target, approved_by, adoption)
   values (1, 'PSU', 'central', true, 1, jsonb_build_object(
     'transfers', jsonb_build_array(),
@@ -167,7 +169,9 @@ test "an approval from before there were tasks has none, and a stored movement c
       expect admin().get("/tasks").json_at("items") == "[]"
       expect admin().get("/items/PSU/stock").json_at("sites")
         == `[{"site":"warehouse","units":1,"on_order":0}]`
-      expect post_entries(admin(), [entry(:receipt, "G", "warehouse", 1)]).int_at("repeated") == 1
+      expect post_entries(admin(), [entry(:receipt, "G", "warehouse", january(1))])
+          .int_at("repeated")
+        == 1
     },
   )
 }
@@ -190,9 +194,10 @@ test "a transfer from before senders could change can be given another" {
         """,
     ],
     () => {
-      expect post_entries(admin(), [entry(:receipt, "G2", "warehouse", 1, 2)]).status() == 200
+      expect post_entries(admin(), [entry(:receipt, "G2", "warehouse", january(1), 2)]).status()
+        == 200
       expect give_as(admin(), 1, "warehouse").text_at("code") == "cannot_spare"
-      expect post_entries(admin(), [entry(:receipt, "G3", "warehouse", 1)]).status() == 200
+      expect post_entries(admin(), [entry(:receipt, "G3", "warehouse", january(1))]).status() == 200
       expect give_as(admin(), 1, "warehouse").body
         == `{"id":2,"item":"PSU","replay_id":1,"kind":"transfer","from_site":"warehouse","to_site":"york","quantity":3,"done":0,"state":"open","can_send":3}`
     },

@@ -4,29 +4,19 @@ import keys
 import random { Rng }
 import server/scenarios { Reply }
 import ./model { Days, pick, site_codes }
-import ./movement { Movement, Quantity }
+import ./movement { Movement }
 import ./names { Code }
 import ./planning/adoption { Adoption }
 import ./scene {
-  admin, approve_as, entry, in_2026, item_body, noon_of, record_all, record_arrival, server_keys,
-  transfer, with_network,
+  admin, approve_as, april, entry, item_body, january, march, record_all, record_arrival,
+  server_keys, transfer, with_network,
 }
 
 with scenarios, keys.Keys, keys.KeyChecks = server_keys()
 
-fn count(ref: Code, site: Code, quantity: Quantity, when: Str) -> Movement {
-  Movement { ..entry(:count, ref, site, 1, quantity), at: in_2026(when) }
+fn leeds_van() -> Movement {
+  transfer("T1", "leeds", "york", april(1, "10:00"), quantity: 4)
 }
-
-fn sale_at_york(ref: Code, when: Str) -> Movement {
-  Movement { ..entry(:sale, ref, "york", 1), at: in_2026(when) }
-}
-
-fn sent_to_york(ref: Code, from: Code, quantity: Quantity, when: Str) -> Movement {
-  Movement { ..transfer(ref, from, "york", 1), quantity, at: in_2026(when) }
-}
-
-fn leeds_van() -> Movement { sent_to_york("T1", "leeds", 4, "04-01T10:00:00") }
 
 // York is counted 20 minutes after Leeds sends it all of the stock. In replay 1, `central` needs
 // one unit.
@@ -34,10 +24,10 @@ fn with_van_on_the_road(scene: fn()) {
   with_network(() => {
     expect admin().delete("/branches/truro").status() == 204
     record_all([
-      sale_at_york("S1", "03-02T11:00:00"),
-      count("C1", "leeds", 4, "04-01T08:00:00"),
+      entry(:sale, "S1", "york", march(2, "11:00")),
+      entry(:count, "C1", "leeds", april(1, "08:00"), quantity: 4),
       leeds_van(),
-      count("C2", "york", 0, "04-01T10:20:00"),
+      entry(:count, "C2", "york", april(1, "10:20"), quantity: 0),
     ])
     march = `{"period":{"first_day":"2026-03-01","last_day":"2026-03-31"}}`
     expect admin().post("/items/PSU/replays", march).int_at("id") == 1
@@ -65,7 +55,7 @@ test "parts that were on the road during a count aren't bought again" {
     expect admin().get("/items/PSU/policy").status() == 404
     expect stock().int_at("stock_units") == 0 and stock().json_at("in_doubt") == `["T1"]`
 
-    record_arrival("PSU", "T1", in_2026("04-01T10:45:00"))
+    record_arrival("PSU", "T1", april(1, "10:45"))
     expect stock().json_at("sites.3") == `{"site":"york","units":4,"on_order":0}`
     expect stock().json_at("in_doubt") == "[]"
     expect_four_moved_from_york(approve_central())
@@ -74,7 +64,7 @@ test "parts that were on the road during a count aren't bought again" {
 
 test "a count included what had arrived, and an approval outlasts a later doubt" {
   with_van_on_the_road(() => {
-    record_arrival("PSU", "T1", in_2026("04-01T10:15:00"))
+    record_arrival("PSU", "T1", april(1, "10:15"))
     expect stock().int_at("stock_units") == 0 and stock().json_at("in_doubt") == "[]"
     approved = approve_central()
     expect approved.json_at("purchases") == `[{"to_site":"warehouse","quantity":1}]`
@@ -88,10 +78,10 @@ test "a count included what had arrived, and an approval outlasts a later doubt"
 
 test "a count settles a transfer once it's 48 hours after it left" {
   with_van_on_the_road(() => {
-    record_all([count("C3", "york", 4, "04-03T09:59:59")])
+    record_all([entry(:count, "C3", "york", april(3, "10:00") - 1s, quantity: 4)])
     expect stock().json_at("in_doubt") == `["T1"]`
 
-    record_all([count("C4", "york", 4, "04-03T10:00:00")])
+    record_all([entry(:count, "C4", "york", april(3, "10:00"), quantity: 4)])
     expect stock().json_at("in_doubt") == "[]"
     expect_four_moved_from_york(approve_central())
   })
@@ -100,9 +90,9 @@ test "a count settles a transfer once it's 48 hours after it left" {
 test "the transfer that left first is asked about first, and before any count" {
   with_van_on_the_road(() => {
     record_all([
-      count("C9", "bristol", 1, "04-01T07:00:00"),
-      sent_to_york("T9", "bristol", 1, "04-01T09:00:00"),
-      sale_at_york("S2", "04-01T12:00:00"),
+      entry(:count, "C9", "bristol", april(1, "07:00"), quantity: 1),
+      transfer("T9", "bristol", "york", april(1, "09:00")),
+      entry(:sale, "S2", "york", april(1, "12:00")),
     ])
     expect stock().json_at("sites.3") == `{"site":"york","units":-1,"on_order":0}`
     expect stock().json_at("in_doubt") == `["T9","T1"]`
@@ -112,7 +102,7 @@ test "the transfer that left first is asked about first, and before any count" {
 
 test "an approval's other refusals come before a transfer that's in doubt" {
   with_van_on_the_road(() => {
-    record_all([sale_at_york("S2", "03-03T11:00:00")])
+    record_all([entry(:sale, "S2", "york", march(3, "11:00"))])
     expect approve_central().text_at("code") == "out_of_date"
   })
 }
@@ -183,7 +173,7 @@ test "an approval's moves fit the real shelves, whichever arrivals were recorded
     for sku in List<Code>.filled_by(4, number => "item{number}") {
       var world = World { sku }
       for step in 0..30 {
-        world.take_a_step(edit rng, "M{step}", noon_of(10) + 3h * step)
+        world.take_a_step(edit rng, "M{step}", january(10) + 3h * step)
       }
 
       world.unload_vans(Clock.now())

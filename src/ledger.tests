@@ -8,7 +8,7 @@ import ./model { any_time, pick }
 import ./movement { Kind, Movement }
 import ./names { Code }
 import ./scene {
-  add_clerk, admin, entry, item_body, post_entries, return_of, server_keys, with_network,
+  add_clerk, admin, entry, item_body, january, post_entries, return_of, server_keys, with_network,
 }
 
 with scenarios, keys.Keys, keys.KeyChecks = server_keys()
@@ -206,12 +206,9 @@ fn any_sales_and_returns(edit rng: Rng, item: Code) -> List<Movement> {
     (ref, site, day) = (Code("M{number}"), pick(edit rng, branches), 1 + rng.below(2))
     sale: Code = "M{rng.below(if rng.below(6) == 0 { 14 } else { 3 })}"
     made = match number {
-      0..=2 => entry(:sale, ref, site, day, quantity: 1 + rng.below(6))
-      3 => entry(:receipt, ref, site, day, quantity: 9)
-      else => Movement {
-        ..return_of(sale, ref, site, day + rng.below(3)),
-        quantity: 1 + rng.below(2),
-      }
+      0..=2 => entry(:sale, ref, site, january(day), quantity: 1 + rng.below(6))
+      3 => entry(:receipt, ref, site, january(day), quantity: 9)
+      else => return_of(sale, ref, site, january(day + rng.below(3)), quantity: 1 + rng.below(2))
     }
 
     Movement { ..made, item }

@@ -7,8 +7,8 @@ import server/test_db
 import ./movement { Movement }
 import ./names { Code }
 import ./scene {
-  add_clerk, admin, branch_body, entry, post_entries, record_all, return_of, server_keys, transfer,
-  with_network,
+  add_clerk, admin, branch_body, entry, january, post_entries, record_all, return_of, server_keys,
+  transfer, with_network,
 }
 
 with scenarios, keys.Keys, keys.KeyChecks = server_keys()
@@ -21,8 +21,8 @@ fn add_clerk_at(site: Str) -> Reply {
 test "a sale with a return, a branch in use and an unknown site each have a refusal of their own" {
   with_network(() => {
     (york, leeds) = (add_clerk("york"), add_clerk("leeds"))
-    expect post_entries(york, [entry(:sale, "S1", "york", 1)]).status() == 200
-    expect post_entries(leeds, [return_of("S1", "R1", "leeds", 2)]).status() == 200
+    expect post_entries(york, [entry(:sale, "S1", "york", january(1))]).status() == 200
+    expect post_entries(leeds, [return_of("S1", "R1", "leeds", january(2))]).status() == 200
 
     undeleted = york.delete("/items/PSU/movements/S1")
     expect undeleted.status() == 409 and undeleted.text_at("code") == "has_returns"
@@ -57,32 +57,32 @@ fn try_to_break(link: Code) -> List<(Reply, Text)> {
       (admin().delete("/branches/leeds"), "branch_in_use"),
     ]
     "movement_site_fkey" => {
-      record_all([entry(:receipt, "G", link, 1)])
+      record_all([entry(:receipt, "G", link, january(1))])
       [
-        (post_entries(admin(), [entry(:sale, "X", "hull", 1)]), "unknown_site"),
+        (post_entries(admin(), [entry(:sale, "X", "hull", january(1))]), "unknown_site"),
         (admin().delete("/branches/{link}"), "branch_in_use"),
       ]
     }
     "movement_to_site_fkey" => {
-      record_all([transfer("T", "york", link, 1)])
+      record_all([transfer("T", "york", link, january(1))])
       [
-        (post_entries(admin(), [transfer("X", "york", "hull", 1)]), "unknown_site"),
+        (post_entries(admin(), [transfer("X", "york", "hull", january(1))]), "unknown_site"),
         (admin().delete("/branches/{link}"), "branch_in_use"),
       ]
     }
     "movement_item_fkey" => {
-      unknown = Movement { ..entry(:sale, "S", "york", 1), item: "FAN" }
+      unknown = Movement { ..entry(:sale, "S", "york", january(1)), item: "FAN" }
       [(post_entries(admin(), [unknown]), "unknown_item")]
     }
     "movement_item_sale_fkey" => {
-      record_all([entry(:sale, "S", "york", 1), return_of("S", "R", "york", 2)])
+      record_all([entry(:sale, "S", "york", january(1)), return_of("S", "R", "york", january(2))])
       [
-        (post_entries(admin(), [return_of("X", "R2", "york", 2)]), "return_does_not_fit"),
+        (post_entries(admin(), [return_of("X", "R2", "york", january(2))]), "return_does_not_fit"),
         (admin().delete("/items/PSU/movements/S"), "has_returns"),
       ]
     }
     "movement_task_fkey" => {
-      unknown = Movement { ..entry(:receipt, "G2", "york", 1), task: 99 }
+      unknown = Movement { ..entry(:receipt, "G2", "york", january(1)), task: 99 }
       [(post_entries(admin(), [unknown]), "task_does_not_fit")]
     }
 
@@ -112,11 +112,14 @@ test "a branch's refusal names just the kinds of record that refer to it" {
   (has_clerk, is_a_hub) = (each(false, true), each(false, true))
   with_network(() => {
     // Other branches have each kind too.
-    record_all([transfer("T1", "york", "leeds", 1)])
+    record_all([transfer("T1", "york", "leeds", january(1))])
     _ = add_clerk("york")
 
     expect admin().put("/branches/hull", branch_body(9)).status() == 200
-    if moved is some((from, to)) { record_all([transfer("T2", Code(from), Code(to), 1)]) }
+    if moved is some((from, to)) {
+      record_all([transfer("T2", Code(from), Code(to), january(1))])
+    }
+
     if has_clerk { _ = add_clerk("hull") }
     if is_a_hub {
       _ = admin().put("/branches/goole", branch_body(9, ("hull", 9)))
@@ -140,10 +143,10 @@ test "when a record is deleted just as another is linked to it, the loser is tol
       added.status() == 201 and deleted.text_at("code") == "branch_in_use"
     }
 
-    record_all([entry(:sale, "S", "york", 1)])
+    record_all([entry(:sale, "S", "york", january(1))])
     (unsold, returned) = tasks.all(
       () => admin().delete("/items/PSU/movements/S"),
-      () => post_entries(admin(), [return_of("S", "R", "leeds", 2)]),
+      () => post_entries(admin(), [return_of("S", "R", "leeds", january(2))]),
     )
     expect if unsold.status() == 204 {
       returned.text_at("code") == "return_does_not_fit"

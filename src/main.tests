@@ -5,8 +5,8 @@ import server/scenarios { TestClient, anonymous }
 import ./movement { Movement }
 import ./scene {
   add_admin, add_clerk, add_planner, admin, approve_as, branch_body, entry, give_as, item_body,
-  post_entries, journey, record_all, record_slow_seller, return_of, replay_january, server_keys,
-  transfer, with_network, with_server,
+  january, journey, post_entries, record_all, record_slow_seller, replay_january, return_of,
+  server_keys, transfer, with_network, with_server,
 }
 
 with scenarios, Keys, KeyChecks = server_keys()
@@ -73,7 +73,7 @@ fn order_and_receive(clerk: TestClient, branch: Str) {
   open = admin().get("/tasks?to_site={branch}&state=open")
   id = open.int_at("items.{open.int_at("items.size") - 1}.id")
   expect admin().put("/tasks/{id}/order", "").status() == 200
-  delivered = Movement { ..entry(:receipt, "delivery-{branch}", branch, 45), task: id }
+  delivered = Movement { ..entry(:receipt, "delivery-{branch}", branch, january(45)), task: id }
   expect post_entries(clerk, [delivered]).status() == 200
 }
 
@@ -81,7 +81,7 @@ fn order_and_receive(clerk: TestClient, branch: Str) {
 fn change_sender(branch: Str) {
   first = admin().get("/tasks?to_site={branch}&state=open")
   expect admin().put("/branches/{branch}-spare", branch_body(60)).status() == 200
-  record_all([entry(:receipt, "spare-{branch}", "{branch}-spare", 45, quantity: 50)])
+  record_all([entry(:receipt, "spare-{branch}", "{branch}-spare", january(45), quantity: 50)])
   given = give_as(admin(), first.int_at("items.0.id"), "{branch}-spare")
   expect give_as(admin(), given.int_at("id"), first.text_at("items.0.from_site")).status() == 200
   expect admin().delete("/items/PSU/movements/spare-{branch}").status() == 204
@@ -95,16 +95,16 @@ fn set_up_branch(name: Str) -> Customer {
   _ = add_planner("{name}'s planner")
   _ = add_admin("{name}'s admin")
   record_all([
-    entry(:receipt, "receipt-{name}", "warehouse", 1, quantity: 9),
-    transfer("transfer-{name}", "warehouse", name, 29, serves: "sale-{name}"),
-    journey("warehouse", name, 42, 1h),
+    entry(:receipt, "receipt-{name}", "warehouse", january(1), quantity: 9),
+    transfer("transfer-{name}", "warehouse", name, january(29), serves: "sale-{name}"),
+    journey("warehouse", name, january(42), 1h),
   ])
   recorded = [
-    entry(:sale, "sale-{name}", name, 30, quantity: 50),
-    return_of("sale-{name}", "return-{name}", name, 41),
-    entry(:count, "count-{name}", name, 42, quantity: 2),
-    transfer("onward-{name}", name, "warehouse", 43, serves: "unrecorded-{name}"),
-    journey(name, "warehouse", 44, 1h),
+    entry(:sale, "sale-{name}", name, january(30), quantity: 50),
+    return_of("sale-{name}", "return-{name}", name, january(41)),
+    entry(:count, "count-{name}", name, january(42), quantity: 2),
+    transfer("onward-{name}", name, "warehouse", january(43), serves: "unrecorded-{name}"),
+    journey(name, "warehouse", january(44), 1h),
   ]
   expect post_entries(clerk, recorded).status() == 200
   for ref in ["sale", "onward"] { _ = clerk.get("/items/PSU/movements/{ref}-{name}") }
@@ -113,7 +113,7 @@ fn set_up_branch(name: Str) -> Customer {
   )
   _ = clerk.put(
     "/items/PSU/movements/transfer-{name}/arrival",
-    `{"arrived_at":"2027-02-20T00:00:00Z"}`,
+    `{"arrived_at":"2026-02-20T00:00:00Z"}`,
   )
   for policy in ["local", "regional", "central"] {
     expect approve_as(admin(), replay_january().int_at("id"), policy).status() == 200

@@ -8,7 +8,7 @@ import ./names { Code }
 import ./planning/demand { CustomerRequest, Trace }
 import ./planning/network { Site }
 import ./planning/terms { Minutes }
-import ./scene { admin, entry, item_body, noon_of, record_all }
+import ./scene { admin, item_body, january, record_all }
 
 // The sites of `with_network`, in order of code.
 pub const site_codes: List<Code> = ["bristol", "leeds", "truro", "warehouse", "york"]
@@ -18,7 +18,7 @@ pub fn pick<T: Copy>(edit rng: Rng, choices: [T]) -> T {
 }
 
 // Few times are used, so that many are equal, and half of them are the start of a day.
-pub fn any_time(edit rng: Rng) -> Moment { noon_of(1) + 12h * rng.below(10) }
+pub fn any_time(edit rng: Rng) -> Moment { january(1) + 12h * rng.below(10) }
 
 fn site_other_than(edit rng: Rng, code: Str) -> Code {
   pick(edit rng, site_codes.filter(site => site != code))
@@ -137,7 +137,7 @@ pub fn in_doubt(history: [Movement]) -> List<Text> {
 
 // ## Demand
 
-// The days of January 2027 from `first` to `last`.
+// The days of January from `first` to `last`.
 pub data Days { first: Int, last: Int }
 
 pub fn any_days(edit rng: Rng) -> Days {
@@ -145,16 +145,16 @@ pub fn any_days(edit rng: Rng) -> Days {
   Days { first, last: first + rng.below(4) }
 }
 
-pub fn Days.first_day(self) -> Text { "2027-01-{@first.zero_pad(2)}" }
-pub fn Days.last_day(self) -> Text { "2027-01-{@last.zero_pad(2)}" }
+pub fn Days.first_day(self) -> Text { "2026-01-{@first.zero_pad(2)}" }
+pub fn Days.last_day(self) -> Text { "2026-01-{@last.zero_pad(2)}" }
 
 pub fn Days.replay(self, sku: Str) -> Reply {
   period = json.object().put("first_day", @first_day()).put("last_day", @last_day())
   admin().post("/items/{sku}/replays", json.object().object("period", period).finish())
 }
 
-fn Days.end(self) -> Moment { noon_of(@last) + 12h }
-fn Days.has(self, at: Moment) -> Bool { noon_of(@first) - 12h <= at < @end() }
+fn Days.end(self) -> Moment { january(@last + 1, "00:00") }
+fn Days.has(self, at: Moment) -> Bool { january(@first, "00:00") <= at < @end() }
 
 // Works back from a sale, through the transfers that brought its part.
 fn first_sign_of(made: Movement, history: [Movement]) -> Moment {

@@ -3,7 +3,7 @@ import tasks
 import server/scenarios
 import server/test_db
 import ./scene {
-  add_clerk, admin, entry, noon_of, post_entries, record_all, return_of, server_keys, transfer,
+  add_clerk, admin, entry, january, post_entries, record_all, return_of, server_keys, transfer,
   with_network,
 }
 
@@ -13,16 +13,14 @@ fn stored_count() -> Text? { test_db.rows("select count(*) from movement")[0][0]
 
 test "a movement that's sent again is recorded once, and its reference can't be reused" {
   with_network(() => {
-    sale = Movement {
-      ..entry(:sale, "S1", "york", day: 1),
-      at: Moment.from_ms(1_790_000_000_123) + 7us,
-    }
-
+    sale = entry(:sale, "S1", "york", january(1) + 123ms + 7us)
     expect post_entries(admin(), [sale, sale]).body == `{"added":1,"repeated":1}`
     expect post_entries(admin(), [sale]).body == `{"added":0,"repeated":1}`
 
-    refused =
-      post_entries(admin(), [entry(:sale, "S2", "york", 1), Movement { ..sale, quantity: 2 }])
+    refused = post_entries(admin(), [
+      entry(:sale, "S2", "york", january(1)),
+      Movement { ..sale, quantity: 2 },
+    ])
     expect refused.text_at("code") == "ref_taken" and refused.text_at("field") == "movements[1]"
     expect stored_count() == "1"
   })
@@ -30,11 +28,13 @@ test "a movement that's sent again is recorded once, and its reference can't be 
 
 test "a sale isn't recorded twice when a reply is lost, or when two send it at once" {
   with_network(() => {
-    _ = simulate(only: [:lost_reply], () => post_entries(admin(), [entry(:sale, "S1", "york", 1)]))
-    record_all([entry(:sale, "S1", "york", 1)])
+    _ = simulate(only: [:lost_reply], () => post_entries(admin(), [
+      entry(:sale, "S1", "york", january(1)),
+    ]))
+    record_all([entry(:sale, "S1", "york", january(1))])
     added = tasks.map_index(
       2,
-      _ => post_entries(admin(), [entry(:sale, "S2", "york", 1)]).int_at("added"),
+      _ => post_entries(admin(), [entry(:sale, "S2", "york", january(1))]).int_at("added"),
     )
     expect added.sum() == 1 and stored_count() == "2"
   })
@@ -43,19 +43,19 @@ test "a sale isn't recorded twice when a reply is lost, or when two send it at o
 test "a clerk records their own site's movements, and the transfers that leave it" {
   with_network(() => {
     york = add_clerk("york")
-    own = [entry(:sale, "S1", "york", 1), transfer("T1", "york", "leeds", 1)]
+    own = [entry(:sale, "S1", "york", january(1)), transfer("T1", "york", "leeds", january(1))]
     expect post_entries(york, own).int_at("added") == 2
-    expect post_entries(york, [transfer("T2", "leeds", "york", 1)]).status() == 403
-    expect post_entries(york, [entry(:sale, "S2", "leeds", 1)]).status() == 403
-    expect post_entries(york, [transfer("T3", "leeds", "truro", 1)]).status() == 403
+    expect post_entries(york, [transfer("T2", "leeds", "york", january(1))]).status() == 403
+    expect post_entries(york, [entry(:sale, "S2", "leeds", january(1))]).status() == 403
+    expect post_entries(york, [transfer("T3", "leeds", "truro", january(1))]).status() == 403
   })
 }
 
 test "only the clerk who sends a transfer records or deletes it" {
   with_network(() => {
     (york, leeds, bristol) = (add_clerk("york"), add_clerk("leeds"), add_clerk("bristol"))
-    (sent, path) = (transfer("T2", "leeds", "york", 2), "/items/PSU/movements/T2")
-    refused = post_entries(york, [entry(:sale, "S", "york", 1), sent])
+    (sent, path) = (transfer("T2", "leeds", "york", january(2)), "/items/PSU/movements/T2")
+    refused = post_entries(york, [entry(:sale, "S", "york", january(1)), sent])
     expect refused.status() == 403 and refused.text_at("field") == "movements[1]"
     expect stored_count() == "0"
 
@@ -69,7 +69,8 @@ test "only the clerk who sends a transfer records or deletes it" {
 
 test "a movement that makes no sense is refused" {
   with_network(() => {
-    (sale, sent) = (entry(:sale, "S", "york", 1), transfer("T", "york", "leeds", 2))
+    (sale, sent) =
+      (entry(:sale, "S", "york", january(1)), transfer("T", "york", "leeds", january(2)))
     for bad in [
       Movement { ..sale, quantity: 0 },
       Movement { ..sale, site: "warehouse" },
@@ -95,21 +96,21 @@ test "a movement that makes no sense is refused" {
 test "a return comes from an earlier sale, and no more is returned than was sold" {
   with_network(() => {
     record_all([
-      return_of("S", "R1", "leeds", 3),
-      entry(:sale, "S", "york", 2, quantity: 2),
-      transfer("T", "york", "leeds", 1),
+      return_of("S", "R1", "leeds", january(3)),
+      entry(:sale, "S", "york", january(2), quantity: 2),
+      transfer("T", "york", "leeds", january(1)),
     ])
     for bad in [
-      return_of("X", "R2", "york", 3),
-      return_of("T", "R2", "york", 3),
-      return_of("S", "R2", "york", 1),
+      return_of("X", "R2", "york", january(3)),
+      return_of("T", "R2", "york", january(3)),
+      return_of("S", "R2", "york", january(1)),
     ] {
       expect post_entries(admin(), [bad]).status() == 409
     }
 
     statuses = tasks.map_index(
       2,
-      i => post_entries(admin(), [return_of("S", "last{i}", "york", 4)]).status(),
+      i => post_entries(admin(), [return_of("S", "last{i}", "york", january(4))]).status(),
     )
     expect statuses.sorted() == [200, 409]
   })
@@ -117,14 +118,14 @@ test "a return comes from an earlier sale, and no more is returned than was sold
 
 test "a batch's refusal names its first return that doesn't fit" {
   with_network(() => {
-    first = return_of("S5", "R1", "york", 3)
-    record_all([entry(:sale, "S5", "york", 2, quantity: 3), first])
+    first = return_of("S5", "R1", "york", january(3))
+    record_all([entry(:sale, "S5", "york", january(2), quantity: 3), first])
     var batch: List<Movement> = [
       first,
-      return_of("S5", "R2", "york", 3),
-      entry(:receipt, "G", "york", 3),
-      Movement { ..return_of("S5", "R3", "york", 3), quantity: 2 },
-      return_of("S6", "R4", "york", 3),
+      return_of("S5", "R2", "york", january(3)),
+      entry(:receipt, "G", "york", january(3)),
+      return_of("S5", "R3", "york", january(3), quantity: 2),
+      return_of("S6", "R4", "york", january(3)),
     ]
     too_many = post_entries(admin(), batch)
     expect too_many.status() == 409 and too_many.text_at("code") == "return_does_not_fit"
@@ -134,7 +135,7 @@ test "a batch's refusal names its first return that doesn't fit" {
     expect post_entries(admin(), batch).body == too_many.body.replace("[3]", "[4]")
     expect stored_count() == "2"
 
-    batch.push(entry(:sale, "S6", "york", 2))
+    batch.push(entry(:sale, "S6", "york", january(2)))
     expect post_entries(admin(), batch).body == `{"added":5,"repeated":1}`
   })
 }
@@ -143,10 +144,10 @@ test "a clerk sees and corrects only their own site's movements" {
   with_network(() => {
     york = add_clerk("york")
     record_all([
-      entry(:sale, "S1", "york", 3),
-      entry(:sale, "S2", "leeds", 1),
-      transfer("T1", "leeds", "york", 2),
-      transfer("T2", "leeds", "truro", 2),
+      entry(:sale, "S1", "york", january(3)),
+      entry(:sale, "S2", "leeds", january(1)),
+      transfer("T1", "leeds", "york", january(2)),
+      transfer("T2", "leeds", "truro", january(2)),
     ])
     listed = york.get("/items/PSU/movements")
     expect listed.int_at("items.size") == 2 and listed.text_at("items.0.ref") == "T1"
@@ -160,23 +161,23 @@ test "a clerk sees and corrects only their own site's movements" {
   })
 }
 
-fn arrival_on(day: Int) -> Text { json.encode(Arrival { arrived_at: noon_of(day) }) }
+fn arrival_on(day: Int) -> Text { json.encode(Arrival { arrived_at: january(day) }) }
 
 test "a transfer arrives after it left, and can still be sent again as it first was" {
   with_network(() => {
-    sent = [transfer("T", "leeds", "york", 2), entry(:sale, "S", "york", 2)]
+    sent = [transfer("T", "leeds", "york", january(2)), entry(:sale, "S", "york", january(2))]
     record_all(sent)
     expect admin().put("/items/PSU/movements/T/arrival", arrival_on(1)).status() == 400
     expect admin().put("/items/PSU/movements/S/arrival", arrival_on(3)).status() == 400
     expect admin().put("/items/PSU/movements/T/arrival", arrival_on(3)).status() == 200
     expect post_entries(admin(), sent).int_at("repeated") == 2
-    expect admin().get("/items/PSU/movements/T").text_at("arrived_at") == "2027-01-03T12:00:00.000Z"
+    expect admin().get("/items/PSU/movements/T").text_at("arrived_at") == "2026-01-03T12:00:00.000Z"
   })
 }
 
 test "a sale can't be deleted before its return" {
   with_network(() => {
-    record_all([entry(:sale, "S", "york", 1), return_of("S", "R", "york", 2)])
+    record_all([entry(:sale, "S", "york", january(1)), return_of("S", "R", "york", january(2))])
     expect ["S", "R", "S"].map(ref => admin().delete("/items/PSU/movements/{ref}").status())
       == [409, 204, 204]
   })

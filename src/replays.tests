@@ -4,15 +4,15 @@ import server/scenarios { kill, start }
 import ./model
 import ./planning/samples
 import ./scene {
-  admin, entry, item_body, journey, record_all, replay_january, server_keys, transfer, with_network,
-  with_server,
+  admin, entry, item_body, january, journey, record_all, replay_january, server_keys, transfer,
+  with_network, with_server,
 }
 
 with scenarios, keys.Keys, keys.KeyChecks = server_keys()
 
 test "a replay sets stock value beside waiting time, and is kept" {
   with_network(() => {
-    record_all([entry(:sale, "S1", "york", 2), entry(:sale, "S2", "truro", 20)])
+    record_all([entry(:sale, "S1", "york", january(2)), entry(:sale, "S2", "truro", january(20))])
     reply = replay_january()
     expect reply.status() == 201 and reply.text_at("recommended") == "regional"
     for i, (value, filled, mean_wait) in [
@@ -37,12 +37,12 @@ test "a replay sets stock value beside waiting time, and is kept" {
 
 test "transfers add nothing to what's replayed" {
   with_network(() => {
-    record_all([entry(:sale, "S", "york", 9)])
+    record_all([entry(:sale, "S", "york", january(9))])
     before = replay_january().json_at("policies")
     record_all([
-      transfer("T1", "truro", "leeds", 7, serves: "T2"),
-      transfer("T2", "leeds", "york", 8, serves: "S"),
-      transfer("T3", "leeds", "truro", 9),
+      transfer("T1", "truro", "leeds", january(7), serves: "T2"),
+      transfer("T2", "leeds", "york", january(8), serves: "S"),
+      transfer("T3", "leeds", "truro", january(9)),
     ])
     expect replay_january().json_at("policies") == before
   })
@@ -50,11 +50,11 @@ test "transfers add nothing to what's replayed" {
 
 test "a replay uses the travel times that were seen by the end of its period" {
   with_network(() => {
-    record_all([entry(:sale, "S", "york", 2)])
-    record_all([32, 33, 34].map(day => journey("warehouse", "york", day, 1h)))
+    record_all([entry(:sale, "S", "york", january(2))])
+    record_all([32, 33, 34].map(day => journey("warehouse", "york", january(day), 1h)))
     expect replay_january().text_at("recommended") == "central"
 
-    record_all([3, 4, 5].map(day => journey("warehouse", "york", day, 5h)))
+    record_all([3, 4, 5].map(day => journey("warehouse", "york", january(day), 5h)))
     slower = replay_january()
     expect slower.text_at("recommended") == "regional"
     expect slower.int_at("policies.2.service.longest_wait_minutes") == 300

@@ -83,27 +83,51 @@ pub fn with_three_branches(scene: fn()) {
   })
 }
 
-// Noon, where day 1 is 2027-01-01.
-pub fn noon_of(day: Int) -> Moment { Moment.from_seconds(1_798_804_800) + 24h * (day - 1) }
+// ## Times and movements
 
-// It takes a day and a time, such as "04-01T08:00:00".
-pub fn in_2026(when: Str) -> Moment { time.parse("2026-{when}Z") else panic("that's a time") }
-
-pub fn entry(kind: Kind, ref: Code, site: Code, day: Int, quantity: Quantity = 1) -> Movement {
-  Movement { item: "PSU", ref, kind, site, quantity, at: noon_of(day) }
+// The tests' calendar is 2026 in UTC, which is all in the server's past. A day can be outside its
+// month, so `january(32)` is 1 February.
+fn in_month(month: Int, day: Int, time_of_day: Str) -> Moment {
+  first = time.parse("2026-{month.zero_pad(2)}-01T{time_of_day}:00Z") else panic("that's a time")
+  first + 24h * (day - 1)
 }
 
-pub fn return_of(sale: Code, ref: Code, site: Code, day: Int) -> Movement {
-  Movement { ..entry(:customer_return, ref, site, day), sale }
+pub fn january(day: Int, time_of_day: Str = "12:00") -> Moment { in_month(1, day, time_of_day) }
+pub fn march(day: Int, time_of_day: Str = "12:00") -> Moment { in_month(3, day, time_of_day) }
+pub fn april(day: Int, time_of_day: Str = "12:00") -> Moment { in_month(4, day, time_of_day) }
+
+pub fn entry(kind: Kind, ref: Code, site: Code, at: Moment, quantity: Quantity = 1) -> Movement {
+  Movement { item: "PSU", ref, kind, site, quantity, at }
 }
 
-pub fn transfer(ref: Code, from: Code, to: Code, day: Int, serves: Code? = none) -> Movement {
-  Movement { ..entry(:transfer, ref, from, day), to_site: to, serves }
+pub fn return_of(
+  sale: Code,
+  ref: Code,
+  site: Code,
+  at: Moment,
+  quantity: Quantity = 1,
+) -> Movement {
+  Movement { ..entry(:customer_return, ref, site, at, quantity), sale }
 }
 
-pub fn journey(from: Code, to: Code, day: Int, takes: Duration) -> Movement {
-  Movement { ..transfer("{from}-{to}-{day}", from, to, day), arrived_at: noon_of(day) + takes }
+pub fn transfer(
+  ref: Code,
+  from: Code,
+  to: Code,
+  at: Moment,
+  quantity: Quantity = 1,
+  serves: Code? = none,
+  arrived_at: Moment? = none,
+) -> Movement {
+  Movement { ..entry(:transfer, ref, from, at, quantity), to_site: to, serves, arrived_at }
 }
+
+// A timed transfer, whose reference is made from its lane and the second that it left.
+pub fn journey(from: Code, to: Code, at: Moment, takes: Duration) -> Movement {
+  transfer("{from}-{to}-{at.seconds()}", from, to, at, arrived_at: at + takes)
+}
+
+// ## Requests
 
 pub fn post_entries(client: TestClient, movements: [Movement]) -> Reply {
   client.post("/movements", json.object().put("movements", movements).finish())
@@ -118,7 +142,7 @@ pub fn record_arrival(sku: Str, ref: Str, at: Moment) {
 
 pub fn replay_january() -> Reply {
   admin()
-    .post("/items/PSU/replays", `{"period":{"first_day":"2027-01-01","last_day":"2027-01-31"}}`)
+    .post("/items/PSU/replays", `{"period":{"first_day":"2026-01-01","last_day":"2026-01-31"}}`)
 }
 
 pub fn replay_march(sku: Str = "PSU") -> Reply {
@@ -130,10 +154,10 @@ pub fn replay_march(sku: Str = "PSU") -> Reply {
 // time. Afterward they hold one each, and the other branches two.
 pub fn record_slow_seller() {
   for branch in ["leeds", "york", "bristol", "truro"] {
-    record_all([entry(:count, "C-{branch}", branch, 1, quantity: 2)])
+    record_all([entry(:count, "C-{branch}", branch, january(1), quantity: 2)])
   }
 
-  record_all([entry(:sale, "S1", "york", 2), entry(:sale, "S2", "truro", 20)])
+  record_all([entry(:sale, "S1", "york", january(2)), entry(:sale, "S2", "truro", january(20))])
 }
 
 pub fn give_as(client: TestClient, task_id: Int, site: Str) -> Reply {

@@ -4,9 +4,8 @@ import server/db
 import server/scenarios
 import server/test_db
 import ./model
-import ./movement { Movement }
 import ./scene {
-  admin, approve_as, entry, item_body, noon_of, record_all, replay_january, return_of, server_keys,
+  admin, approve_as, entry, item_body, january, record_all, replay_january, return_of, server_keys,
   transfer, with_network,
 }
 
@@ -21,11 +20,11 @@ test "stock follows each kind of movement" {
   with_network(() => {
     expect units_held() == [0, 0, 0, 0, 0]
     record_all([
-      entry(:receipt, "G", "warehouse", 1, quantity: 10),
-      Movement { ..transfer("T", "warehouse", "york", 2), quantity: 4 },
-      entry(:sale, "S1", "york", 3, quantity: 3),
-      return_of("S1", "R", "leeds", 4),
-      entry(:sale, "S2", "truro", 4),
+      entry(:receipt, "G", "warehouse", january(1), quantity: 10),
+      transfer("T", "warehouse", "york", january(2), quantity: 4),
+      entry(:sale, "S1", "york", january(3), quantity: 3),
+      return_of("S1", "R", "leeds", january(4)),
+      entry(:sale, "S2", "truro", january(4)),
     ])
     expect units_held() == [0, 1, -1, 6, 1]
     expect admin().get("/items/PSU/stock").text_at("stock_value") == "840.00"
@@ -35,18 +34,18 @@ test "stock follows each kind of movement" {
 test "the last count covers what happened up to its time, whenever that's recorded" {
   with_network(() => {
     record_all([
-      entry(:count, "C2", "york", 5, quantity: 7),
-      entry(:count, "C1", "york", 2, quantity: 50),
+      entry(:count, "C2", "york", january(5), quantity: 7),
+      entry(:count, "C1", "york", january(2), quantity: 50),
     ])
     record_all([
-      entry(:sale, "S1", "york", 4),
-      entry(:sale, "S2", "york", 5),
-      entry(:sale, "S3", "york", 6),
+      entry(:sale, "S1", "york", january(4)),
+      entry(:sale, "S2", "york", january(5)),
+      entry(:sale, "S3", "york", january(6)),
     ])
     expect units_held()[4] == 6
 
     // This one was on the road during the count.
-    record_all([Movement { ..transfer("T", "leeds", "york", 4), arrived_at: noon_of(6) }])
+    record_all([transfer("T", "leeds", "york", january(4), arrived_at: january(6))])
     expect units_held()[4] == 7
   })
 }
@@ -56,11 +55,11 @@ test "of two counts at the same moment, the one recorded later stands" {
   (first, second) = each((3, 8), (8, 3))
   (first_ref, second_ref) = each(("A", "B"), ("B", "A"))
   with_network(() => {
-    record_all([entry(:count, first_ref, "york", 5, quantity: first)])
-    record_all([entry(:count, second_ref, "york", 5, quantity: second)])
+    record_all([entry(:count, first_ref, "york", january(5), quantity: first)])
+    record_all([entry(:count, second_ref, "york", january(5), quantity: second)])
     record_all([
-      entry(:count, "{first_ref}2", "leeds", 5, quantity: first),
-      entry(:count, "{second_ref}2", "leeds", 5, quantity: second),
+      entry(:count, "{first_ref}2", "leeds", january(5), quantity: first),
+      entry(:count, "{second_ref}2", "leeds", january(5), quantity: second),
     ])
     expect units_held() == [0, second, 0, 0, second]
 
@@ -94,7 +93,7 @@ fn receive_billions(site: Str, rows: Int) {
   with db.Pool = db.new_pool(), db.Db = test_db.of_scene() {
     db.transaction(tx => tx.execute("""
       insert into movement (item, ref, kind, site, quantity, at)
-      select 'PSU', {site} || number, 'receipt', {site}, 2000000000, '2027-01-01T00:00:00Z'
+      select 'PSU', {site} || number, 'receipt', {site}, 2000000000, '2026-01-01T00:00:00Z'
       from generate_series(1, {rows}::int) number
       """))
   }
@@ -114,7 +113,7 @@ test "stock that's worth too much to add up has to be counted" {
     expect refused.text_at("error")
       == "york: A site's stock is too large to value. Record a count there first."
 
-    record_all([entry(:count, "C", "york", 2, quantity: 3)])
+    record_all([entry(:count, "C", "york", january(2), quantity: 3)])
     expect admin().get("/items/PSU/stock").text_at("stock_value") == "3000000.00"
   })
 }
@@ -123,7 +122,10 @@ test "an approval asks for an arrival before it asks for a count of too much sto
   with_network(() => {
     set_highest_cost()
     receive_billions("york", rows: 47)
-    record_all([transfer("T", "york", "leeds", 2), entry(:count, "C", "leeds", 2)])
+    record_all([
+      transfer("T", "york", "leeds", january(2)),
+      entry(:count, "C", "leeds", january(2)),
+    ])
     id = replay_january().int_at("id")
     refused =
       admin().put("/replays/{id}/approval", `{"policy":"central","accept_missed_target":true}`)
@@ -158,15 +160,18 @@ test "each route that values stock gives the exact value, or asks for a count" {
 test "an approval asks for a count if it's what's on order that makes the surplus too large" {
   with_network(() => {
     set_highest_cost()
-    sales = List.filled_by(3000, number => entry(:sale, "S{number}", "york", 1, quantity: 100_000))
+    sales = List.filled_by(
+      3000,
+      number => entry(:sale, "S{number}", "york", january(1), quantity: 100_000),
+    )
     for batch in sales.chunks(200) { record_all(batch) }
-    record_all([entry(:count, "C", "york", 2, quantity: 0)])
+    record_all([entry(:count, "C", "york", january(2), quantity: 0)])
     expect approve_as(admin(), replay_january().int_at("id"), "central").status() == 200
     expect admin().put("/tasks/1/order", "").int_at("quantity") == 285_000_000
 
     // February has no demand, so nearly all of the order would be surplus.
     receive_billions("leeds", rows: 46)
-    february = `{"period":{"first_day":"2027-02-01","last_day":"2027-02-28"}}`
+    february = `{"period":{"first_day":"2026-02-01","last_day":"2026-02-28"}}`
     id = admin().post("/items/PSU/replays", february).int_at("id")
     refused =
       admin().put("/replays/{id}/approval", `{"policy":"central","accept_missed_target":true}`)

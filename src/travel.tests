@@ -6,7 +6,7 @@ import ./movement { Movement }
 import ./names { Code }
 import ./replays { Findings }
 import ./scene {
-  admin, branch_body, entry, in_2026, item_body, journey, noon_of, record_all, replay_march,
+  admin, branch_body, entry, item_body, january, journey, march, record_all, replay_march,
   server_keys, transfer, with_network, with_three_branches,
 }
 
@@ -28,15 +28,15 @@ fn minutes_to_york(from: Str) -> Int { lane_to_york(from).minutes }
 test "a lane keeps its planned time until three separate journeys have been timed" {
   with_network(() => {
     record_all([
-      journey("leeds", "york", 1, 90m),
-      Movement { ..journey("leeds", "york", 1, 90m), ref: "same-van" },
-      journey("leeds", "york", 2, 70m),
-      journey("leeds", "york", 3, 0m),
-      journey("york", "leeds", 4, 80m),
+      journey("leeds", "york", january(1), 90m),
+      Movement { ..journey("leeds", "york", january(1), 90m), ref: "same-van" },
+      journey("leeds", "york", january(2), 70m),
+      journey("leeds", "york", january(3), 0m),
+      journey("york", "leeds", january(4), 80m),
     ])
     expect minutes_to_york("leeds") == 45
 
-    record_all([journey("leeds", "york", 5, 80m + 1s)])
+    record_all([journey("leeds", "york", january(5), 80m + 1s)])
     expect minutes_to_york("leeds") == 81 and minutes_to_york("warehouse") == 240
   })
 }
@@ -44,7 +44,10 @@ test "a lane keeps its planned time until three separate journeys have been time
 test "only the latest journeys count" {
   with_network(() => {
     record_all(
-      List.filled_by(28, day => journey("leeds", "york", day, if day < 20 { 30m } else { 100m }))
+      List.filled_by(
+        28,
+        day => journey("leeds", "york", january(day), if day < 20 { 30m } else { 100m }),
+      )
     )
     expect minutes_to_york("leeds") == 100
   })
@@ -53,15 +56,15 @@ test "only the latest journeys count" {
 test "exactly the last 15 journeys count, by when they arrived" {
   with_network(() => {
     // Each is a minute slower than the one before, from 101 to 115.
-    record_all(List.filled_by(15, i => journey("leeds", "york", 2 + i, 101m + 1m * i)))
+    record_all(List.filled_by(15, i => journey("leeds", "york", january(2 + i), 101m + 1m * i)))
     expect lane_to_york("leeds").journeys == 15 and minutes_to_york("leeds") == 108
 
     // An older one that's recorded late is the 16th, and would raise the median.
-    record_all([journey("leeds", "york", 1, 900m)])
+    record_all([journey("leeds", "york", january(1), 900m)])
     expect lane_to_york("leeds").journeys == 15 and minutes_to_york("leeds") == 108
 
     // This left first of all, but arrived last, so it takes the place of the 101.
-    record_all([journey("leeds", "york", 0, 24h * 30)])
+    record_all([journey("leeds", "york", january(0), 24h * 30)])
     expect lane_to_york("leeds").journeys == 15 and minutes_to_york("leeds") == 109
   })
 }
@@ -69,21 +72,12 @@ test "exactly the last 15 journeys count, by when they arrived" {
 test "a journey of a year is timed, and a longer one isn't" {
   with_network(() => {
     year = 24h * 365
-    record_all([-400, -401, -402].map(day => journey("leeds", "york", day, year + 1us)))
+    record_all([4, 5, 6].map(day => journey("leeds", "york", january(day), year + 1us)))
     expect lane_to_york("leeds").journeys == 0 and minutes_to_york("leeds") == 45
 
-    record_all([-403, -404, -405].map(day => journey("leeds", "york", day, year)))
+    record_all([1, 2, 3].map(day => journey("leeds", "york", january(day), year)))
     expect minutes_to_york("leeds") == 365 * 24 * 60
   })
-}
-
-// It leaves and arrives on one day of March 2026, at times such as "09:00:00".
-fn trip(ref: Code, from: Code, to: Code, day: Int, left: Str, arrived: Str) -> Movement {
-  Movement {
-    ..transfer(ref, from, to, 1),
-    at: in_2026("03-{day.zero_pad(2)}T{left}"),
-    arrived_at: in_2026("03-{day.zero_pad(2)}T{arrived}"),
-  }
 }
 
 // The journeys and minutes of the lane from the warehouse to York.
@@ -95,35 +89,35 @@ fn direct_to_york() -> (Int, Int) {
 test "transfers that arrive in the same hour are one journey, as slow as the slowest" {
   with_three_branches(() => {
     expect admin().put("/branches/york", branch_body(600, ("leeds", 45))).status() == 200
-    record_all([Movement { ..entry(:sale, "S1", "york", 1, 3), at: in_2026("03-02T11:00:00") }])
-    record_all([0, 1, 2].map(i => trip("A{i}", "warehouse", "york", 3, "09:00:0{i}", "12:00:00")))
+    record_all([entry(:sale, "S1", "york", march(2, "11:00"), 3)])
+    record_all(
+      [0, 1, 2].map(i => journey("warehouse", "york", march(3, "09:00") + 1s * i, 3h - 1s * i))
+    )
     expect direct_to_york() == (1, 600) and replay_march().text_at("recommended") == "regional"
 
     record_all([
-      trip("B1", "warehouse", "york", 4, "09:00:00", "12:00:00"),
-      trip("B2", "warehouse", "york", 4, "08:00:00", "12:59:00"),
-      trip("C", "warehouse", "york", 5, "09:00:00", "13:10:00"),
+      journey("warehouse", "york", march(4, "09:00"), 3h),
+      journey("warehouse", "york", march(4, "08:00"), 4h + 59m),
+      journey("warehouse", "york", march(5, "09:00"), 4h + 10m),
     ])
     expect direct_to_york() == (3, 250)
   })
 }
 
-// A lane gets a few vans or a great many, in the first four days of 2027. Each van's parts are
+// A lane gets a few vans or a great many, in the first four days of January. Each van's parts are
 // booked in at any time of one hour, and some of them weren't really timed.
 fn any_vans(edit rng: Rng, from: Code, to: Code) -> List<Movement> {
   year = 24h * 365
   var parts = List<Movement>()
   for _ in 0..pick(edit rng, [0, 1, 2, 3, 4, 5, 6, 40]) {
-    hour = noon_of(1) - 12h + pick(edit rng, [1h * rng.below(96), 24h * rng.below(4)])
+    hour = january(1, "00:00") + pick(edit rng, [1h * rng.below(96), 24h * rng.below(4)])
     usual = pick(edit rng, [1us, 45m, 100m, 3h, 10h, 24h * 200, year])
     for _ in 0..1 + rng.below(4) {
       arrival = hour + pick(edit rng, [0s, 1s, 29m, 31m, 1h - 1us])
       took = pick(edit rng, [usual, usual, usual + 1s, usual / 2, 0s, year + 1us])
       parts.push(Movement {
-        ..transfer("{from}-{to}-{parts.size}", from, to, 1),
+        ..transfer("{from}-{to}-{parts.size}", from, to, arrival - took, arrived_at: arrival),
         item: pick(edit rng, ["PSU", "FAN"]),
-        at: arrival - took,
-        arrived_at: arrival,
       })
     }
   }
@@ -167,27 +161,34 @@ test "each lane's journeys and minutes are the model's, now and in a replay" (se
 
 // A part leaves the warehouse, and reaches Leeds at 10:00 and York at 10:45, where it's sold.
 fn sell_by_way_of_leeds(day: Int, left: Str) {
+  at_leeds = march(day, "10:00")
   record_all([
-    Movement { ..trip("T{day}", "warehouse", "leeds", day, left, "10:00:00"), serves: "U{day}" },
-    Movement { ..trip("U{day}", "leeds", "york", day, "10:00:00", "10:45:00"), serves: "S{day}" },
-    Movement { ..entry(:sale, "S{day}", "york", 1), at: in_2026("03-{day.zero_pad(2)}T11:00:00") },
+    transfer(
+      "T{day}",
+      "warehouse",
+      "leeds",
+      march(day, left),
+      serves: "U{day}",
+      arrived_at: at_leeds,
+    ),
+    transfer("U{day}", "leeds", "york", at_leeds, serves: "S{day}", arrived_at: at_leeds + 45m),
+    entry(:sale, "S{day}", "york", march(day, "11:00")),
   ])
 }
 
 test "a lane takes the time by way of its hub, until it has three journeys of its own" {
   with_three_branches(() => {
-    for day in [2, 9] { sell_by_way_of_leeds(day, left: "00:00:00") }
+    for day in [2, 9] { sell_by_way_of_leeds(day, left: "00:00") }
     expect direct_to_york() == (0, 240) and replay_march().text_at("recommended") == "central"
 
-    sell_by_way_of_leeds(16, left: "00:00:00")
+    sell_by_way_of_leeds(16, left: "00:00")
     expect direct_to_york() == (0, 645) and lane_to_york("warehouse").planned_minutes == 240
     slower = replay_march()
     expect slower.int_at("requested_units") == 3 and slower.int_at("policies.2.service.filled") == 0
     expect slower.text_at("recommended") == "regional"
     expect slower.text_at("policies.1.stock_value") == "240.00"
 
-    direct =
-      [20, 21, 22].map(day => trip("D{day}", "warehouse", "york", day, "09:00:00", "12:20:00"))
+    direct = [20, 21, 22].map(day => journey("warehouse", "york", march(day, "09:00"), 200m))
     record_all(direct[..2])
     expect direct_to_york() == (2, 645)
     record_all(direct)
@@ -197,10 +198,10 @@ test "a lane takes the time by way of its hub, until it has three journeys of it
 
 test "the time by way of a hub is never less than the plan, or more than a year" {
   with_three_branches(() => {
-    for day in [2, 9, 16] { sell_by_way_of_leeds(day, left: "07:00:00") }
+    for day in [2, 9, 16] { sell_by_way_of_leeds(day, left: "07:00") }
     expect direct_to_york() == (0, 240)
 
-    record_all([-401, -402, -403].map(day => journey("warehouse", "leeds", day, 24h * 365)))
+    record_all([1, 2, 3].map(day => journey("warehouse", "leeds", january(day), 24h * 365)))
     expect direct_to_york() == (0, 365 * 24 * 60)
   })
 }

@@ -3,19 +3,14 @@
 import keys
 import tasks
 import server/scenarios { Reply, TestClient, move_clock }
-import ./movement { Kind, Movement, Quantity }
+import ./movement { Movement, Quantity }
 import ./stock { Holding }
 import ./scene {
-  add_clerk, add_planner, admin, approve_as, branch_body, entry, give_as, in_2026, item_body,
-  post_entries, record_all, record_arrival, return_of, server_keys, with_three_branches,
+  add_clerk, add_planner, admin, approve_as, april, branch_body, entry, give_as, item_body, march,
+  post_entries, record_all, record_arrival, return_of, server_keys, transfer, with_three_branches,
 }
 
 with scenarios, keys.Keys, keys.KeyChecks = server_keys()
-
-fn in_april(kind: Kind, ref: Code, site: Code, quantity: Quantity) -> Movement {
-  at = in_2026(if kind == :count { "04-01T09:00:00" } else { "04-02T09:00:00" })
-  Movement { ..entry(kind, ref, site, 1, quantity), at }
-}
 
 fn replay_march(sku: Str = "PSU") -> Int { scene.replay_march(sku).int_at("id") }
 
@@ -25,9 +20,9 @@ fn approve(policy: Str) -> Reply { approve_as(admin(), replay_march(), policy) }
 fn with_approval(policy: Str, leeds: Quantity, york: Quantity, scene: fn()) {
   with_three_branches(() => {
     record_all([
-      Movement { ..entry(:sale, "S1", "york", 1), at: in_2026("03-02T11:00:00") },
-      in_april(:count, "C1", "leeds", leeds),
-      in_april(:count, "C2", "york", york),
+      entry(:sale, "S1", "york", march(2, "11:00")),
+      entry(:count, "C1", "leeds", april(1), leeds),
+      entry(:count, "C2", "york", april(1), york),
     ])
     expect approve(policy).status() == 200
     scene()
@@ -165,7 +160,7 @@ test "a transfer can't be ordered, and a task that doesn't exist isn't found" {
 
 test "only a planner orders or cancels, and a branch can go once its tasks are cancelled" {
   with_orders(() => {
-    record_all([in_april(:sale, "S2", "york", 1)])
+    record_all([entry(:sale, "S2", "york", april(2))])
     refused = approve("local")
     expect_conflict(refused, "count_needed")
     expect refused.text_at("field") == "york" and progress(for_bristol) == (:open, 0)
@@ -221,7 +216,7 @@ test "a branch that's deleted during an approval is left with no task" {
 // ## Doing a task
 
 fn sent(ref: Code, from: Code, to: Code, quantity: Quantity, task: Int?) -> Movement {
-  Movement { ..in_april(:transfer, ref, from, quantity), to_site: to, task }
+  Movement { ..transfer(ref, from, to, april(2), quantity), task }
 }
 
 fn sent_by_leeds(ref: Code, quantity: Quantity) -> Movement {
@@ -229,7 +224,7 @@ fn sent_by_leeds(ref: Code, quantity: Quantity) -> Movement {
 }
 
 fn received(ref: Code, site: Code, task: Int) -> Movement {
-  Movement { ..in_april(:receipt, ref, site, 1), task }
+  Movement { ..entry(:receipt, ref, site, april(2)), task }
 }
 
 fn delete_movement(client: TestClient, ref: Str) {
@@ -287,15 +282,15 @@ test "a movement that doesn't fit its task gets one refusal, whatever the reason
 
     expect_misfit(post_entries(admin(), [received("G", "warehouse", from_york)]), 0)
     for wrong in [
-      Movement { ..in_april(:sale, "S2", "york", 1), task: from_york },
-      Movement { ..in_april(:count, "C3", "york", 1), task: from_york },
-      Movement { ..return_of("S1", "R", "york", 1), task: from_york },
+      Movement { ..entry(:sale, "S2", "york", april(2)), task: from_york },
+      Movement { ..entry(:count, "C3", "york", april(1)), task: from_york },
+      Movement { ..return_of("S1", "R", "york", april(2)), task: from_york },
       Movement { ..fitting, serves: "S1" },
     ] {
       expect post_entries(york, [wrong]).status() == 400
     }
 
-    expect post_entries(york, [in_april(:sale, "S2", "york", 1)]).status() == 200
+    expect post_entries(york, [entry(:sale, "S2", "york", april(2))]).status() == 200
     expect can_send(york) == [1]
     expect post_entries(york, [fitting, fitting]).body == `{"added":1,"repeated":1}`
     expect progress(from_york) == (:done, 2)
@@ -305,9 +300,9 @@ test "a movement that doesn't fit its task gets one refusal, whatever the reason
 test "a batch's other refusals come before a task that doesn't fit" {
   with_transfers(() => {
     for (later, code) in [
-      (in_april(:receipt, "G", "hull", 1), "unknown_site"),
-      (in_april(:receipt, "S1", "york", 1), "ref_taken"),
-      (return_of("S9", "R", "york", 1), "return_does_not_fit"),
+      (entry(:receipt, "G", "hull", april(2)), "unknown_site"),
+      (entry(:receipt, "S1", "york", april(2)), "ref_taken"),
+      (return_of("S9", "R", "york", april(2)), "return_does_not_fit"),
     ] {
       expect_conflict(post_entries(admin(), [received("X", "york", 99), later]), code)
     }
@@ -429,7 +424,7 @@ test "a sender's spare stock goes to its first open transfer, whichever are list
     expect listed(leeds).map(task => "{task.to_site} {task.quantity}") == ["york 1", "bristol 1"]
     expect can_send(leeds) == [1, 1]
 
-    record_all([in_april(:sale, "S2", "leeds", 1)])
+    record_all([entry(:sale, "S2", "leeds", april(2))])
     expect can_send(leeds) == [1, 0] and can_send(leeds, "to_site=bristol") == [0]
     expect can_send(leeds, "after={leeds.get("/tasks?limit=1").text_at("next")}") == [0]
     expect leeds.get("/tasks/2").int_at("can_send") == 0
@@ -448,7 +443,7 @@ test "a sender's spare stock goes to its first open transfer, whichever are list
 // York has sold 3, so `local` needs 3 there, and 1 each at Leeds and Bristol. `central` needs 3.
 fn with_busy_york(counts: [Movement], policy: Str = "local", scene: fn()) {
   with_three_branches(() => {
-    record_all([Movement { ..entry(:sale, "S1", "york", 1, 3), at: in_2026("03-02T11:00:00") }])
+    record_all([entry(:sale, "S1", "york", march(2, "11:00"), 3)])
     record_all(counts)
     expect approve(policy).status() == 200
     scene()
@@ -457,12 +452,12 @@ fn with_busy_york(counts: [Movement], policy: Str = "local", scene: fn()) {
 
 // The warehouse sends 2 for the sale S2.
 fn sent_for_customer(to: Code, ago: Duration) -> Movement {
-  Movement { ..sent("K", "warehouse", to, 2, none), at: Clock.now() - ago, serves: "S2" }
+  transfer("K", "warehouse", to, Clock.now() - ago, quantity: 2, serves: "S2")
 }
 
 // York has just those 2, and task 1 is to send them back.
 fn with_customers_parts(sent_ago: Duration, scene: fn()) {
-  counts = [in_april(:count, "C1", "warehouse", 5), in_april(:count, "C2", "york", 0)]
+  counts = [entry(:count, "C1", "warehouse", april(1), 5), entry(:count, "C2", "york", april(1), 0)]
   with_busy_york(counts, "central", () => {
     record_all([sent_for_customer("york", sent_ago)])
     expect approve("central").json_at("transfers")
@@ -476,9 +471,9 @@ test "parts that were sent for a customer aren't offered back" {
   with_customers_parts(sent_ago: 24h, () => {
     york = add_clerk("york")
     expect can_send(york) == [0] and can_send(admin()) == [0]
-    record_all([in_april(:receipt, "G", "york", 1)])
+    record_all([entry(:receipt, "G", "york", april(2))])
     expect can_send(york) == [1]
-    record_all([Movement { ..in_april(:sale, "S2", "york", 2), at: Clock.now() }])
+    record_all([entry(:sale, "S2", "york", Clock.now(), 2)])
     expect can_send(york) == [1]
   })
 }
@@ -496,16 +491,16 @@ test "parts are kept for a customer until 7 days after they left" {
 
 test "only a sale at the site, or a transfer from it, ends the keeping sooner" {
   (served, spare) = each(
-    (in_april(:sale, "S2", "york", 1), 2),
+    (entry(:sale, "S2", "york", april(2)), 2),
     (sent("S2", "york", "leeds", 1, none), 2),
-    (in_april(:sale, "S2", "leeds", 1), 1),
+    (entry(:sale, "S2", "leeds", april(2)), 1),
     (sent("S2", "leeds", "bristol", 1, none), 1),
-    (in_april(:count, "S2", "york", 0), 1),
-    (Movement { ..in_april(:sale, "S2", "york", 1), item: "FAN" }, 1),
+    (entry(:count, "S2", "york", april(1), 0), 1),
+    (Movement { ..entry(:sale, "S2", "york", april(2)), item: "FAN" }, 1),
   )
   with_customers_parts(sent_ago: 24h, () => {
     expect admin().put("/items/FAN", item_body()).status() == 200
-    record_all([in_april(:receipt, "G", "york", 1), served])
+    record_all([entry(:receipt, "G", "york", april(2)), served])
     expect can_send(admin()) == [spare] and can_send(add_clerk("york")) == [spare]
   })
 }
@@ -515,12 +510,12 @@ test "only a sale at the site, or a transfer from it, ends the keeping sooner" {
 // Leeds is to send 3 to York and 1 to Bristol, but now has just 2 to spare. The warehouse has 6.
 fn with_stuck_transfer(scene: fn()) {
   counts = [
-    in_april(:count, "C1", "leeds", 5),
-    in_april(:count, "C2", "york", 0),
-    in_april(:count, "C3", "warehouse", 6),
+    entry(:count, "C1", "leeds", april(1), 5),
+    entry(:count, "C2", "york", april(1), 0),
+    entry(:count, "C3", "warehouse", april(1), 6),
   ]
   with_busy_york(counts, () => {
-    record_all([in_april(:sale, "S2", "leeds", 2)])
+    record_all([entry(:sale, "S2", "leeds", april(2), 2)])
     expect ids(admin()) == [to_york, to_bristol] and can_send(admin()) == [2, 0]
     scene()
   })
@@ -629,7 +624,7 @@ test "the old sender's spare stock goes to its next transfer, and a new approval
 }
 
 test "an order that was done outlasts a new approval, and a purchase can't be given a sender" {
-  with_busy_york([in_april(:count, "C2", "york", 0)], () => {
+  with_busy_york([entry(:count, "C2", "york", april(1), 0)], () => {
     expect order(for_york).int_at("quantity") == 3
     record_all([Movement { ..received("G1", "york", for_york), quantity: 3 }])
     expect approve("local").json_at("purchases")
@@ -637,7 +632,7 @@ test "an order that was done outlasts a new approval, and a purchase can't be gi
     delete_movement(admin(), "G1")
     expect progress(for_york) == (:ordered, 0) and supplies()[3] == (0, 3)
 
-    record_all([in_april(:receipt, "G2", "warehouse", 5)])
+    record_all([entry(:receipt, "G2", "warehouse", april(2), 5)])
     open = ids(admin(), "to_site=bristol&state=open")[0]
     expect_conflict(give(open, "warehouse"), "cannot_change_sender")
   })
@@ -645,15 +640,15 @@ test "an order that was done outlasts a new approval, and a purchase can't be gi
 
 test "a new task can be given on in its turn, and each sender keeps its own level" {
   with_stuck_transfer(() => {
-    record_all([in_april(:receipt, "G", "york", 3)])
+    record_all([entry(:receipt, "G", "york", april(2), 3)])
     expect_cannot_spare(to_bristol, "york")
-    record_all([in_april(:receipt, "G2", "york", 1)])
+    record_all([entry(:receipt, "G2", "york", april(2))])
     expect give(to_bristol, "york").int_at("can_send") == 1
-    record_all([in_april(:sale, "S3", "york", 1)])
+    record_all([entry(:sale, "S3", "york", april(2))])
     expect can_send(admin(), "from_site=york") == [0]
 
     expect_cannot_spare(replacement, "leeds")
-    record_all([in_april(:receipt, "G3", "leeds", 2)])
+    record_all([entry(:receipt, "G3", "leeds", april(2), 2)])
     back = give(replacement, "leeds")
     expect back.int_at("id") == 4 and back.int_at("can_send") == 1
     expect give(to_bristol, "york").body == admin().get("/tasks/{replacement}").body
@@ -665,7 +660,7 @@ test "a new task can be given on in its turn, and each sender keeps its own leve
 // It has 3 units, from its only movement, G.
 fn add_hull() {
   expect admin().put("/branches/hull", branch_body(60)).status() == 200
-  record_all([in_april(:receipt, "G", "hull", 3)])
+  record_all([entry(:receipt, "G", "hull", april(2), 3)])
 }
 
 test "a branch that was added after the approval keeps nothing back" {
@@ -706,7 +701,7 @@ fn give_during(site: Str, other: fn() -> Reply) -> (Reply, Reply) {
 
 test "a transfer that's given to two sites at once goes to one of them" {
   with_stuck_transfer(() => {
-    record_all([in_april(:receipt, "G", "bristol", 4)])
+    record_all([entry(:receipt, "G", "bristol", april(2), 4)])
     (ours, theirs) = give_during("warehouse", () => give(to_york, "bristol"))
     replies = [ours, theirs].sorted_by(reply => reply.status())
     expect ids(admin()) == [to_bristol, replies[0].int_at("id")]
@@ -756,7 +751,7 @@ test "a branch that's deleted as it's given a transfer is left with no task" {
 // ## What a new sender can spare
 
 fn leeds_counts(units: Quantity) -> List<Movement> {
-  [in_april(:count, "C1", "leeds", units), in_april(:count, "C2", "york", 0)]
+  [entry(:count, "C1", "leeds", april(1), units), entry(:count, "C2", "york", april(1), 0)]
 }
 
 fn expect_cannot_spare(id: Int, site: Str) {
@@ -770,7 +765,7 @@ test "a transfer is only given to a site that can spare it, beside its other tra
     expect_cannot_spare(to_york, "warehouse")
     expect progress(to_york) == (:open, 0) and can_send(admin()) == [3, 1]
 
-    record_all([in_april(:receipt, "G", "warehouse", 3)])
+    record_all([entry(:receipt, "G", "warehouse", april(2), 3)])
     given = give(to_york, "warehouse")
     expect given.status() == 200 and given.int_at("can_send") == 3
     expect_cannot_spare(to_bristol, "warehouse")
@@ -781,7 +776,7 @@ test "a transfer is only given to a site that can spare it, beside its other tra
 
 test "of two transfers that are given to a site at once, it gets just the one that it can spare" {
   with_busy_york(leeds_counts(5), () => {
-    record_all([in_april(:receipt, "G", "warehouse", 3)])
+    record_all([entry(:receipt, "G", "warehouse", april(2), 3)])
     (ours, theirs) = give_during("warehouse", () => give(to_bristol, "warehouse"))
     replies = [ours, theirs].sorted_by(reply => reply.status())
     expect_conflict(replies[1], "cannot_spare")
@@ -791,12 +786,12 @@ test "of two transfers that are given to a site at once, it gets just the one th
 
 test "a new sender has to spare just what's left, beyond its level and its customers' units" {
   is_for_customer = each(false, true)
-  with_busy_york(leeds_counts(4) + [in_april(:count, "C3", "bristol", 1)], () => {
+  with_busy_york(leeds_counts(4) + [entry(:count, "C3", "bristol", april(1))], () => {
     record_all([
       if is_for_customer {
         sent_for_customer("bristol", 24h)
       } else {
-        in_april(:receipt, "G", "bristol", 2)
+        entry(:receipt, "G", "bristol", april(2), 2)
       },
     ])
     expect_cannot_spare(to_york, "bristol")
@@ -812,7 +807,7 @@ test "a new sender can spare what it has on order" {
   with_busy_york(leeds_counts(2), () => {
     expect listed(admin()).map(task => "{task.kind} {task.quantity} {task.to_site}")
       == ["transfer 1 york", "purchase 1 bristol", "purchase 2 york"]
-    record_all([in_april(:receipt, "G", "bristol", 1)])
+    record_all([entry(:receipt, "G", "bristol", april(2))])
     expect_cannot_spare(to_york, "bristol")
 
     expect order(2).status() == 200
@@ -822,15 +817,15 @@ test "a new sender can spare what it has on order" {
 }
 
 test "a site whose stock is below zero can spare nothing, whatever it has on order" {
-  with_busy_york([in_april(:count, "C2", "york", 0)], () => {
+  with_busy_york([entry(:count, "C2", "york", april(1), 0)], () => {
     // York orders 3, and `central` then has it and Leeds send theirs to the warehouse.
     expect order(for_york).int_at("quantity") == 3
-    record_all([in_april(:receipt, "G", "leeds", 1)])
+    record_all([entry(:receipt, "G", "leeds", april(2))])
     expect approve("central").status() == 200
     cancel(ids(admin(), "from_site=york")[0])
     from_leeds_now = ids(admin(), "from_site=leeds")[0]
 
-    record_all([in_april(:sale, "S2", "york", 1)])
+    record_all([entry(:sale, "S2", "york", april(2))])
     expect_cannot_spare(from_leeds_now, "york")
     delete_movement(admin(), "S2")
     expect give(from_leeds_now, "york").status() == 200
@@ -841,12 +836,12 @@ test "a site whose stock is below zero can spare nothing, whatever it has on ord
 fn put_in_doubt() {
   record_all([
     sent("T1", "leeds", "warehouse", 1, none),
-    Movement { ..in_april(:count, "C4", "warehouse", 6), at: in_2026("04-02T10:00:00") },
+    entry(:count, "C4", "warehouse", april(2, "13:00"), 6),
   ])
 }
 
 test "no sender is changed while a transfer is in doubt" {
-  with_busy_york(leeds_counts(5) + [in_april(:count, "C3", "warehouse", 6)], () => {
+  with_busy_york(leeds_counts(5) + [entry(:count, "C3", "warehouse", april(1), 6)], () => {
     put_in_doubt()
     for site in ["warehouse", "york"] {
       refused = give(to_bristol, site)
@@ -857,7 +852,7 @@ test "no sender is changed while a transfer is in doubt" {
     expect_conflict(give(to_bristol, "bristol"), "cannot_change_sender")
     expect_conflict(give(to_bristol, "nowhere"), "unknown_site")
 
-    record_arrival("PSU", "T1", in_2026("04-02T12:00:00"))
+    record_arrival("PSU", "T1", april(2, "15:00"))
     expect give(to_bristol, "warehouse").int_at("can_send") == 1
   })
 }
