@@ -5,8 +5,9 @@ import server/scenarios { Reply }
 import ./model { Recorded }
 import ./movement { Movement }
 import ./scene {
-  add_planner, admin, approve_as, branch_body, entry, item_body, january, record_all,
-  record_arrival, record_slow_seller, replay_january, return_of, server_keys, with_network,
+  add_planner, admin, approve_anyway, approve_as, branch_body, entry, item_body, january,
+  record_all, record_arrival, record_slow_seller, replay_january, return_of, server_keys,
+  with_network,
 }
 
 with scenarios, keys.Keys, keys.KeyChecks = server_keys()
@@ -38,9 +39,7 @@ test "a policy that missed the target has to be accepted as such" {
     record_slow_seller()
     id = replay_january().int_at("id")
     expect approve_as(admin(), id, "central").text_at("code") == "target_missed"
-    accepted =
-      admin().put("/replays/{id}/approval", `{"policy":"central","accept_missed_target":true}`)
-    expect accepted.json_at("met_target") == "false"
+    expect approve_anyway(id, "central").json_at("met_target") == "false"
   })
 }
 
@@ -102,18 +101,11 @@ test "when two planners choose differently at once, only one gets moves" {
   })
 }
 
-fn approve_anyway(replay_id: Int, policy: Policy) -> Reply {
-  admin().put("/replays/{replay_id}/approval", json.encode(Choice {
-    policy,
-    accept_missed_target: true,
-  }))
-}
-
 // Records an arrival for each transfer that's in doubt, as it's asked to. They're after any period,
 // so the replay's travel times stay as they were.
 fn time_where_needed(edit item: Recorded, replay_id: Int, policy: Policy) {
   for ref in model.in_doubt(item.history) {
-    refused = approve_anyway(replay_id, policy)
+    refused = approve_anyway(replay_id, policy.name)
     expect refused.text_at("code") == "arrival_needed" and refused.text_at("field") == ref
     record_arrival(item.sku, ref, january(30))
     for edit made in item.history {
@@ -134,7 +126,7 @@ fn count_where_needed(
     held[site.site] = model.units_at(site.site, item.history)
     if held[site.site] >= 0 { continue }
 
-    refused = approve_anyway(replay_id, trial.policy)
+    refused = approve_anyway(replay_id, trial.policy.name)
     expect refused.text_at("code") == "count_needed" and refused.text_at("field") == site.site
     held[site.site] = rng.below(4)
     record_all([
@@ -168,7 +160,7 @@ test "an approval's moves take the model's stock to the chosen policy's levels" 
       approved = if has_met_target {
         approve_as(admin(), id, trial.policy.name)
       } else {
-        approve_anyway(id, trial.policy)
+        approve_anyway(id, trial.policy.name)
       }
 
       expect approved.text_at("policy") == trial.policy.name

@@ -11,8 +11,8 @@ import ./planning/adoption { Adoption }
 import ./planning/network { Policy }
 import ./replays { Findings }
 import ./scene {
-  add_clerk, admin, entry, give_as, item_body, january, post_entries, record_all, record_arrival,
-  server_keys, with_network,
+  add_clerk, admin, approve_anyway, entry, give_as, item_body, january, post_entries, record_all,
+  record_arrival, server_keys, with_network,
 }
 import ./stock { Holding }
 
@@ -166,8 +166,7 @@ fn Board.is_refused_for_doubt(edit self, item: Code, reply: Reply) -> Bool {
 fn Board.approve(edit self, item: Code, policy: Policy) {
   replayed = Days { first: 1, last: 1 }.replay(item)
   replay_id = replayed.int_at("id")
-  choice = json.object().put("policy", policy.name).put("accept_missed_target", true).finish()
-  reply = admin().put("/replays/{replay_id}/approval", choice)
+  reply = approve_anyway(replay_id, policy.name)
   if @is_refused_for_doubt(item, reply) { return }
   holdings = site_codes.map(site => @holding(item, site))
   if holdings.any(holding => holding.units < 0) {

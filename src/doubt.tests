@@ -8,8 +8,8 @@ import ./movement { Movement }
 import ./names { Code }
 import ./planning/adoption { Adoption }
 import ./scene {
-  admin, approve_as, april, entry, item_body, january, march, record_all, record_arrival,
-  server_keys, transfer, with_network,
+  admin, approve_anyway, approve_as, april, entry, expect_conflict, item_body, january, march,
+  record_all, record_arrival, replay_march, server_keys, transfer, with_network, with_sale_at_york,
 }
 
 with scenarios, keys.Keys, keys.KeyChecks = server_keys()
@@ -21,16 +21,13 @@ fn leeds_van() -> Movement {
 // York is counted 20 minutes after Leeds sends it all of the stock. In replay 1, `central` needs
 // one unit.
 fn with_van_on_the_road(scene: fn()) {
-  with_network(() => {
-    expect admin().delete("/branches/truro").status() == 204
+  with_sale_at_york(units: 1, () => {
     record_all([
-      entry(:sale, "S1", "york", march(2, "11:00")),
       entry(:count, "C1", "leeds", april(1, "08:00"), quantity: 4),
       leeds_van(),
       entry(:count, "C2", "york", april(1, "10:20"), quantity: 0),
     ])
-    march = `{"period":{"first_day":"2026-03-01","last_day":"2026-03-31"}}`
-    expect admin().post("/items/PSU/replays", march).int_at("id") == 1
+    expect replay_march().int_at("id") == 1
     scene()
   })
 }
@@ -39,8 +36,8 @@ fn stock() -> Reply { admin().get("/items/PSU/stock") }
 fn approve_central() -> Reply { approve_as(admin(), 1, "central") }
 
 fn expect_arrival_needed(refused: Reply, ref: Str) {
-  expect refused.status() == 409
-  expect refused.text_at("code") == "arrival_needed" and refused.text_at("field") == ref
+  expect_conflict(refused, "arrival_needed")
+  expect refused.text_at("field") == ref
 }
 
 fn expect_four_moved_from_york(approved: Reply) {
@@ -156,8 +153,7 @@ fn World.take_a_step(edit self, edit rng: Rng, ref: Code, now: Moment) {
 fn World.approve(self, replay_id: Int) -> Reply {
   var unasked = copy @arrivals
   loop {
-    reply =
-      admin().put("/replays/{replay_id}/approval", `{"policy":"local","accept_missed_target":true}`)
+    reply = approve_anyway(replay_id, "local")
     if reply.status() == 200 { return reply }
 
     expect reply.text_at("code") == "arrival_needed"

@@ -1,6 +1,5 @@
 // Generated histories, and slow, plain answers about them for the server's to be compared with.
 // They're written from README.md and NOTES.md, and use none of the code that they check.
-import json
 import random { Rng }
 import server/scenarios { Reply }
 import ./movement { Kind, Movement }
@@ -8,7 +7,7 @@ import ./names { Code }
 import ./planning/demand { CustomerRequest, Trace }
 import ./planning/network { Site }
 import ./planning/terms { Minutes }
-import ./scene { admin, item_body, january, record_all }
+import ./scene { admin, item_body, january, record_all, replay_days }
 
 // The sites of `with_network`, in order of code.
 pub const site_codes: List<Code> = ["bristol", "leeds", "truro", "warehouse", "york"]
@@ -148,10 +147,7 @@ pub fn any_days(edit rng: Rng) -> Days {
 pub fn Days.first_day(self) -> Text { "2026-01-{@first.zero_pad(2)}" }
 pub fn Days.last_day(self) -> Text { "2026-01-{@last.zero_pad(2)}" }
 
-pub fn Days.replay(self, sku: Str) -> Reply {
-  period = json.object().put("first_day", @first_day()).put("last_day", @last_day())
-  admin().post("/items/{sku}/replays", json.object().object("period", period).finish())
-}
+pub fn Days.replay(self, sku: Str) -> Reply { replay_days(sku, @first_day(), @last_day()) }
 
 fn Days.end(self) -> Moment { january(@last + 1, "00:00") }
 fn Days.has(self, at: Moment) -> Bool { january(@first, "00:00") <= at < @end() }

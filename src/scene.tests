@@ -18,6 +18,8 @@ pub fn server_keys() -> FakeKeys {
   FakeKeys.with_keys([("DATABASE_URL", "".bytes), ("ADMIN_TOKEN", admin_token.bytes)])
 }
 
+// ## The server and its callers
+
 pub fn with_server(scene: fn()) { test_db.run(main.main, database.Migrations.steps, scene) }
 
 pub fn with_token(name: Str, token: Str) -> TestClient {
@@ -40,6 +42,8 @@ pub fn add_admin(name: Str) -> TestClient { add_account(name, json.object().put(
 pub fn add_clerk(site: Str) -> TestClient {
   add_account("{site}'s clerk", json.object().put("role", "clerk").put("site", site))
 }
+
+// ## Networks and histories to start from
 
 // It costs 120.00, takes 5 days to get, and customers wait up to 3 days for it.
 pub fn item_body(promised_minutes: Int = 240, target_percent: Int = 95) -> Text {
@@ -81,6 +85,25 @@ pub fn with_three_branches(scene: fn()) {
     expect admin().delete("/branches/truro").status() == 204
     scene()
   })
+}
+
+// York has sold these units on 2 March, as S1. In a replay of March, `local` needs that many at
+// York and one at each other branch, and `central` needs that many at the warehouse.
+pub fn with_sale_at_york(units: Quantity, scene: fn()) {
+  with_three_branches(() => {
+    record_all([entry(:sale, "S1", "york", march(2, "11:00"), units)])
+    scene()
+  })
+}
+
+// York and Truro each sell one unit in January, which only local and regional stock can supply in
+// time. Afterward they hold one each, and the other branches two.
+pub fn record_slow_seller() {
+  for branch in ["leeds", "york", "bristol", "truro"] {
+    record_all([entry(:count, "C-{branch}", branch, january(1), quantity: 2)])
+  }
+
+  record_all([entry(:sale, "S1", "york", january(2)), entry(:sale, "S2", "truro", january(20))])
 }
 
 // ## Times and movements
@@ -140,25 +163,13 @@ pub fn record_arrival(sku: Str, ref: Str, at: Moment) {
   expect admin().put("/items/{sku}/movements/{ref}/arrival", body).status() == 200
 }
 
-pub fn replay_january() -> Reply {
-  admin()
-    .post("/items/PSU/replays", `{"period":{"first_day":"2026-01-01","last_day":"2026-01-31"}}`)
+pub fn replay_days(sku: Str, first_day: Str, last_day: Str) -> Reply {
+  period = json.object().put("first_day", first_day).put("last_day", last_day)
+  admin().post("/items/{sku}/replays", json.object().object("period", period).finish())
 }
 
-pub fn replay_march(sku: Str = "PSU") -> Reply {
-  admin()
-    .post("/items/{sku}/replays", `{"period":{"first_day":"2026-03-01","last_day":"2026-03-31"}}`)
-}
-
-// York and Truro each sell one unit in January, which only local and regional stock can supply in
-// time. Afterward they hold one each, and the other branches two.
-pub fn record_slow_seller() {
-  for branch in ["leeds", "york", "bristol", "truro"] {
-    record_all([entry(:count, "C-{branch}", branch, january(1), quantity: 2)])
-  }
-
-  record_all([entry(:sale, "S1", "york", january(2)), entry(:sale, "S2", "truro", january(20))])
-}
+pub fn replay_january() -> Reply { replay_days("PSU", "2026-01-01", "2026-01-31") }
+pub fn replay_march(sku: Str = "PSU") -> Reply { replay_days(sku, "2026-03-01", "2026-03-31") }
 
 pub fn give_as(client: TestClient, task_id: Int, site: Str) -> Reply {
   client.put("/tasks/{task_id}/sender", json.object().put("from_site", site).finish())
@@ -166,4 +177,14 @@ pub fn give_as(client: TestClient, task_id: Int, site: Str) -> Reply {
 
 pub fn approve_as(client: TestClient, replay_id: Int, policy: Str) -> Reply {
   client.put("/replays/{replay_id}/approval", json.object().put("policy", policy).finish())
+}
+
+// Approves the policy even if it missed the target.
+pub fn approve_anyway(replay_id: Int, policy: Str) -> Reply {
+  choice = json.object().put("policy", policy).put("accept_missed_target", true)
+  admin().put("/replays/{replay_id}/approval", choice.finish())
+}
+
+pub fn expect_conflict(refused: Reply, code: Str) {
+  expect refused.status() == 409 and refused.text_at("code") == code
 }

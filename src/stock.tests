@@ -5,8 +5,8 @@ import server/scenarios
 import server/test_db
 import ./model
 import ./scene {
-  admin, approve_as, entry, item_body, january, record_all, replay_january, return_of, server_keys,
-  transfer, with_network,
+  admin, approve_anyway, approve_as, entry, item_body, january, record_all, replay_days,
+  replay_january, return_of, server_keys, transfer, with_network,
 }
 
 with scenarios, keys.Keys, keys.KeyChecks = server_keys()
@@ -127,8 +127,7 @@ test "an approval asks for an arrival before it asks for a count of too much sto
       entry(:count, "C", "leeds", january(2)),
     ])
     id = replay_january().int_at("id")
-    refused =
-      admin().put("/replays/{id}/approval", `{"policy":"central","accept_missed_target":true}`)
+    refused = approve_anyway(id, "central")
     expect refused.text_at("code") == "arrival_needed" and refused.text_at("field") == "T"
   })
 }
@@ -141,8 +140,7 @@ test "each route that values stock gives the exact value, or asks for a count" {
     receive_billions("york", at_york)
     receive_billions("leeds", at_leeds)
     id = replay_january().int_at("id")
-    approval =
-      admin().put("/replays/{id}/approval", `{"policy":"central","accept_missed_target":true}`)
+    approval = approve_anyway(id, "central")
     stock = admin().get("/items/PSU/stock")
 
     units = (at_york + at_leeds) * 2_000_000_000
@@ -171,10 +169,8 @@ test "an approval asks for a count if it's what's on order that makes the surplu
 
     // February has no demand, so nearly all of the order would be surplus.
     receive_billions("leeds", rows: 46)
-    february = `{"period":{"first_day":"2026-02-01","last_day":"2026-02-28"}}`
-    id = admin().post("/items/PSU/replays", february).int_at("id")
-    refused =
-      admin().put("/replays/{id}/approval", `{"policy":"central","accept_missed_target":true}`)
+    id = replay_days("PSU", "2026-02-01", "2026-02-28").int_at("id")
+    refused = approve_anyway(id, "central")
     expect refused.text_at("code") == "count_needed" and refused.text_at("field") == "leeds"
     expect admin().get("/items/PSU/stock").int_at("stock_units") == 92_000_000_000
   })

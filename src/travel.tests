@@ -7,7 +7,7 @@ import ./names { Code }
 import ./replays { Findings }
 import ./scene {
   admin, branch_body, entry, item_body, january, journey, march, record_all, replay_march,
-  server_keys, transfer, with_network, with_three_branches,
+  server_keys, transfer, with_network, with_sale_at_york, with_three_branches,
 }
 
 with scenarios, keys.Keys, keys.KeyChecks = server_keys()
@@ -87,9 +87,8 @@ fn direct_to_york() -> (Int, Int) {
 }
 
 test "transfers that arrive in the same hour are one journey, as slow as the slowest" {
-  with_three_branches(() => {
+  with_sale_at_york(units: 3, () => {
     expect admin().put("/branches/york", branch_body(600, ("leeds", 45))).status() == 200
-    record_all([entry(:sale, "S1", "york", march(2, "11:00"), 3)])
     record_all(
       [0, 1, 2].map(i => journey("warehouse", "york", march(3, "09:00") + 1s * i, 3h - 1s * i))
     )

@@ -1,41 +1,42 @@
-// Sales, counts and tasks in README.md's network. In a replay of March 2026, `local` needs one unit
-// in each branch, and `central` one at the warehouse.
+// Sales, counts and tasks in README.md's network.
 import keys
 import tasks
 import server/scenarios { Reply, TestClient, move_clock }
 import ./movement { Movement, Quantity }
 import ./stock { Holding }
 import ./scene {
-  add_clerk, add_planner, admin, approve_as, april, branch_body, entry, give_as, item_body, march,
-  post_entries, record_all, record_arrival, return_of, server_keys, transfer, with_three_branches,
+  add_clerk, add_planner, admin, approve_anyway, approve_as, april, branch_body, entry,
+  expect_conflict, give_as, item_body, post_entries, record_all, record_arrival, replay_march,
+  return_of, server_keys, transfer, with_sale_at_york,
 }
 
 with scenarios, keys.Keys, keys.KeyChecks = server_keys()
 
-fn replay_march(sku: Str = "PSU") -> Int { scene.replay_march(sku).int_at("id") }
+fn approve(policy: Str) -> Reply { approve_as(admin(), replay_march().int_at("id"), policy) }
 
-fn approve(policy: Str) -> Reply { approve_as(admin(), replay_march(), policy) }
-
-// Counts Leeds and York, and approves the policy in replay 1.
-fn with_approval(policy: Str, leeds: Quantity, york: Quantity, scene: fn()) {
-  with_three_branches(() => {
-    record_all([
-      entry(:sale, "S1", "york", march(2, "11:00")),
-      entry(:count, "C1", "leeds", april(1), leeds),
-      entry(:count, "C2", "york", april(1), york),
-    ])
+// York has sold `sold` units in March, and the sites are counted on 1 April. The policy is then
+// approved in replay 1.
+fn with_approval(policy: Str, sold: Quantity, counts: [(Code, Quantity)], scene: fn()) {
+  with_sale_at_york(sold, () => {
+    record_all(counts.map(((site, units)) => entry(:count, "C-{site}", site, april(1), units)))
     expect approve(policy).status() == 200
     scene()
   })
 }
 
 // Task 1 sends 2 from York to the warehouse, and task 2 sends 4 from Leeds.
-fn with_transfers(scene: fn()) { with_approval("central", leeds: 4, york: 2, scene) }
+fn with_transfers(scene: fn()) {
+  with_approval("central", sold: 1, counts: [("leeds", 4), ("york", 2)], scene)
+}
+
 const from_york = 1
 const from_leeds = 2
 
 // Tasks 1 to 3 buy one unit for each of Bristol, Leeds and York.
-fn with_purchases(scene: fn()) { with_approval("local", leeds: 0, york: 0, scene) }
+fn with_purchases(scene: fn()) {
+  with_approval("local", sold: 1, counts: [("leeds", 0), ("york", 0)], scene)
+}
+
 const for_bristol = 1
 const for_leeds = 2
 const for_york = 3
@@ -49,10 +50,6 @@ fn with_orders(scene: fn()) {
     for id in [for_leeds, for_york] { expect order(id).text_at("state") == "ordered" }
     scene()
   })
-}
-
-fn expect_conflict(refused: Reply, code: Str) {
-  expect refused.status() == 409 and refused.text_at("code") == code
 }
 
 fn listed(client: TestClient, query: Str = "") -> List<Task> {
@@ -97,7 +94,7 @@ test "each of an approval's moves is a task, which only its own sites' clerks se
 }
 
 test "transfers come before purchases, which have no sender" {
-  with_approval("local", leeds: 2, york: 0, () => {
+  with_approval("local", sold: 1, counts: [("leeds", 2), ("york", 0)], () => {
     expect listed(admin()).map(task => task.kind) == [:transfer, :purchase]
     expect admin().get("/tasks/2").body
       == `{"id":2,"item":"PSU","replay_id":1,"kind":"purchase","to_site":"bristol","quantity":1,"done":0,"state":"open"}`
@@ -107,8 +104,7 @@ test "transfers come before purchases, which have no sender" {
 test "the list pages through every item's tasks, and its filters combine" {
   with_purchases(() => {
     expect admin().put("/items/FAN", item_body()).status() == 200
-    anyway = `{"policy":"local","accept_missed_target":true}`
-    expect admin().put("/replays/{replay_march("FAN")}/approval", anyway).status() == 200
+    expect approve_anyway(replay_march("FAN").int_at("id"), "local").status() == 200
 
     expect ids(admin(), "limit=4") == [1, 2, 3, 4]
     expect ids(admin(), "after={admin().get("/tasks?limit=4").text_at("next")}") == [5, 6]
@@ -196,7 +192,7 @@ test "a branch is in use while it has an order, or has a transfer to send" {
 test "a branch that's deleted during an approval is left with no task" {
   delay = each(0ms, 1ms, 1s)
   with_transfers(() => {
-    id = replay_march()
+    id = replay_march().int_at("id")
     (approved, deleted) = tasks.all(
       () => approve_as(admin(), id, "local"),
       () => {
@@ -403,7 +399,7 @@ test "an approval moves what's on order, and a receipt turns it into stock" {
 test "a purchase that's ordered during an approval is either refused or not bought again" {
   delay = each(0ms, 1ms, 1s)
   with_purchases(() => {
-    id = replay_march()
+    id = replay_march().int_at("id")
     (ordered, _) = tasks.all(
       () => {
         _ = tasks.sleep(delay)
@@ -419,7 +415,7 @@ test "a purchase that's ordered during an approval is either refused or not boug
 // ## What can go today
 
 test "a sender's spare stock goes to its first open transfer, whichever are listed" {
-  with_approval("local", leeds: 3, york: 0, () => {
+  with_approval("local", sold: 1, counts: [("leeds", 3), ("york", 0)], () => {
     leeds = add_clerk("leeds")
     expect listed(leeds).map(task => "{task.to_site} {task.quantity}") == ["york 1", "bristol 1"]
     expect can_send(leeds) == [1, 1]
@@ -440,16 +436,6 @@ test "a sender's spare stock goes to its first open transfer, whichever are list
   })
 }
 
-// York has sold 3, so `local` needs 3 there, and 1 each at Leeds and Bristol. `central` needs 3.
-fn with_busy_york(counts: [Movement], policy: Str = "local", scene: fn()) {
-  with_three_branches(() => {
-    record_all([entry(:sale, "S1", "york", march(2, "11:00"), 3)])
-    record_all(counts)
-    expect approve(policy).status() == 200
-    scene()
-  })
-}
-
 // The warehouse sends 2 for the sale S2.
 fn sent_for_customer(to: Code, ago: Duration) -> Movement {
   transfer("K", "warehouse", to, Clock.now() - ago, quantity: 2, serves: "S2")
@@ -457,8 +443,7 @@ fn sent_for_customer(to: Code, ago: Duration) -> Movement {
 
 // York has just those 2, and task 1 is to send them back.
 fn with_customers_parts(sent_ago: Duration, scene: fn()) {
-  counts = [entry(:count, "C1", "warehouse", april(1), 5), entry(:count, "C2", "york", april(1), 0)]
-  with_busy_york(counts, "central", () => {
+  with_approval("central", sold: 3, counts: [("warehouse", 5), ("york", 0)], () => {
     record_all([sent_for_customer("york", sent_ago)])
     expect approve("central").json_at("transfers")
       == `[{"from_site":"york","to_site":"warehouse","quantity":2}]`
@@ -509,12 +494,7 @@ test "only a sale at the site, or a transfer from it, ends the keeping sooner" {
 
 // Leeds is to send 3 to York and 1 to Bristol, but now has just 2 to spare. The warehouse has 6.
 fn with_stuck_transfer(scene: fn()) {
-  counts = [
-    entry(:count, "C1", "leeds", april(1), 5),
-    entry(:count, "C2", "york", april(1), 0),
-    entry(:count, "C3", "warehouse", april(1), 6),
-  ]
-  with_busy_york(counts, () => {
+  with_approval("local", sold: 3, counts: [("leeds", 5), ("york", 0), ("warehouse", 6)], () => {
     record_all([entry(:sale, "S2", "leeds", april(2), 2)])
     expect ids(admin()) == [to_york, to_bristol] and can_send(admin()) == [2, 0]
     scene()
@@ -624,7 +604,7 @@ test "the old sender's spare stock goes to its next transfer, and a new approval
 }
 
 test "an order that was done outlasts a new approval, and a purchase can't be given a sender" {
-  with_busy_york([entry(:count, "C2", "york", april(1), 0)], () => {
+  with_approval("local", sold: 3, counts: [("york", 0)], () => {
     expect order(for_york).int_at("quantity") == 3
     record_all([Movement { ..received("G1", "york", for_york), quantity: 3 }])
     expect approve("local").json_at("purchases")
@@ -722,7 +702,7 @@ test "units that are sent as the sender changes are either refused or left out o
 
 test "a sender that's changed during an approval leaves no earlier task open" {
   with_stuck_transfer(() => {
-    id = replay_march()
+    id = replay_march().int_at("id")
     (given, _) = give_during("warehouse", () => approve_as(admin(), id, "local"))
     if given.status() != 200 { expect_conflict(given, "cannot_change_sender") }
     expect listed(admin()).map(task => task.replay_id) == [id, id, id]
@@ -750,10 +730,6 @@ test "a branch that's deleted as it's given a transfer is left with no task" {
 
 // ## What a new sender can spare
 
-fn leeds_counts(units: Quantity) -> List<Movement> {
-  [entry(:count, "C1", "leeds", april(1), units), entry(:count, "C2", "york", april(1), 0)]
-}
-
 fn expect_cannot_spare(id: Int, site: Str) {
   before = admin().get("/tasks")
   expect_conflict(give(id, site), "cannot_spare")
@@ -761,7 +737,7 @@ fn expect_cannot_spare(id: Int, site: Str) {
 }
 
 test "a transfer is only given to a site that can spare it, beside its other transfers" {
-  with_busy_york(leeds_counts(5), () => {
+  with_approval("local", sold: 3, counts: [("leeds", 5), ("york", 0)], () => {
     expect_cannot_spare(to_york, "warehouse")
     expect progress(to_york) == (:open, 0) and can_send(admin()) == [3, 1]
 
@@ -775,7 +751,7 @@ test "a transfer is only given to a site that can spare it, beside its other tra
 }
 
 test "of two transfers that are given to a site at once, it gets just the one that it can spare" {
-  with_busy_york(leeds_counts(5), () => {
+  with_approval("local", sold: 3, counts: [("leeds", 5), ("york", 0)], () => {
     record_all([entry(:receipt, "G", "warehouse", april(2), 3)])
     (ours, theirs) = give_during("warehouse", () => give(to_bristol, "warehouse"))
     replies = [ours, theirs].sorted_by(reply => reply.status())
@@ -786,7 +762,7 @@ test "of two transfers that are given to a site at once, it gets just the one th
 
 test "a new sender has to spare just what's left, beyond its level and its customers' units" {
   is_for_customer = each(false, true)
-  with_busy_york(leeds_counts(4) + [entry(:count, "C3", "bristol", april(1))], () => {
+  with_approval("local", sold: 3, counts: [("leeds", 4), ("york", 0), ("bristol", 1)], () => {
     record_all([
       if is_for_customer {
         sent_for_customer("bristol", 24h)
@@ -804,7 +780,7 @@ test "a new sender has to spare just what's left, beyond its level and its custo
 }
 
 test "a new sender can spare what it has on order" {
-  with_busy_york(leeds_counts(2), () => {
+  with_approval("local", sold: 3, counts: [("leeds", 2), ("york", 0)], () => {
     expect listed(admin()).map(task => "{task.kind} {task.quantity} {task.to_site}")
       == ["transfer 1 york", "purchase 1 bristol", "purchase 2 york"]
     record_all([entry(:receipt, "G", "bristol", april(2))])
@@ -817,7 +793,7 @@ test "a new sender can spare what it has on order" {
 }
 
 test "a site whose stock is below zero can spare nothing, whatever it has on order" {
-  with_busy_york([entry(:count, "C2", "york", april(1), 0)], () => {
+  with_approval("local", sold: 3, counts: [("york", 0)], () => {
     // York orders 3, and `central` then has it and Leeds send theirs to the warehouse.
     expect order(for_york).int_at("quantity") == 3
     record_all([entry(:receipt, "G", "leeds", april(2))])
@@ -841,7 +817,7 @@ fn put_in_doubt() {
 }
 
 test "no sender is changed while a transfer is in doubt" {
-  with_busy_york(leeds_counts(5) + [entry(:count, "C3", "warehouse", april(1), 6)], () => {
+  with_approval("local", sold: 3, counts: [("leeds", 5), ("york", 0), ("warehouse", 6)], () => {
     put_in_doubt()
     for site in ["warehouse", "york"] {
       refused = give(to_bristol, site)
