@@ -1,72 +1,14 @@
 // Tests of the whole server. Each module of routes has its own tests beside it.
 import server/access_test { Customer }
 import server/request_search
-import server/scenarios { TestClient, anonymous }
+import server/scenarios { TestClient }
 import ./movement { Movement }
 import ./scene {
-  add_admin, add_clerk, add_planner, admin, approve_as, branch_body, entry, give_as, item_body,
-  january, journey, post_entries, record_all, record_slow_seller, replay_january, return_of,
-  server_keys, transfer, with_network, with_server,
+  add_admin, add_clerk, add_planner, admin, approve_as, branch_body, entry, give_as, january,
+  journey, post_entries, record_all, replay_january, return_of, server_keys, transfer, with_network,
 }
 
 with scenarios, Keys, KeyChecks = server_keys()
-
-test "only an admin hands out tokens, and a new token ends the last one" {
-  with_server(() => {
-    pat = add_planner("pat")
-    expect pat.put("/items/PSU", item_body()).status() == 200
-    expect anonymous().put("/items/PSU", item_body()).status() == 401
-    expect pat.post("/accounts/2/token", "").status() == 403
-    expect admin().post("/accounts/2/token", "").status() == 201
-    expect pat.put("/items/PSU", item_body()).status() == 401
-  })
-}
-
-test "a clerk works at a known site, until their token is revoked" {
-  with_server(() => {
-    expect admin().post("/accounts", `{"name":"cal","role":"clerk"}`).status() == 400
-    expect admin().post("/accounts", `{"name":"cal","role":"clerk","site":"hull"}`).status() == 409
-
-    clerk = add_clerk("warehouse")
-    expect clerk.get("/items").status() == 200
-    listed = admin().get("/accounts")
-    expect listed.text_at("items.1.site") == "warehouse"
-    expect admin().delete("/accounts/{listed.int_at("items.1.id")}/token").status() == 204
-    expect clerk.get("/items").status() == 401
-  })
-}
-
-test "an admin can add another, who manages accounts and approves in their own name" {
-  with_network(() => {
-    ada = add_admin("ada")
-    expect ada.get("/accounts").json_at("items.1") == `{"id":2,"name":"ada","role":"admin"}`
-    record_slow_seller()
-    expect approve_as(ada, replay_january().int_at("id"), "local").int_at("approved_by") == 2
-
-    expect ada.post("/accounts", `{"name":"abe","role":"admin"}`).status() == 201
-    expect ada.post("/accounts", `{"name":"admin","role":"admin"}`).text_at("code") == "name_taken"
-    expect ada.post("/accounts", `{"name":"al","role":"admin","site":"york"}`).status() == 400
-
-    // The first admin's token is a setting, so it can't be revoked, but Ada's can.
-    expect ada.delete("/accounts/1/token").text_at("code") == "set_at_startup"
-    expect admin().delete("/accounts/2/token").status() == 204
-    expect ada.get("/accounts").status() == 401
-  })
-}
-
-test "neither a planner nor a clerk can add an admin, or take an admin's token" {
-  with_server(() => {
-    _ = add_admin("ada")
-    for caller in [add_planner("pat"), add_clerk("warehouse")] {
-      expect caller.post("/accounts", `{"name":"eve","role":"admin"}`).status() == 403
-      expect caller.post("/accounts/2/token", "").status() == 403
-      expect caller.delete("/accounts/2/token").status() == 403
-      expect caller.get("/accounts").status() == 403
-    }
-
-    expect admin().get("/accounts").int_at("items.size") == 4
-  })
-}
 
 // A branch that's short has its purchase listed last.
 fn order_and_receive(clerk: TestClient, branch: Str) {
