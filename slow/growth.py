@@ -6,25 +6,16 @@ history has just been recorded, or may be all about one value that a great many 
 Each time here is compared with another from the same run.
 """
 import itertools
-import time
-from datetime import datetime, timedelta, timezone
+from datetime import datetime, timezone
 
-from harness import call, run_sql, with_server
+from harness import TERMS, call, minutes_into, record, run_sql, seconds, with_server
 
-TERMS = {"unit_cost": 1, "supplier_days": 5, "target_percent": 95, "promised_minutes": 240, "patience_minutes": 4320}
 PERIOD = {"first_day": "2020-01-01", "last_day": "2020-12-31"}
-START = datetime(2020, 1, 1, tzinfo=timezone.utc)
 numbers = itertools.count()
 
 
 def movement(item, kind, ref, minute, **rest):
-    at = (START + timedelta(minutes=minute)).isoformat()
-    return dict(item=item, kind=kind, ref=ref, site="york", quantity=1, at=at) | rest
-
-
-def record(movements):
-    for first in range(0, len(movements), 1000):
-        call("POST", "/movements", {"movements": movements[first:first + 1000]})
+    return dict(item=item, kind=kind, ref=ref, site="york", quantity=1, at=minutes_into(2020, minute)) | rest
 
 
 def sale(item, number):
@@ -79,13 +70,9 @@ def work_on(item, sales):
     }
 
 
-def seconds(work):
+def best_seconds(work):
     """The best of two tries, since the machine may be busy."""
-    def once():
-        began = time.monotonic()
-        work()
-        return time.monotonic() - began
-    return min(once(), once())
+    return min(seconds(work), seconds(work))
 
 
 def slow_on_a_new_item(known):
@@ -99,9 +86,9 @@ def slow_on_a_new_item(known):
 
     add_item(large, sales=20_000)
     works = work_on(large, sales=20_000)
-    unseen = {name: seconds(work) for name, work in works.items()}
+    unseen = {name: best_seconds(work) for name, work in works.items()}
     run_sql("analyze movement")
-    seen = {name: seconds(work) for name, work in works.items()}
+    seen = {name: best_seconds(work) for name, work in works.items()}
     return [f"after {known}, {name} took {unseen[name]:.2f} s, and {seen[name]:.2f} s with new statistics"
             for name in works if unseen[name] > 4 * seen[name] + 0.25]
 
@@ -132,9 +119,9 @@ def slow_on_a_pile(kind):
     def add(minutes):
         record([movement(kind, kind, f"M{next(numbers)}", minute, **PILES[kind]) for minute in minutes])
 
-    first = seconds(lambda: add(range(1000)))
+    first = best_seconds(lambda: add(range(1000)))
     add([0] * 15_000)
-    later = seconds(lambda: add(range(1000)))
+    later = best_seconds(lambda: add(range(1000)))
     return [f"1,000 {kind}s took {first:.2f} s, and later {later:.2f} s"] if later > 4 * first + 0.25 else []
 
 
@@ -170,7 +157,7 @@ def times_with_statistics(nth):
 
     run_sql("analyze movement")
     works = work_on(item, sales) | {"a batch for many tasks": do_tasks}
-    times = {name: seconds(work) for name, work in works.items()}
+    times = {name: best_seconds(work) for name, work in works.items()}
     run_sql("delete from movement; delete from task")
     run_sql("alter sequence task_id_seq restart")
     run_sql("vacuum full movement")

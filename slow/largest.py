@@ -1,22 +1,12 @@
 #!/usr/bin/env python3
 """Takes the built server through the largest replay that its limits allow, up to its tasks."""
 import random
-import time
-from datetime import datetime, timedelta, timezone
 
-from harness import call, with_server
+from harness import call, minutes_into, record, seconds, timed, with_server
 
 BRANCHES = [f"B{number:04}".ljust(64, "x") for number in range(1000)]
 PERIOD = {"first_day": "2020-01-01", "last_day": "2020-12-31"}
-START = datetime(2020, 1, 1, tzinfo=timezone.utc)
 COUNTED_AT = 600_000  # minutes, which is after the period
-
-
-def timed(method, path, body=None, status=200):
-    began = time.monotonic()
-    reply = call(method, path, body, status)
-    print(f"{time.monotonic() - began:5.1f} s  {method} {path}", flush=True)
-    return reply
 
 
 def add_network():
@@ -29,7 +19,7 @@ def add_network():
 
 
 def movement(kind, ref, site, quantity, minute, **rest):
-    at = (START + timedelta(minutes=minute)).isoformat()
+    at = minutes_into(2020, minute)
     return dict(item="PSU", kind=kind, ref=ref.ljust(64, "x"), site=site, quantity=quantity, at=at, **rest)
 
 
@@ -47,11 +37,6 @@ def history():
             yield movement("return", f"R{number}", branch, 1, minute + 60, sale=sale["ref"])
     for number, site in enumerate(BRANCHES + ["warehouse"]):
         yield movement("count", f"C{number}", site, rng.randrange(100_001), COUNTED_AT)
-
-
-def record(movements):
-    for first in range(0, len(movements), 1000):
-        call("POST", "/movements", {"movements": movements[first:first + 1000]})
 
 
 def all_tasks(query=""):
@@ -140,9 +125,7 @@ def check():
              "promised_minutes": 240, "patience_minutes": 525_600}
     call("PUT", "/items/PSU", {"name": "Power supply", "terms": terms})
     movements = list(history())
-    began = time.monotonic()
-    record(movements)
-    print(f"{time.monotonic() - began:5.1f} s  recording {len(movements)} movements")
+    print(f"{seconds(lambda: record(movements)):5.1f} s  recording {len(movements)} movements")
     assert timed("POST", "/movements", {"movements": movements[:1000]})["repeated"] == 1000
 
     kept = sum({"sale": 1, "return": -1}.get(each["kind"], 0) * each["quantity"] for each in movements)

@@ -1,12 +1,15 @@
-"""Starts the built server for a script, and calls it as the admin."""
+"""What the scripts share: starting the built server, calling it as the admin, and timing that."""
 import json
 import os
 import subprocess
 import time
 import urllib.error
 import urllib.request
+from datetime import datetime, timedelta, timezone
 
 TOKEN = "a-token-for-this-script"
+BATCH_SIZE = 1000
+TERMS = {"unit_cost": 120, "supplier_days": 5, "target_percent": 95, "promised_minutes": 240, "patience_minutes": 4320}
 
 
 def call(method, path, body=None, status=200):
@@ -20,6 +23,41 @@ def call(method, path, body=None, status=200):
     text = reply.read()
     assert reply.status == status, (method, path, reply.status, text[:300])
     return json.loads(text)
+
+
+def seconds(work):
+    """Returns how long the work took."""
+    began = time.monotonic()
+    work()
+    return time.monotonic() - began
+
+
+def timed(method, path, body=None, status=200, most_seconds=None):
+    """Like `call`, but prints how long it took, and fails if that's too long."""
+    began = time.monotonic()
+    reply = call(method, path, body, status)
+    took = time.monotonic() - began
+    print(f"{took:5.1f} s  {method} {path}", flush=True)
+    assert most_seconds is None or took < most_seconds
+    return reply
+
+
+def minutes_into(year, minutes):
+    return (datetime(year, 1, 1, tzinfo=timezone.utc) + timedelta(minutes=minutes)).isoformat()
+
+
+def record(movements):
+    """Records any number of movements, in the largest batches."""
+    for first in range(0, len(movements), BATCH_SIZE):
+        call("POST", "/movements", {"movements": movements[first:first + BATCH_SIZE]})
+
+
+def add_three_branches_and_psu():
+    """Adds README.md's network and its item."""
+    call("PUT", "/branches/leeds", {"name": "Leeds", "minutes_from_warehouse": 180})
+    call("PUT", "/branches/york", {"name": "York", "minutes_from_warehouse": 240, "hub": "leeds", "minutes_from_hub": 45})
+    call("PUT", "/branches/bristol", {"name": "Bristol", "minutes_from_warehouse": 150})
+    call("PUT", "/items/PSU", {"name": "Power supply", "terms": TERMS})
 
 
 def run_sql(statement):
