@@ -22,7 +22,7 @@ def call(method, path, body=None, status=200):
         reply = refusal
     text = reply.read()
     assert reply.status == status, (method, path, reply.status, text[:300])
-    return json.loads(text)
+    return json.loads(text) if text else None
 
 
 def seconds(work):
