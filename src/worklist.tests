@@ -24,22 +24,15 @@ fn with_approval(policy: Str, sold: Quantity, counts: [(Code, Quantity)], scene:
   })
 }
 
-// Task 1 sends 2 from York to the warehouse, and task 2 sends 4 from Leeds.
+// York is to send 2 to the warehouse, and then Leeds is to send 4.
 fn with_transfers(scene: fn()) {
   with_approval("central", sold: 1, counts: [("leeds", 4), ("york", 2)], scene)
 }
 
-const from_york = 1
-const from_leeds = 2
-
-// Tasks 1 to 3 buy one unit for each of Bristol, Leeds and York.
+// One unit is to be bought for each of Bristol, Leeds and York, in that order.
 fn with_purchases(scene: fn()) {
   with_approval("local", sold: 1, counts: [("leeds", 0), ("york", 0)], scene)
 }
-
-const for_bristol = 1
-const for_leeds = 2
-const for_york = 3
 
 fn order(id: Int) -> Reply { admin().put("/tasks/{id}/order", "") }
 fn cancel(id: Int) { expect admin().delete("/tasks/{id}").status() == 204 }
@@ -47,7 +40,10 @@ fn cancel(id: Int) { expect admin().delete("/tasks/{id}").status() == 204 }
 // Leeds's and York's purchases have been ordered.
 fn with_orders(scene: fn()) {
   with_purchases(() => {
-    for id in [for_leeds, for_york] { expect order(id).text_at("state") == "ordered" }
+    for site in ["leeds", "york"] {
+      expect order(purchase_id(site)).text_at("state") == "ordered"
+    }
+
     scene()
   })
 }
@@ -58,6 +54,19 @@ fn listed(client: TestClient, query: Str = "") -> List<Task> {
 
 fn ids(client: TestClient, query: Str = "") -> List<Int> {
   listed(client, query).map(task => task.id)
+}
+
+// The id of the one transfer between these sites that's still to do.
+fn transfer_id(from: Str, to: Str) -> Int {
+  [id] = ids(admin(), "from_site={from}&to_site={to}") else panic("there's just one such transfer")
+  id
+}
+
+// The id of the one purchase for this site that's still to do.
+fn purchase_id(site: Str) -> Int {
+  [found] = listed(admin(), "to_site={site}").filter(task => task.kind == :purchase)
+    else panic("there's just one such purchase")
+  found.id
 }
 
 fn progress(id: Int) -> (State, Int) {
@@ -72,6 +81,8 @@ fn can_send(client: TestClient, query: Str = "") -> List<Size?> {
 
 test "each of an approval's moves is a task, which only its own sites' clerks see" {
   with_transfers(() => {
+    from_york = transfer_id("york", "warehouse")
+    from_leeds = transfer_id("leeds", "warehouse")
     pat = add_planner("pat")
     expect pat.get("/tasks/{from_york}").body
       == `{"id":1,"item":"PSU","replay_id":1,"kind":"transfer","from_site":"york","to_site":"warehouse","quantity":2,"done":0,"state":"open","can_send":2}`
@@ -118,6 +129,8 @@ test "the list pages through every item's tasks, and its filters combine" {
 
 test "a new approval cancels the item's earlier tasks, and a refused one changes none" {
   with_transfers(() => {
+    from_york = transfer_id("york", "warehouse")
+    from_leeds = transfer_id("leeds", "warehouse")
     expect approve_as(admin(), 1, "local").text_at("code") == "already_approved"
     expect ids(admin()) == [from_york, from_leeds]
 
@@ -135,6 +148,9 @@ test "a new approval cancels the item's earlier tasks, and a refused one changes
 
 test "ordering is safe to repeat, and a new approval leaves what was ordered" {
   with_orders(() => {
+    for_bristol = purchase_id("bristol")
+    for_leeds = purchase_id("leeds")
+    for_york = purchase_id("york")
     again = order(for_york)
     expect again.status() == 200 and again.body == admin().get("/tasks/{for_york}").body
     expect ids(admin()) == [for_bristol, for_leeds, for_york]
@@ -149,13 +165,15 @@ test "ordering is safe to repeat, and a new approval leaves what was ordered" {
 
 test "a transfer can't be ordered, and a task that doesn't exist isn't found" {
   with_transfers(() => {
-    expect_conflict(order(from_york), "cannot_order")
+    expect_conflict(order(transfer_id("york", "warehouse")), "cannot_order")
     expect order(99).status() == 404 and admin().delete("/tasks/99").status() == 404
   })
 }
 
 test "only a planner orders or cancels, and a branch can go once its tasks are cancelled" {
   with_orders(() => {
+    for_bristol = purchase_id("bristol")
+    for_leeds = purchase_id("leeds")
     record_all([entry(:sale, "S2", "york", april(2))])
     refused = approve("local")
     expect_conflict(refused, "count_needed")
@@ -178,7 +196,7 @@ test "only a planner orders or cancels, and a branch can go once its tasks are c
 
 test "a branch is in use while it has an order, or has a transfer to send" {
   with_purchases(() => {
-    expect order(for_bristol).status() == 200
+    expect order(purchase_id("bristol")).status() == 200
     expect_conflict(admin().delete("/branches/bristol"), "branch_in_use")
   })
 
@@ -215,8 +233,8 @@ fn sent(ref: Code, from: Code, to: Code, quantity: Quantity, task: Int?) -> Move
   Movement { ..transfer(ref, from, to, april(2), quantity), task }
 }
 
-fn sent_by_leeds(ref: Code, quantity: Quantity) -> Movement {
-  sent(ref, "leeds", "warehouse", quantity, from_leeds)
+fn sent_by_leeds(ref: Code, quantity: Quantity, task: Int) -> Movement {
+  sent(ref, "leeds", "warehouse", quantity, task)
 }
 
 fn received(ref: Code, site: Code, task: Int) -> Movement {
@@ -238,8 +256,14 @@ fn demand_in_april() -> Int {
 
 test "a task is done in parts, and deleting one gives its units back" {
   with_transfers(() => {
+    from_york = transfer_id("york", "warehouse")
+    from_leeds = transfer_id("leeds", "warehouse")
     leeds = add_clerk("leeds")
-    (t1, t2, t3) = (sent_by_leeds("T1", 3), sent_by_leeds("T2", 1), sent_by_leeds("T3", 1))
+    (t1, t2, t3) = (
+      sent_by_leeds("T1", 3, from_leeds),
+      sent_by_leeds("T2", 1, from_leeds),
+      sent_by_leeds("T3", 1, from_leeds),
+    )
     expect post_entries(leeds, [t1]).int_at("added") == 1
     expect leeds.get("/items/PSU/movements/T1").int_at("task") == from_leeds
     expect progress(from_leeds) == (:open, 3) and demand_in_april() == 0
@@ -260,6 +284,8 @@ test "a task is done in parts, and deleting one gives its units back" {
 
 test "a movement that doesn't fit its task gets one refusal, whatever the reason" {
   with_transfers(() => {
+    from_york = transfer_id("york", "warehouse")
+    from_leeds = transfer_id("leeds", "warehouse")
     york = add_clerk("york")
     expect admin().put("/items/FAN", item_body()).status() == 200
     fitting = sent("T", "york", "warehouse", 2, from_york)
@@ -307,16 +333,18 @@ test "a batch's other refusals come before a task that doesn't fit" {
 
 test "a cancelled task keeps its movements, and takes repeats but nothing new" {
   with_transfers(() => {
+    from_york = transfer_id("york", "warehouse")
+    from_leeds = transfer_id("leeds", "warehouse")
     leeds = add_clerk("leeds")
-    expect post_entries(leeds, [sent_by_leeds("T1", 3)]).status() == 200
+    expect post_entries(leeds, [sent_by_leeds("T1", 3, from_leeds)]).status() == 200
     approved = approve("local")
     expect approved.json_at("transfers")
       == `[{"from_site":"york","to_site":"bristol","quantity":1}]`
     expect approved.int_at("surplus_units") == 3 and ids(admin()) == [3]
     expect progress(from_york) == (:cancelled, 0) and progress(from_leeds) == (:cancelled, 3)
 
-    expect post_entries(leeds, [sent_by_leeds("T1", 3)]).int_at("repeated") == 1
-    expect_misfit(post_entries(leeds, [sent_by_leeds("T2", 1)]), 0)
+    expect post_entries(leeds, [sent_by_leeds("T1", 3, from_leeds)]).int_at("repeated") == 1
+    expect_misfit(post_entries(leeds, [sent_by_leeds("T2", 1, from_leeds)]), 0)
     delete_movement(leeds, "T1")
     expect progress(from_leeds) == (:cancelled, 0)
   })
@@ -325,7 +353,8 @@ test "a cancelled task keeps its movements, and takes repeats but nothing new" {
 test "a task that was done stays so once it's cancelled, until a movement is deleted" {
   is_by_approval = each(false, true)
   with_transfers(() => {
-    record_all([sent_by_leeds("T1", 4)])
+    from_leeds = transfer_id("leeds", "warehouse")
+    record_all([sent_by_leeds("T1", 4, from_leeds)])
     if is_by_approval { expect approve("local").status() == 200 } else { cancel(from_leeds) }
     expect progress(from_leeds) == (:done, 4)
     delete_movement(admin(), "T1")
@@ -335,6 +364,8 @@ test "a task that was done stays so once it's cancelled, until a movement is del
 
 test "a delivered order is ordered again if its receipt is deleted, even after a new approval" {
   with_orders(() => {
+    for_bristol = purchase_id("bristol")
+    for_york = purchase_id("york")
     record_all([received("G1", "york", for_york), received("G2", "bristol", for_bristol)])
     expect_conflict(order(for_york), "cannot_order")
     expect approve("local").status() == 200
@@ -345,8 +376,9 @@ test "a delivered order is ordered again if its receipt is deleted, even after a
 
 test "clerks who do the same task at once get no more than its quantity recorded" {
   with_transfers(() => {
+    from_leeds = transfer_id("leeds", "warehouse")
     leeds = add_clerk("leeds")
-    replies = tasks.map_index(6, i => post_entries(leeds, [sent_by_leeds("T{i}", 1)]))
+    replies = tasks.map_index(6, i => post_entries(leeds, [sent_by_leeds("T{i}", 1, from_leeds)]))
     expect replies.count(reply => reply.status() == 200) == 4
     expect replies.count(reply => reply.contains("task_does_not_fit")) == 2
     expect progress(from_leeds) == (:done, 4)
@@ -363,6 +395,7 @@ fn supplies() -> List<(Int, Int)> {
 
 test "what's on order isn't in stock, and isn't bought again" {
   with_orders(() => {
+    for_leeds = purchase_id("leeds")
     shown = admin().get("/items/PSU/stock")
     expect shown.int_at("stock_units") == 0 and shown.text_at("stock_value") == "0.00"
     expect supplies() == [(0, 0), (0, 1), (0, 0), (0, 1)]
@@ -378,11 +411,12 @@ test "what's on order isn't in stock, and isn't bought again" {
 
 test "an approval moves what's on order, and a receipt turns it into stock" {
   with_orders(() => {
+    for_york = purchase_id("york")
     approved = approve("central")
     expect approved.json_at("purchases") == "[]" and approved.int_at("surplus_units") == 1
     expect approved.json_at("transfers")
       == `[{"from_site":"york","to_site":"warehouse","quantity":1},{"from_site":"leeds","to_site":"warehouse","quantity":1}]`
-    expect_conflict(order(4), "cannot_order")
+    expect_conflict(order(transfer_id("york", "warehouse")), "cannot_order")
     expect can_send(admin(), "state=open") == [0, 0]
 
     york = add_clerk("york")
@@ -399,6 +433,7 @@ test "an approval moves what's on order, and a receipt turns it into stock" {
 test "a purchase that's ordered during an approval is either refused or not bought again" {
   delay = each(0ms, 1ms, 1s)
   with_purchases(() => {
+    for_york = purchase_id("york")
     id = replay_march().int_at("id")
     (ordered, _) = tasks.all(
       () => {
@@ -416,6 +451,8 @@ test "a purchase that's ordered during an approval is either refused or not boug
 
 test "a sender's spare stock goes to its first open transfer, whichever are listed" {
   with_approval("local", sold: 1, counts: [("leeds", 3), ("york", 0)], () => {
+    to_york = transfer_id("leeds", "york")
+    to_bristol = transfer_id("leeds", "bristol")
     leeds = add_clerk("leeds")
     expect listed(leeds).map(task => "{task.to_site} {task.quantity}") == ["york 1", "bristol 1"]
     expect can_send(leeds) == [1, 1]
@@ -423,13 +460,13 @@ test "a sender's spare stock goes to its first open transfer, whichever are list
     record_all([entry(:sale, "S2", "leeds", april(2))])
     expect can_send(leeds) == [1, 0] and can_send(leeds, "to_site=bristol") == [0]
     expect can_send(leeds, "after={leeds.get("/tasks?limit=1").text_at("next")}") == [0]
-    expect leeds.get("/tasks/2").int_at("can_send") == 0
+    expect leeds.get("/tasks/{to_bristol}").int_at("can_send") == 0
 
-    cancel(1)
+    cancel(to_york)
     expect can_send(leeds) == [1] and can_send(leeds, "state=cancelled") == [none]
 
     replies = tasks
-      .map_index(2, i => post_entries(leeds, [sent("T{i}", "leeds", "bristol", 1, 2)]))
+      .map_index(2, i => post_entries(leeds, [sent("T{i}", "leeds", "bristol", 1, to_bristol)]))
       .sorted_by(reply => reply.status())
     expect replies[0].int_at("added") == 1
     expect_misfit(replies[1], 0)
@@ -441,7 +478,7 @@ fn sent_for_customer(to: Code, ago: Duration) -> Movement {
   transfer("K", "warehouse", to, Clock.now() - ago, quantity: 2, serves: "S2")
 }
 
-// York has just those 2, and task 1 is to send them back.
+// York has just those 2, and is to send them back.
 fn with_customers_parts(sent_ago: Duration, scene: fn()) {
   with_approval("central", sold: 3, counts: [("warehouse", 5), ("york", 0)], () => {
     record_all([sent_for_customer("york", sent_ago)])
@@ -496,22 +533,22 @@ test "only a sale at the site, or a transfer from it, ends the keeping sooner" {
 fn with_stuck_transfer(scene: fn()) {
   with_approval("local", sold: 3, counts: [("leeds", 5), ("york", 0), ("warehouse", 6)], () => {
     record_all([entry(:sale, "S2", "leeds", april(2), 2)])
-    expect ids(admin()) == [to_york, to_bristol] and can_send(admin()) == [2, 0]
+    expect ids(admin()) == [transfer_id("leeds", "york"), transfer_id("leeds", "bristol")]
+    expect can_send(admin()) == [2, 0]
     scene()
   })
 }
-
-const to_york = 1
-const to_bristol = 2
-const replacement = 3
 
 fn give(id: Int, site: Str) -> Reply { give_as(admin(), id, site) }
 
 test "a transfer is given to another sender, and nothing else changes" {
   with_stuck_transfer(() => {
+    to_york = transfer_id("leeds", "york")
+    to_bristol = transfer_id("leeds", "bristol")
     paths = ["/items/PSU/stock", "/replays/1/approval", "/tasks/{to_york}"]
     before = paths.map(path => copy admin().get(path).body)
     given = give_as(add_planner("pat"), to_bristol, "warehouse")
+    replacement = transfer_id("warehouse", "bristol")
     expect given.status() == 200 and given.body == admin().get("/tasks/{replacement}").body
     expect given.body
       == `{"id":3,"item":"PSU","replay_id":1,"kind":"transfer","from_site":"warehouse","to_site":"bristol","quantity":1,"done":0,"state":"open","can_send":1}`
@@ -523,10 +560,12 @@ test "a transfer is given to another sender, and nothing else changes" {
 
 test "only a planner changes a sender, and the old sender doesn't see the new task" {
   with_stuck_transfer(() => {
+    to_bristol = transfer_id("leeds", "bristol")
     (leeds, bristol, warehouse) = (add_clerk("leeds"), add_clerk("bristol"), add_clerk("warehouse"))
     expect give_as(leeds, to_bristol, "warehouse").status() == 403
     before = leeds.get("/tasks/{to_bristol}").body.replace(`"open","can_send":0`, `"cancelled"`)
     expect give(to_bristol, "warehouse").status() == 200
+    replacement = transfer_id("warehouse", "bristol")
 
     expect leeds.get("/tasks/{to_bristol}").body == before
     expect leeds.get("/tasks/{to_bristol}").text_at("state") == "cancelled"
@@ -538,9 +577,11 @@ test "only a planner changes a sender, and the old sender doesn't see the new ta
 
 test "the new task is for what was left, even once the old one's movement is deleted" {
   with_stuck_transfer(() => {
+    to_york = transfer_id("leeds", "york")
     (leeds, warehouse) = (add_clerk("leeds"), add_clerk("warehouse"))
     expect post_entries(leeds, [sent("T1", "leeds", "york", 2, to_york)]).status() == 200
     expect give(to_york, "warehouse").int_at("quantity") == 1
+    replacement = transfer_id("warehouse", "york")
     expect progress(to_york) == (:cancelled, 2)
     expect_misfit(post_entries(leeds, [sent("T2", "leeds", "york", 1, to_york)]), 0)
 
@@ -556,7 +597,11 @@ test "the new task is for what was left, even once the old one's movement is del
 
 test "a repeat returns the task that was made, even at the same time or once that's cancelled" {
   with_stuck_transfer(() => {
-    for reply in tasks.map_index(2, _ => give(to_bristol, "warehouse")) {
+    to_york = transfer_id("leeds", "york")
+    to_bristol = transfer_id("leeds", "bristol")
+    replies = tasks.map_index(2, _ => give(to_bristol, "warehouse"))
+    replacement = transfer_id("warehouse", "bristol")
+    for reply in replies {
       expect reply.status() == 200 and reply.body == admin().get("/tasks/{replacement}").body
     }
 
@@ -572,6 +617,8 @@ test "a repeat returns the task that was made, even at the same time or once tha
 
 test "a change of sender is refused for its task, then its site, and then what it asks" {
   with_stuck_transfer(() => {
+    to_york = transfer_id("leeds", "york")
+    to_bristol = transfer_id("leeds", "bristol")
     for site in ["leeds", "bristol"] {
       expect_conflict(give(to_bristol, site), "cannot_change_sender")
     }
@@ -591,12 +638,14 @@ test "a change of sender is refused for its task, then its site, and then what i
 
 test "the old sender's spare stock goes to its next transfer, and a new approval cancels both" {
   with_stuck_transfer(() => {
+    to_york = transfer_id("leeds", "york")
+    to_bristol = transfer_id("leeds", "bristol")
     given = give(to_york, "warehouse")
     expect given.int_at("quantity") == 3 and given.int_at("can_send") == 3
     expect admin().get("/tasks/{to_bristol}").int_at("can_send") == 1
 
     expect approve("local").status() == 200
-    expect ids(admin(), "state=cancelled") == [to_york, to_bristol, replacement]
+    expect ids(admin(), "state=cancelled") == [to_york, to_bristol, given.int_at("id")]
     expect listed(admin())
         .map(task => "{task.quantity} {task.from_site else "bought"} {task.to_site}")
       == ["2 leeds york", "1 warehouse york", "1 warehouse bristol"]
@@ -605,6 +654,7 @@ test "the old sender's spare stock goes to its next transfer, and a new approval
 
 test "an order that was done outlasts a new approval, and a purchase can't be given a sender" {
   with_approval("local", sold: 3, counts: [("york", 0)], () => {
+    for_york = purchase_id("york")
     expect order(for_york).int_at("quantity") == 3
     record_all([Movement { ..received("G1", "york", for_york), quantity: 3 }])
     expect approve("local").json_at("purchases")
@@ -613,17 +663,19 @@ test "an order that was done outlasts a new approval, and a purchase can't be gi
     expect progress(for_york) == (:ordered, 0) and supplies()[3] == (0, 3)
 
     record_all([entry(:receipt, "G2", "warehouse", april(2), 5)])
-    open = ids(admin(), "to_site=bristol&state=open")[0]
-    expect_conflict(give(open, "warehouse"), "cannot_change_sender")
+    expect_conflict(give(purchase_id("bristol"), "warehouse"), "cannot_change_sender")
   })
 }
 
 test "a new task can be given on in its turn, and each sender keeps its own level" {
   with_stuck_transfer(() => {
+    to_york = transfer_id("leeds", "york")
+    to_bristol = transfer_id("leeds", "bristol")
     record_all([entry(:receipt, "G", "york", april(2), 3)])
     expect_cannot_spare(to_bristol, "york")
     record_all([entry(:receipt, "G2", "york", april(2))])
     expect give(to_bristol, "york").int_at("can_send") == 1
+    replacement = transfer_id("york", "bristol")
     record_all([entry(:sale, "S3", "york", april(2))])
     expect can_send(admin(), "from_site=york") == [0]
 
@@ -645,6 +697,7 @@ fn add_hull() {
 
 test "a branch that was added after the approval keeps nothing back" {
   with_stuck_transfer(() => {
+    to_york = transfer_id("leeds", "york")
     add_hull()
     expect give(to_york, "hull").int_at("can_send") == 3
   })
@@ -652,8 +705,11 @@ test "a branch that was added after the approval keeps nothing back" {
 
 test "a new sender is in use until its task is cancelled, and a repeat outlasts it" {
   with_stuck_transfer(() => {
+    to_york = transfer_id("leeds", "york")
+    to_bristol = transfer_id("leeds", "bristol")
     add_hull()
     expect give(to_bristol, "hull").int_at("can_send") == 1
+    replacement = transfer_id("hull", "bristol")
     delete_movement(admin(), "G")
     expect can_send(admin(), "from_site=hull") == [0]
     expect_conflict(admin().delete("/branches/hull"), "branch_in_use")
@@ -664,13 +720,13 @@ test "a new sender is in use until its task is cancelled, and a repeat outlasts 
   })
 }
 
-// Gives York's transfer to the site, at about the time of another request. Returns both replies.
-fn give_during(site: Str, other: fn() -> Reply) -> (Reply, Reply) {
+// Gives the transfer to the site, at about the time of another request. Returns both replies.
+fn give_during(id: Int, site: Str, other: fn() -> Reply) -> (Reply, Reply) {
   (our_delay, their_delay) = each((0ms, 0ms), (0ms, 1ms), (1ms, 0ms), (0ms, 1s), (1s, 0ms))
   tasks.all(
     () => {
       _ = tasks.sleep(our_delay)
-      give(to_york, site)
+      give(id, site)
     },
     () => {
       _ = tasks.sleep(their_delay)
@@ -681,8 +737,10 @@ fn give_during(site: Str, other: fn() -> Reply) -> (Reply, Reply) {
 
 test "a transfer that's given to two sites at once goes to one of them" {
   with_stuck_transfer(() => {
+    to_york = transfer_id("leeds", "york")
+    to_bristol = transfer_id("leeds", "bristol")
     record_all([entry(:receipt, "G", "bristol", april(2), 4)])
-    (ours, theirs) = give_during("warehouse", () => give(to_york, "bristol"))
+    (ours, theirs) = give_during(to_york, "warehouse", () => give(to_york, "bristol"))
     replies = [ours, theirs].sorted_by(reply => reply.status())
     expect ids(admin()) == [to_bristol, replies[0].int_at("id")]
     expect_conflict(replies[1], "cannot_change_sender")
@@ -691,7 +749,8 @@ test "a transfer that's given to two sites at once goes to one of them" {
 
 test "units that are sent as the sender changes are either refused or left out of the new task" {
   with_stuck_transfer(() => {
-    (given, recorded) = give_during("warehouse", () => post_entries(admin(), [
+    to_york = transfer_id("leeds", "york")
+    (given, recorded) = give_during(to_york, "warehouse", () => post_entries(admin(), [
       sent("T", "leeds", "york", 2, to_york),
     ]))
     done = if recorded.status() == 200 { 2 } else { 0 }
@@ -702,8 +761,9 @@ test "units that are sent as the sender changes are either refused or left out o
 
 test "a sender that's changed during an approval leaves no earlier task open" {
   with_stuck_transfer(() => {
+    to_york = transfer_id("leeds", "york")
     id = replay_march().int_at("id")
-    (given, _) = give_during("warehouse", () => approve_as(admin(), id, "local"))
+    (given, _) = give_during(to_york, "warehouse", () => approve_as(admin(), id, "local"))
     if given.status() != 200 { expect_conflict(given, "cannot_change_sender") }
     expect listed(admin()).map(task => task.replay_id) == [id, id, id]
   })
@@ -711,8 +771,10 @@ test "a sender that's changed during an approval leaves no earlier task open" {
 
 test "a branch that's deleted as it's given a transfer is left with no task" {
   with_stuck_transfer(() => {
+    to_york = transfer_id("leeds", "york")
+    to_bristol = transfer_id("leeds", "bristol")
     add_hull()
-    (given, deleted) = give_during("hull", () => {
+    (given, deleted) = give_during(to_york, "hull", () => {
       delete_movement(admin(), "G")
       admin().delete("/branches/hull")
     })
@@ -738,6 +800,8 @@ fn expect_cannot_spare(id: Int, site: Str) {
 
 test "a transfer is only given to a site that can spare it, beside its other transfers" {
   with_approval("local", sold: 3, counts: [("leeds", 5), ("york", 0)], () => {
+    to_york = transfer_id("leeds", "york")
+    to_bristol = transfer_id("leeds", "bristol")
     expect_cannot_spare(to_york, "warehouse")
     expect progress(to_york) == (:open, 0) and can_send(admin()) == [3, 1]
 
@@ -752,8 +816,10 @@ test "a transfer is only given to a site that can spare it, beside its other tra
 
 test "of two transfers that are given to a site at once, it gets just the one that it can spare" {
   with_approval("local", sold: 3, counts: [("leeds", 5), ("york", 0)], () => {
+    to_york = transfer_id("leeds", "york")
+    to_bristol = transfer_id("leeds", "bristol")
     record_all([entry(:receipt, "G", "warehouse", april(2), 3)])
-    (ours, theirs) = give_during("warehouse", () => give(to_bristol, "warehouse"))
+    (ours, theirs) = give_during(to_york, "warehouse", () => give(to_bristol, "warehouse"))
     replies = [ours, theirs].sorted_by(reply => reply.status())
     expect_conflict(replies[1], "cannot_spare")
     expect ids(admin(), "from_site=warehouse") == [replies[0].int_at("id")]
@@ -763,6 +829,7 @@ test "of two transfers that are given to a site at once, it gets just the one th
 test "a new sender has to spare just what's left, beyond its level and its customers' units" {
   is_for_customer = each(false, true)
   with_approval("local", sold: 3, counts: [("leeds", 4), ("york", 0), ("bristol", 1)], () => {
+    to_york = transfer_id("leeds", "york")
     record_all([
       if is_for_customer {
         sent_for_customer("bristol", 24h)
@@ -781,12 +848,13 @@ test "a new sender has to spare just what's left, beyond its level and its custo
 
 test "a new sender can spare what it has on order" {
   with_approval("local", sold: 3, counts: [("leeds", 2), ("york", 0)], () => {
+    to_york = transfer_id("leeds", "york")
     expect listed(admin()).map(task => "{task.kind} {task.quantity} {task.to_site}")
       == ["transfer 1 york", "purchase 1 bristol", "purchase 2 york"]
     record_all([entry(:receipt, "G", "bristol", april(2))])
     expect_cannot_spare(to_york, "bristol")
 
-    expect order(2).status() == 200
+    expect order(purchase_id("bristol")).status() == 200
     given = give(to_york, "bristol")
     expect given.status() == 200 and given.int_at("can_send") == 0
   })
@@ -794,17 +862,19 @@ test "a new sender can spare what it has on order" {
 
 test "a site whose stock is below zero can spare nothing, whatever it has on order" {
   with_approval("local", sold: 3, counts: [("york", 0)], () => {
+    for_york = purchase_id("york")
+
     // York orders 3, and `central` then has it and Leeds send theirs to the warehouse.
     expect order(for_york).int_at("quantity") == 3
     record_all([entry(:receipt, "G", "leeds", april(2))])
     expect approve("central").status() == 200
-    cancel(ids(admin(), "from_site=york")[0])
-    from_leeds_now = ids(admin(), "from_site=leeds")[0]
+    cancel(transfer_id("york", "warehouse"))
+    from_leeds = transfer_id("leeds", "warehouse")
 
     record_all([entry(:sale, "S2", "york", april(2))])
-    expect_cannot_spare(from_leeds_now, "york")
+    expect_cannot_spare(from_leeds, "york")
     delete_movement(admin(), "S2")
-    expect give(from_leeds_now, "york").status() == 200
+    expect give(from_leeds, "york").status() == 200
   })
 }
 
@@ -818,6 +888,7 @@ fn put_in_doubt() {
 
 test "no sender is changed while a transfer is in doubt" {
   with_approval("local", sold: 3, counts: [("leeds", 5), ("york", 0), ("warehouse", 6)], () => {
+    to_bristol = transfer_id("leeds", "bristol")
     put_in_doubt()
     for site in ["warehouse", "york"] {
       refused = give(to_bristol, site)
@@ -835,6 +906,7 @@ test "no sender is changed while a transfer is in doubt" {
 
 test "a repeat is answered while a transfer is in doubt" {
   with_stuck_transfer(() => {
+    to_bristol = transfer_id("leeds", "bristol")
     given = give(to_bristol, "warehouse")
     put_in_doubt()
     expect given.status() == 200 and give(to_bristol, "warehouse").body == given.body
