@@ -12,7 +12,7 @@ import ./planning/network { Policy }
 import ./replays { Findings }
 import ./scene {
   add_clerk, admin, approve_anyway, entry, give_as, item_body, january, post_entries, record_all,
-  record_arrival, server_keys, with_network,
+  record_arrival, server_keys, transfer, with_network,
 }
 import ./stock { Holding }
 
@@ -206,6 +206,11 @@ fn Board.order(edit self, card: Card) {
   }
 }
 
+fn Board.cancel(edit self, card: Card) {
+  expect admin().delete("/tasks/{card.id}").status() == 204
+  @cards[card.id - 1].was_cancelled = true
+}
+
 fn Board.hand_over(edit self, card: Card, site: Code, reply: Reply) {
   if not @can_spare(card.item, site, @left(card)) {
     expect reply.text_at("code") == "cannot_spare"
@@ -310,64 +315,81 @@ fn Board.record_what_is_served(edit self, edit rng: Rng, at: Moment) {
   ])
 }
 
+// Records a batch that's mostly work on this card. It may have a repeat, or work on another card.
+fn Board.work_on(edit self, edit rng: Rng, card: Card, step: Int, at: Moment) {
+  choices = [
+    any_work(edit rng, card, "A{step}", at),
+    any_work(edit rng, card, "B{step}", at),
+    any_work(edit rng, @any_card(edit rng) else card, "C{step}", at),
+    pick(edit rng, @rows),
+  ]
+  @record(List.filled_by(1 + rng.below(3), _ => pick(edit rng, choices)))
+}
+
+fn Board.delete_work(edit self, edit rng: Rng) {
+  row = rng.choice(@rows.filter(each => each.task is not none)) else return
+  expect admin().delete("/items/{row.item}/movements/{row.ref}").status() == 204
+  @rows = @rows.filter(other => other != row)
+}
+
+fn Board.count(edit self, edit rng: Rng, item: Code, site: Code, step: Int, at: Moment) {
+  @record([Movement { item, ref: "C{step}", kind: :count, site, quantity: rng.below(9), at }])
+}
+
+// The site is counted just as a van leaves for it.
+fn Board.put_in_doubt(edit self, edit rng: Rng, item: Code, site: Code, step: Int, at: Moment) {
+  counted = entry(:count, "C{step}", site, at, quantity: 1 + rng.below(8))
+  from = pick(edit rng, site_codes.filter(other => other != site))
+  @record([Movement { ..counted, item }, Movement { ..transfer("V{step}", from, site, at), item }])
+}
+
+// Asks again for a task that was given away. Half the time, it's for the same site as before.
+fn Board.give_again(edit self, edit rng: Rng, site: Code) {
+  given = rng.choice(@cards.filter(each => each.given_as is not none)) else return
+  sender = @cards.first_where(each => given.given_as == each.id)?.from else panic("it has one")
+  @give(given, pick(edit rng, [sender, site]))
+}
+
+// ## Random steps
+
+// `weight` is how likely it is, beside the others.
+table Action             | weight: Size {
+  approve                | 2
+  order                  | 3
+  cancel                 | 1
+  work_on                | 4
+  delete_work            | 1
+  count                  | 1
+  put_in_doubt           | 1
+  give                   | 1
+  give_as_stock_comes_in | 2
+  give_again             | 1
+  send_for_customer      | 2
+  record_what_is_served  | 1
+  let_time_pass          | 1
+}
+
+fn any_action(edit rng: Rng) -> Action {
+  pick(edit rng, Action.all.flat_map(action => List.filled(action.weight, action)))
+}
+
 fn Board.take_a_step(edit self, edit rng: Rng, step: Int) {
   (item, site, at) = (pick(edit rng, skus), pick(edit rng, site_codes), january(2) + 1h * step)
   card = @any_card(edit rng) else return @approve(item, pick(edit rng, Policy.all))
-  match rng.below(21) {
-    0 | 1 => @approve(item, pick(edit rng, Policy.all))
-    2 | 3 | 4 => @order(card)
-    5 => {
-      expect admin().delete("/tasks/{card.id}").status() == 204
-      @cards[card.id - 1].was_cancelled = true
-    }
-    6 => @record([
-      Movement { item, ref: "C{step}", kind: :count, site, quantity: rng.below(9), at },
-    ])
-    7 => if rng.choice(@rows.filter(row => row.task is not none)) is some(row) {
-      expect admin().delete("/items/{row.item}/movements/{row.ref}").status() == 204
-      @rows = @rows.filter(other => other != row)
-    }
-    8 => @give(card, site)
-    9 | 15 => @give_as_stock_comes_in(card, site, at)
-    16 => {
-      counted = Movement {
-        item,
-        ref: "C{step}",
-        kind: :count,
-        site,
-        quantity: 1 + rng.below(8),
-        at,
-      }
-
-      from = pick(edit rng, site_codes.filter(other => other != site))
-      @record([
-        counted,
-        Movement {
-          ..counted,
-          ref: "V{step}",
-          kind: :transfer,
-          site: from,
-          to_site: site,
-          quantity: 1,
-        },
-      ])
-    }
-    10 => if rng.choice(@cards.filter(each => each.given_as is not none)) is some(given) {
-      sender = @cards.first_where(each => given.given_as == each.id)?.from else panic("it has one")
-      @give(given, pick(edit rng, [sender, site]))
-    }
-    11 | 12 => @send_for_customer(edit rng, card.item, card.from else site, "K{step}")
-    13 => @record_what_is_served(edit rng, at)
-    14 => move_clock(pick(edit rng, [1h, 24h]))
-    else => {
-      choices = [
-        any_work(edit rng, card, "A{step}", at),
-        any_work(edit rng, card, "B{step}", at),
-        any_work(edit rng, @any_card(edit rng) else card, "C{step}", at),
-        pick(edit rng, @rows),
-      ]
-      @record(List.filled_by(1 + rng.below(3), _ => pick(edit rng, choices)))
-    }
+  match any_action(edit rng) {
+    :approve => @approve(item, pick(edit rng, Policy.all))
+    :order => @order(card)
+    :cancel => @cancel(card)
+    :work_on => @work_on(edit rng, card, step, at)
+    :delete_work => @delete_work(edit rng)
+    :count => @count(edit rng, item, site, step, at)
+    :put_in_doubt => @put_in_doubt(edit rng, item, site, step, at)
+    :give => @give(card, site)
+    :give_as_stock_comes_in => @give_as_stock_comes_in(card, site, at)
+    :give_again => @give_again(edit rng, site)
+    :send_for_customer => @send_for_customer(edit rng, card.item, card.from else site, "K{step}")
+    :record_what_is_served => @record_what_is_served(edit rng, at)
+    :let_time_pass => move_clock(pick(edit rng, [1h, 24h]))
   }
 }
 
