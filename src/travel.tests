@@ -41,18 +41,6 @@ test "a lane keeps its planned time until three separate journeys have been time
   })
 }
 
-test "only the latest journeys count" {
-  with_network(() => {
-    record_all(
-      List.filled_by(
-        28,
-        day => journey("leeds", "york", january(day), if day < 20 { 30m } else { 100m }),
-      )
-    )
-    expect minutes_to_york("leeds") == 100
-  })
-}
-
 test "exactly the last 15 journeys count, by when they arrived" {
   with_network(() => {
     // Each is a minute slower than the one before, from 101 to 115.

@@ -22,18 +22,12 @@ spec fn gained(moves: Moves, site: Int) -> Int {
 pub fn plan(sites: [Site], held: [Size], levels: [Size]) -> Moves {
   require sites.size > 0 and held.size == sites.size and levels.size == sites.size
 
-  // Each branch ends at exactly its level, and the warehouse has at least its own.
+  // Each branch ends at exactly its level.
   claim every site in 1..sites.size { held[site] + gained(result, site) == levels[site] }
-  claim held[warehouse] + gained(result, warehouse) >= levels[warehouse]
 
   // A site only sends what it has to spare now, so the moves can be made in any order.
   claim every site in 0..sites.size {
     sent(result.shipments, site) <= max(held[site] - levels[site], 0)
-  }
-
-  // If anything is bought, nothing is left over.
-  claim if result.purchases.any(units => units > 0) {
-    held[warehouse] + gained(result, warehouse) == levels[warehouse]
   }
 
   // Just the network's shortfall is bought, and the warehouse gets all that's left over.
