@@ -5,9 +5,9 @@ import server/scenarios { Reply }
 import ./model { Recorded }
 import ./movement { Movement }
 import ./scene {
-  add_planner, admin, approve_anyway, approve_as, branch_body, entry, item_body, january,
-  record_all, record_arrival, record_slow_seller, replay_january, return_of, server_keys,
-  with_network,
+  add_planner, admin, approve_anyway, approve_as, april, branch_body, entry, expect_conflict,
+  item_body, january, journey, march, record_all, record_arrival, record_slow_seller,
+  replay_january, replay_march, return_of, server_keys, with_network, with_sale_at_york,
 }
 
 with scenarios, keys.Keys, keys.KeyChecks = server_keys()
@@ -74,6 +74,32 @@ test "a replay can't be approved once what it replayed has changed" {
     }
 
     expect approve_as(admin(), id, "regional").text_at("code") == "out_of_date"
+  })
+}
+
+// Another item takes 645 minutes from the warehouse to York, by way of Leeds, on each of these
+// days.
+fn send_fans_by_way_of_leeds(midnights: [Moment]) {
+  legs = midnights.flat_map(at => [
+    journey("warehouse", "leeds", at, 10h),
+    journey("leeds", "york", at + 10h, 45m),
+  ])
+  record_all(legs.map(leg => Movement { ..leg, item: "FAN" }))
+}
+
+test "another item's journeys put a replay out of date only if they ended by the end of its period" {
+  with_sale_at_york(units: 3, () => {
+    record_all([entry(:count, "C", "york", april(1), quantity: 0)])
+    (first, second) = (replay_march(), replay_march())
+    expect [first, second].all(replayed => replayed.text_at("recommended") == "central")
+    expect admin().put("/items/FAN", item_body()).status() == 200
+
+    send_fans_by_way_of_leeds([10, 11, 12].map(day => april(day, "00:00")))
+    expect approve_as(admin(), first.int_at("id"), "central").status() == 200
+
+    send_fans_by_way_of_leeds([10, 11, 12].map(day => march(day, "00:00")))
+    expect_conflict(approve_as(admin(), second.int_at("id"), "central"), "out_of_date")
+    expect admin().get("/replays/{second.int_at("id")}").body == second.body
   })
 }
 

@@ -2,14 +2,19 @@ import keys
 import random
 import server/scenarios { Reply }
 import ./model
-import ./scene { admin, entry, january, record_all, return_of, server_keys, transfer, with_network }
+import ./scene {
+  admin, entry, january, record_all, return_of, server_keys, transfer, with_network,
+  with_three_branches,
+}
 
 with scenarios, keys.Keys, keys.KeyChecks = server_keys()
 
+fn demand_between(first_day: Str, last_day: Str) -> Reply {
+  admin().get("/items/PSU/demand?first_day={first_day}&last_day={last_day}")
+}
+
 fn demand_in_january(first: Int, last: Int) -> Reply {
-  admin().get(
-    "/items/PSU/demand?first_day=2026-01-{first.zero_pad(2)}&last_day=2026-01-{last.zero_pad(2)}"
-  )
+  demand_between("2026-01-{first.zero_pad(2)}", "2026-01-{last.zero_pad(2)}")
 }
 
 test "transfers are traced to the customer's branch, in whatever order they're recorded" {
@@ -66,6 +71,15 @@ test "a period is whole days, and only its sales count, less any later returns" 
   })
 }
 
+test "a period's days are in UTC" {
+  with_three_branches(() => {
+    sale = `{"item":"PSU","ref":"S","kind":"sale","site":"york","quantity":1,"at":"2026-04-01T00:00:00+01:00"}`
+    expect admin().post("/movements", `{"movements":[` + sale + "]}").status() == 200
+    expect demand_between("2026-03-01", "2026-03-31").int_at("units") == 1
+    expect demand_between("2026-04-01", "2026-04-30").int_at("units") == 0
+  })
+}
+
 test "a period's demand agrees with a model that has the whole history" (seed: u64) {
   set_time_limit(120s)
   var rng = random.new(seed)
@@ -106,7 +120,7 @@ test "chains of 32 and of 33 transfers are loaded whole, from either end" {
     expect from_start.text_at("transfers.0.purpose")
       == if legs == 32 { "customer" } else { "circular" }
 
-    from_sale = admin().get("/items/PSU/demand?first_day=2026-02-09&last_day=2026-02-09")
+    from_sale = demand_between("2026-02-09", "2026-02-09")
     expect json.decode<Demand>(from_sale.body).requests
       == [CustomerRequest { sale: "S", branch: "york", asked_at: january(legs - 31), units: 1 }]
   })
@@ -118,7 +132,6 @@ test "the earliest movement that can be recorded is in the list, the stock and t
     record_all([entry(:sale, "S", "york", Moment.epoch())])
     expect admin().get("/items/PSU/movements").int_at("items.size") == 1
     expect admin().get("/items/PSU/stock").int_at("stock_units") == -1
-    expect admin().get("/items/PSU/demand?first_day=1969-01-01&last_day=1970-01-01").int_at("units")
-      == 1
+    expect demand_between("1969-01-01", "1970-01-01").int_at("units") == 1
   })
 }

@@ -4,7 +4,7 @@ import server/scenarios
 import server/test_db
 import ./scene {
   add_clerk, admin, entry, january, post_entries, record_all, return_of, server_keys, transfer,
-  with_network,
+  with_network, with_three_branches,
 }
 
 with scenarios, keys.Keys, keys.KeyChecks = server_keys()
@@ -90,6 +90,14 @@ test "a movement that makes no sense is refused" {
     expect post_entries(admin(), [Movement { ..sent, to_site: "hull" }]).text_at("code")
       == "unknown_site"
     expect stored_count() == "0"
+  })
+}
+
+test "a movement may be up to 5 minutes ahead of the server's clock" {
+  (ahead, status) = each((4m, 200), (6m, 400))
+  with_three_branches(() => {
+    expect post_entries(admin(), [entry(:receipt, "G", "york", Clock.now() + ahead)]).status()
+      == status
   })
 }
 

@@ -6,11 +6,11 @@ import ./movement { Movement, Quantity }
 import ./names { Code }
 import ./scene {
   add_clerk, admin, april, entry, expect_conflict, item_body, post_entries, record_all, return_of,
-  server_keys,
+  server_keys, transfer,
 }
 import ./task_scene {
-  can_send, cancel, delete_movement, expect_misfit, ids, progress, received, replay_and_approve,
-  sent, transfer_id, with_transfers,
+  can_send, cancel, delete_movement, expect_misfit, ids, listed, progress, received,
+  replay_and_approve, sent, transfer_id, with_approval, with_transfers,
 }
 
 with scenarios, keys.Keys, keys.KeyChecks = server_keys()
@@ -48,6 +48,17 @@ test "a task is done in parts, and deleting one gives its units back" {
     delete_movement(leeds, "T1")
     expect progress(from_leeds) == (:open, 1) and demand_in_april() == 0
     expect can_send(leeds) == [3]
+  })
+}
+
+test "a transfer that doesn't name its task leaves the task open" {
+  with_approval("local", sold: 3, counts: [("leeds", 5), ("york", 0)], () => {
+    to_york = transfer_id("leeds", "york")
+    expect ids(admin()) == [to_york, transfer_id("leeds", "bristol")]
+    expect listed(admin()).map(task => task.quantity) == [3, 1]
+
+    record_all([transfer("T", "leeds", "york", april(2), quantity: 3)])
+    expect progress(to_york) == (:open, 0) and can_send(admin()) == [1, 0]
   })
 }
 

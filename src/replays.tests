@@ -1,11 +1,13 @@
 import keys
 import random
+import time
 import server/scenarios { kill, start }
 import ./model
 import ./planning/samples
 import ./scene {
-  admin, entry, item_body, january, journey, record_all, replay_january, server_keys, transfer,
-  with_network, with_server,
+  add_clerk, admin, entry, item_body, january, journey, march, post_entries, record_all,
+  replay_january, replay_march, server_keys, transfer, with_network, with_server,
+  with_three_branches,
 }
 
 with scenarios, keys.Keys, keys.KeyChecks = server_keys()
@@ -45,6 +47,23 @@ test "transfers add nothing to what's replayed" {
       transfer("T3", "leeds", "truro", january(9)),
     ])
     expect replay_january().json_at("policies") == before
+  })
+}
+
+test "a transfer of any age moves a request back" {
+  with_three_branches(() => {
+    record_all([11, 12, 13].map(hour => entry(:sale, "S{hour}", "york", march(2, "{hour}:00"))))
+    expect replay_march().int_at("policies.2.stock_units") == 3
+
+    years_ago = [("2020", "S11"), ("2021", "S12")].map(((year, sale)) => {
+      left = time.parse("{year}-03-02T12:00:00Z") else panic("that's a time")
+      transfer("T{year}", "bristol", "york", left, serves: Code(sale))
+    })
+
+    expect post_entries(add_clerk("bristol"), years_ago).status() == 200
+    spread_out = replay_march()
+    expect spread_out.int_at("requested_units") == 3
+    expect spread_out.int_at("policies.2.stock_units") == 1
   })
 }
 

@@ -5,10 +5,11 @@ import server/scenarios { move_clock }
 import ./movement { Movement }
 import ./scene {
   add_clerk, admin, april, entry, item_body, post_entries, record_all, record_arrival, server_keys,
+  transfer, with_sale_at_york,
 }
 import ./task_scene {
-  can_send, cancel, expect_misfit, ids, listed, replay_and_approve, sent, sent_for_customer,
-  supplies, transfer_id, with_approval,
+  can_send, cancel, delete_movement, expect_misfit, ids, listed, replay_and_approve, sent,
+  sent_for_customer, supplies, transfer_id, with_approval,
 }
 
 with scenarios, keys.Keys, keys.KeyChecks = server_keys()
@@ -37,6 +38,19 @@ test "a sender's spare stock goes to its first open transfer, whichever are list
   })
 }
 
+test "units that are still on a van to the sender can go" {
+  with_sale_at_york(units: 3, () => {
+    record_all([
+      entry(:count, "C1", "warehouse", april(1), quantity: 5),
+      entry(:count, "C2", "york", april(1), quantity: 0),
+      transfer("T", "warehouse", "york", april(2), quantity: 5),
+    ])
+    expect replay_and_approve("local").status() == 200
+    expect ids(admin()) == [transfer_id("york", "leeds"), transfer_id("york", "bristol")]
+    expect listed(admin()).map(task => task.quantity) == [1, 1] and can_send(admin()) == [1, 1]
+  })
+}
+
 // ## Units that are kept for customers
 
 // York has just those 2, and is to send them back.
@@ -58,6 +72,17 @@ test "parts that were sent for a customer aren't offered back" {
     expect can_send(york) == [1]
     record_all([entry(:sale, "S2", "york", Clock.now(), 2)])
     expect can_send(york) == [1]
+  })
+}
+
+test "a sale of any size frees the parts, and deleting it keeps them again" {
+  with_customers_parts(sent_ago: 24h, () => {
+    york = add_clerk("york")
+    expect can_send(york) == [0]
+    expect post_entries(york, [entry(:sale, "S2", "york", april(2))]).status() == 200
+    expect can_send(york) == [1]
+    delete_movement(york, "S2")
+    expect can_send(york) == [0]
   })
 }
 
