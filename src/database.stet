@@ -1,4 +1,5 @@
-// The tables. `stet test` checks every statement in the program against them.
+// The steps that build the tables. To see the tables as they are today, read tables.sql.
+// `stet test` checks every statement in the program against them.
 import sql
 import server/db
 import server/db_rules
@@ -24,7 +25,7 @@ pub const unfinished: Sql = "state in ('open', 'ordered')"
 pub type Migrations {}
 
 // At startup the server runs any of these that it hasn't run before. To change a table, add a step
-// at the end, and never edit one that has run.
+// at the end and bring tables.sql up to date. Never edit a step that has run.
 pub Migrations is db.Schema {
   steps = [
     db.app_id("49553b9dc0b19997"),

@@ -1,4 +1,3 @@
-// No route sends these statements. They show that the database would refuse one that did.
 import error
 import json
 import keys
@@ -10,9 +9,65 @@ import ./main
 import ./names { Name }
 import ./scene {
   admin, entry, give_as, january, post_entries, replay_january, server_keys, with_network,
+  with_server,
 }
 
 with scenarios, keys.Keys, keys.KeyChecks = server_keys()
+
+// ## tables.sql
+
+const described_tables: Sql = embed "tables.sql"
+
+// A line for each column, constraint and index, apart from the library's own tables.
+fn definitions() -> List<Text> {
+  rows = test_db.rows("""
+    with ours as (
+      select oid, relname from pg_class
+      where relnamespace = 'public'::regnamespace and relkind = 'r' and not starts_with(relname, 'st_'))
+    select concat_ws(' ', relname, attname, format_type(atttypid, atttypmod), attnotnull, attgenerated,
+      pg_get_expr(adbin, adrelid), attoptions)
+    from ours join pg_attribute on attrelid = ours.oid and attnum > 0 and not attisdropped
+      left join pg_attrdef on adrelid = attrelid and adnum = attnum
+    union all
+    select concat_ws(' ', relname, conname, pg_get_constraintdef(pg_constraint.oid))
+    from ours join pg_constraint on conrelid = ours.oid and contype in ('c', 'f', 'p', 'u', 'x')
+    union all
+    select pg_get_indexdef(indexrelid) from ours join pg_index on indrelid = ours.oid
+    """)
+  rows.map(row => row[0] else panic("it has a definition"))
+}
+
+test "tables.sql has just the columns, constraints and indexes that the steps end in" {
+  var real = List<Text>(), described = List<Text>()
+  with_server(() => real = definitions())
+  test_db.run(
+    main.main,
+    [],
+    autostart: false,
+    existing: [described_tables],
+    () => described = definitions(),
+  )
+
+  expect not real.is_empty()
+  expect real.filter(line => not described.has(line)) == []
+  expect described.filter(line => not real.has(line)) == []
+}
+
+// The library makes a function for each rule, and names it after the rule.
+test "tables.sql names just the rules that are in force" {
+  described = described_tables.with_placeholders()
+    .lines()
+    .filter_map(line => copy (try line.strip_prefix("-- Rule ")).cut(':').0)
+  with_server(() => {
+    functions =
+      test_db.rows("select proname::text from pg_proc where starts_with(proname, 'st_rule_')")
+    expect Set.of(functions.filter_map(row => row[0]))
+      == Set.of(described.map(name => "st_rule_{name}"))
+  })
+}
+
+// ## What the database refuses
+// No route sends these statements. They show that the database would refuse one that did.
 
 // Runs the statements in one transaction, and says why it was refused if it was.
 fn refusal_of(statements: [Statement]) -> error.Cause? {
@@ -120,6 +175,8 @@ test "no statement replaces a task twice, or with anything but what was left of 
   })
 }
 
+// ## What it can hold
+
 test "a name or a day that Postgres can't hold is refused, and the reply says which" {
   with_network(() => {
     unnamed = admin().put("/branches/hull", `{"name":"a\u0000b","minutes_from_warehouse":9}`)
@@ -144,7 +201,14 @@ test "each name and period that its type allows is stored as it was sent" (
   })
 }
 
-const steps_before_tasks = 22
+// ## Data that earlier builds wrote
+
+// The steps that had run before the first one whose SQL has these words.
+fn steps_before(words: Str) -> List<db.Step> {
+  first = Migrations.steps.find_where(step => step.statement().with_placeholders().contains(words))
+    else panic("a step has those words")
+  copy Migrations.steps[..first]
+}
 
 const rows_before_tasks: Sql = """
   insert into item values ('PSU', 'Power supply', 120, 5, 95, 240, 4320);
@@ -160,23 +224,15 @@ const rows_before_tasks: Sql = """
   """
 
 test "an approval from before there were tasks has none, and a stored movement can be repeated" {
-  test_db.run(
-    main.main,
-    Migrations.steps[..steps_before_tasks],
-    inserts: [rows_before_tasks],
-    () => {
-      expect admin().get("/items/PSU/policy").int_at("purchases.size") == 1
-      expect admin().get("/tasks").json_at("items") == "[]"
-      expect admin().get("/items/PSU/stock").json_at("sites")
-        == `[{"site":"warehouse","units":1,"on_order":0}]`
-      expect post_entries(admin(), [entry(:receipt, "G", "warehouse", january(1))])
-          .int_at("repeated")
-        == 1
-    },
-  )
+  test_db.run(main.main, steps_before("create table task"), inserts: [rows_before_tasks], () => {
+    expect admin().get("/items/PSU/policy").int_at("purchases.size") == 1
+    expect admin().get("/tasks").json_at("items") == "[]"
+    expect admin().get("/items/PSU/stock").json_at("sites")
+      == `[{"site":"warehouse","units":1,"on_order":0}]`
+    expect post_entries(admin(), [entry(:receipt, "G", "warehouse", january(1))]).int_at("repeated")
+      == 1
+  })
 }
-
-const steps_before_senders = 27
 
 // It has the warehouse keep 1.
 const findings_before_senders: Str = `{"requests":0,"requested_units":0,"terms":{"unit_cost":120,"supplier_days":5,"target_percent":95,"promised_minutes":240,"patience_minutes":4320},"policies":[{"policy":"central","met_target":true,"stock_units":1,"stock_value":120,"service":{},"sites":[{"site":"warehouse","level":1,"supplied_from":"warehouse","travel_minutes":0,"service":{}}]}]}`
@@ -184,7 +240,7 @@ const findings_before_senders: Str = `{"requests":0,"requested_units":0,"terms":
 test "a transfer from before senders could change can be given another" {
   test_db.run(
     main.main,
-    Migrations.steps[..steps_before_senders],
+    steps_before("alter table task add column replaces"),
     inserts: [
       rows_before_tasks,
       "update replay set findings = {findings_before_senders}::text::jsonb",
