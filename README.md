@@ -1,43 +1,152 @@
 # Keep It Here or Centrally
 
-An HTTP service on Postgres that tells a parts distributor where to hold each item. Branch staff
-record movements. The service traces transfers back to the customer's branch, and replays that demand
-under local, regional and central stocking. A planner compares stock value with waiting time,
-approves a policy, and gets the moves that adopt it. Those become tasks, which the branches follow
-until they're done. NOTES.md has the finer rules.
+Slow-selling parts that sit in every branch tie up money. This service tells a parts distributor
+which items belong in every branch, and which can be held once for a region or at the central
+warehouse. It's an HTTP service that keeps its data in Postgres.
 
-## Running it
+Branch staff record their sales, returns and transfers. The service traces each transfer back to the
+branch where the customer asked, and replays that demand under local, regional and central stocking.
+A planner compares stock value with waiting time, and approves a policy for the item. The moves that
+adopt it become tasks, which the branches follow until they're done.
 
-    stet build
-    export ADMIN_TOKEN=$(openssl rand -hex 16)
-    kit/bin/with-database tmp/main &
+## Starting the server
 
-That serves http://127.0.0.1:8080 on a development database, and needs Postgres 14 or later to be
-installed. For your own database, set `DATABASE_URL` and run `tmp/main`. `HOST`, `PORT` and `HOSTS`
-(the names that it answers to) are optional. Once it's up:
+You need Stet, curl, and Postgres 14 or later. These commands build the server, start it on a new,
+empty database, and wait until it answers `ok` at http://127.0.0.1:8080.
 
-    api() { curl -s -X "$1" "127.0.0.1:8080$2" -H "Authorization: Bearer $ADMIN_TOKEN" ${3:+--json "$3"}; echo; }
+```sh
+stet build
+export ADMIN_TOKEN=$(openssl rand -hex 16)
+DATA=$(mktemp -d) kit/bin/with-database tmp/main > server.log 2>&1 &
+curl -s --retry 30 --retry-delay 1 --retry-connrefused -w '\n' 127.0.0.1:8080/healthz
+```
 
-    api PUT /branches/leeds '{"name": "Leeds", "minutes_from_warehouse": 180}'
-    api PUT /branches/york '{"name": "York", "minutes_from_warehouse": 240, "hub": "leeds", "minutes_from_hub": 45}'
-    api PUT /branches/bristol '{"name": "Bristol", "minutes_from_warehouse": 150}'
-    api PUT /items/PSU '{"name": "Power supply", "terms": {"unit_cost": 120.00, "supplier_days": 5,
-      "target_percent": 95, "promised_minutes": 240, "patience_minutes": 4320}}'
-    api POST /movements '{"movements": [
-      {"item": "PSU", "ref": "C1", "kind": "count", "site": "leeds", "quantity": 3, "at": "2026-01-02T09:00:00Z"},
-      {"item": "PSU", "ref": "T1", "kind": "transfer", "site": "leeds", "to_site": "york", "serves": "S1",
-       "quantity": 1, "at": "2026-03-02T10:00:00Z"},
-      {"item": "PSU", "ref": "S1", "kind": "sale", "site": "york", "quantity": 1, "at": "2026-03-02T11:00:00Z"}]}'
-    api GET '/items/PSU/demand?first_day=2026-01-01&last_day=2026-12-31'
-    api POST /items/PSU/replays '{"period": {"first_day": "2026-01-01", "last_day": "2026-12-31"}}'
-    api PUT /replays/1/approval '{"policy": "central"}'
-    api GET /tasks
+To keep the data from one run to the next, leave out `DATA`. To use your own database, set
+`DATABASE_URL` and run `tmp/main`. You can also set `HOST`, `PORT` and `HOSTS`, which lists the names
+that the server answers to.
 
-The demand is one unit, asked for in York at 10:00. The replay recommends `central`, with stock worth
-120.00 where `local` needs 360.00, and the approval moves Leeds's other two units to the warehouse.
-That's task 1.
+## Deciding where to keep an item
+
+Run these steps in the same shell. Each reply is one line of JSON, which is spread over several here.
+
+**1. Describe the branches and the item.** York is in Leeds's region. The power supply costs 120.00,
+and 95% of its units should reach the customer within 240 minutes. Each reply repeats what was saved.
+
+```sh
+api() {
+  curl -s -X "$1" "127.0.0.1:8080$2" -d "$3" \
+    -H "Authorization: Bearer $ADMIN_TOKEN" -H "Content-Type: application/json"
+  echo
+}
+
+api PUT /branches/leeds '{"name": "Leeds", "minutes_from_warehouse": 180}'
+api PUT /branches/york '{"name": "York", "minutes_from_warehouse": 240, "hub": "leeds", "minutes_from_hub": 45}'
+api PUT /branches/bristol '{"name": "Bristol", "minutes_from_warehouse": 150}'
+api PUT /items/PSU '{"name": "Power supply", "terms": {"unit_cost": 120.00, "supplier_days": 5,
+  "target_percent": 95, "promised_minutes": 240, "patience_minutes": 4320}}'
+```
+
+**2. Record what happened.** Leeds counted 3, and sent one to York for a customer, who bought it.
+
+```sh
+api POST /movements '{"movements": [
+  {"item": "PSU", "ref": "C1", "kind": "count", "site": "leeds", "quantity": 3, "at": "2026-01-02T09:00:00Z"},
+  {"item": "PSU", "ref": "T1", "kind": "transfer", "site": "leeds", "to_site": "york", "serves": "S1",
+   "quantity": 1, "at": "2026-03-02T10:00:00Z"},
+  {"item": "PSU", "ref": "S1", "kind": "sale", "site": "york", "quantity": 1, "at": "2026-03-02T11:00:00Z"}]}'
+```
+```json
+{"added": 3, "repeated": 0}
+```
+
+**3. Look at the demand.** The transfer and the sale are one request, which was made in York at 10:00.
+
+```sh
+api GET '/items/PSU/demand?first_day=2026-01-01&last_day=2026-12-31'
+```
+```json
+{"units": 1,
+ "requests": [{"sale": "S1", "branch": "york", "asked_at": "2026-03-02T10:00:00.000Z", "units": 1}],
+ "transfers": [{"transfer": "T1", "left_at": "2026-03-02T10:00:00.000Z", "purpose": "customer",
+                "sale": "S1", "branch": "york"}]}
+```
+
+**4. Replay the year, and compare the policies.** All three meet the target, and `central` is
+recommended because it needs the least stock. The replay's own reply has every site's figures, so this
+shows the summary instead. `GET /replays/1` has the rest.
+
+```sh
+api POST /items/PSU/replays '{"period": {"first_day": "2026-01-01", "last_day": "2026-12-31"}}' > /dev/null
+api GET /decisions
+```
+```json
+{"items": [{"item": "PSU", "approved": null, "latest_replay_id": 1, "recommended": "central", "policies": [
+  {"policy": "local", "met_target": true, "stock_value": 360.00, "mean_wait_minutes": 0},
+  {"policy": "regional", "met_target": true, "stock_value": 240.00, "mean_wait_minutes": 45},
+  {"policy": "central", "met_target": true, "stock_value": 120.00, "mean_wait_minutes": 240}]}]}
+```
+
+**5. Approve a policy.** Leeds is to send its other two units to the warehouse, which needs only one.
+
+```sh
+api PUT /replays/1/approval '{"policy": "central"}'
+```
+```json
+{"replay_id": 1, "item": "PSU", "policy": "central", "met_target": true, "is_current": true,
+ "approved_by": 1, "approved_at": "…",
+ "transfers": [{"from_site": "leeds", "to_site": "warehouse", "quantity": 2}],
+ "purchases": [], "surplus_units": 1, "surplus_value": 120.00}
+```
+
+**6. Follow the task.** That move is now task 1, and both of its units can go today. It's done once
+Leeds records a transfer of them with `"task": 1`.
+
+```sh
+api GET /tasks/1
+```
+```json
+{"id": 1, "item": "PSU", "replay_id": 1, "kind": "transfer", "from_site": "leeds", "to_site": "warehouse",
+ "quantity": 2, "done": 0, "state": "open", "can_send": 2}
+```
+
+## Routes
+
+Callers send a bearer token, and `ADMIN_TOKEN` is the first admin's. A *clerk* works at one site, and
+sees only the movements at, from or to it. They record and delete those at or from it, so a transfer's
+receiver gets 403, even for a repeat. Either end may record its arrival. A *planner* can do everything
+but manage accounts, which takes an *admin*.
+
+| Route | Who | What it does |
+|-|-|-|
+| `PUT`, `DELETE /branches/:code` | planner | Adds, changes or deletes a branch. One with no `hub` is a hub. |
+| `PUT /items/:sku` | planner | Adds an item, or replaces its terms. |
+| `GET /branches`, `/items`, `/items/:sku` | clerk | Shows the network and the catalog. |
+| `POST /movements` | clerk | Records all of a batch, or none of it. |
+| `GET /items/:sku/movements` | clerk | Lists the item's movements in order of time. |
+| `GET`, `DELETE /items/:sku/movements/:ref` | clerk | Shows or deletes one. To correct a mistake, delete it and record it again. |
+| `PUT /items/:sku/movements/:ref/arrival` | clerk | Sets a transfer's `arrived_at`. |
+| `GET /items/:sku/stock` | planner | Shows each site's units, which are its last count and what has come and gone since. It also has `on_order` and `in_doubt`. |
+| `GET /items/:sku/demand` | planner | Shows a period's requests, and where each transfer was traced to. |
+| `GET /travel-times` | planner | Shows each lane's planned and real minutes. |
+| `POST /items/:sku/replays`, `GET /replays/:id` | planner | Runs or shows a replay, with each policy's stock and service, in all and by site. |
+| `GET /decisions` | planner | Lists each item's latest replay and approved policy. It takes `?recommended=central`. |
+| `PUT`, `GET /replays/:id/approval` | planner | Approves one `policy` of a replay, or shows the approval. One that missed the target needs `accept_missed_target`. |
+| `GET /items/:sku/policy` | planner | Shows the approval that's in force, with its moves. |
+| `GET /tasks` | clerk | Lists the open and ordered tasks by id. It takes `item`, `from_site` and `to_site`, and `state` to list that state instead. |
+| `GET /tasks/:id` | clerk | Shows a task. A clerk sees only those from or to their site, here and in the list. |
+| `PUT /tasks/:id/order` | planner | Marks a purchase as placed with the supplier. |
+| `PUT /tasks/:id/sender` | planner | Gives a transfer to `from_site`, and returns the new task. |
+| `DELETE /tasks/:id` | planner | Cancels a task. It can still be read, and its movements stay. |
+| `GET`, `POST /accounts` | admin | Lists the accounts, or adds one with a `name`, a `role` and a clerk's `site`. |
+| `POST`, `DELETE /accounts/:id/token` | admin | Issues a token, or revokes it. `ADMIN_TOKEN` can't be revoked. |
+
+A movement's `kind` is `sale`, `return` (which names its `sale`), `transfer`, `receipt` (from a
+supplier) or `count`. Its `ref` is unique for the item across all sites, so sending it again is safe.
+Paged lists take `limit` and `after`.
 
 ## How it decides
+
+These are the main rules, and NOTES.md has the finer ones.
 
 - **Demand** is sales, less what was returned. A transfer's `serves` names the sale that it's for, or
   the transfer that takes it onward, and they can be recorded in any order. The customer is taken to
@@ -63,7 +172,24 @@ That's task 1.
   at such a count, its units drop out of the stock with no warning until its arrival is recorded, and
   an approval may buy them again.
 
-## Tasks
+## Limits to know about
+
+- There can be 1,000 branches, 1,000 movements in a batch, and 100,000 units in a movement. One item's
+  replay can have 100,000 sales and transfers, and then takes a second or two.
+- A period's days are in UTC. A sale at `2026-04-01T00:00:00+01:00` is in March.
+- A customer who left with nothing isn't recorded, so a replay doesn't see that demand.
+- A transfer of any age moves a request back. A mistyped year or a wrong `serves` can spread out
+  requests that came together, and a policy then seems to need less stock.
+- An approved policy isn't marked when its item's terms change. It still shows `met_target` and
+  `is_current`, and `/decisions` keeps its recommendation, so run a new replay.
+- An approval changes no stock. Staff record each move as it's made.
+- A transfer that doesn't name its task leaves the task open, so its units could be sent twice.
+- `can_send` counts units that are still on a van to the sender. It goes by the stock as it's shown,
+  even while a transfer is in doubt.
+- The receiver doesn't confirm a transfer, and nothing says who recorded it or its arrival.
+- A branch that has movements can't be deleted, so there's no way yet to close one that has a history.
+
+## How tasks work
 
 Each move of a new approval is a task, with ids in the order listed, transfers first. It shows `id`,
 `item`, `replay_id`, `kind` (`transfer` or `purchase`), a transfer's `from_site`, `to_site`,
@@ -94,40 +220,7 @@ Each move of a new approval is a task, with ids in the order listed, transfers f
 - **A new approval** cancels the item's earlier tasks, except purchases that were ordered, even if
   they're done.
 
-## Routes
-
-Callers send a bearer token. A *clerk* works at one site, and sees only the movements at, from or to
-it. They record and delete those at or from it, so a transfer's receiver gets 403, even for a repeat.
-Either end may record its arrival. A *planner* can do everything but manage accounts, which takes an
-*admin*.
-
-| Route | Who | What |
-|-|-|-|
-| `GET`, `POST /accounts` | admin | `name`, `role`, and a clerk's `site`, which has to exist (`unknown_site`) |
-| `POST`, `DELETE /accounts/:id/token` | admin | Issues a token, or revokes it. `ADMIN_TOKEN` can't be revoked (`set_at_startup`) |
-| `GET /branches`, `/items`, `/items/:sku` | clerk | The network and the catalog |
-| `PUT`, `DELETE /branches/:code` | planner | A branch with no `hub` is a hub |
-| `PUT /items/:sku` | planner | Adds an item, or replaces its terms |
-| `POST /movements` | clerk | Records all of a batch, or none of it |
-| `GET /items/:sku/movements` | clerk | In order of time |
-| `GET`, `DELETE /items/:sku/movements/:ref` | clerk | Delete a mistake, and record it again |
-| `PUT /items/:sku/movements/:ref/arrival` | clerk | A transfer's `arrived_at` |
-| `GET /items/:sku/stock` | planner | Each site's last count and what's changed since, its `on_order`, and `in_doubt` |
-| `GET /items/:sku/demand` | planner | The requests, and where each transfer was traced to |
-| `GET /travel-times` | planner | Each lane's planned and real minutes |
-| `POST /items/:sku/replays`, `GET /replays/:id` | planner | Each policy's stock and service, in all and by site |
-| `GET /decisions` | planner | Each item's latest replay and approved policy. Takes `?recommended=central` |
-| `PUT`, `GET /replays/:id/approval` | planner | `policy`, and `accept_missed_target` if it missed |
-| `GET /items/:sku/policy` | planner | The approval that's in force, with its moves |
-| `GET /tasks` | clerk | Open and ordered tasks, by id. Takes `item`, `from_site`, `to_site`, and `state` to list that state instead |
-| `GET /tasks/:id` | clerk | A clerk sees only the tasks from or to their site, here and in the list |
-| `PUT /tasks/:id/order` | planner | Marks a purchase as placed with the supplier |
-| `PUT /tasks/:id/sender` | planner | Gives a transfer to `from_site`, which has to exist (`unknown_site`), and returns the new task |
-| `DELETE /tasks/:id` | planner | Cancels it. It can still be read, and its movements stay |
-
-A movement's `kind` is `sale`, `return` (which names its `sale`), `transfer`, `receipt` (from a
-supplier) or `count`. Its `ref` is unique for the item across all sites, so sending it again is safe.
-Paged lists take `limit` and `after`.
+## Refusals
 
 Errors are `{"error", "code", "field"}`, and `error` begins with the field if there is one. These are
 among the 409s:
@@ -139,29 +232,16 @@ among the 409s:
 | `cannot_order` | A task is ordered that isn't an open or ordered purchase | |
 | `cannot_change_sender` | A task that isn't an open transfer is given to a site, or the site is its sender or its receiver | |
 | `cannot_spare` | A transfer is given to a site that can't spare what's left of it | |
+| `unknown_site` | A movement, a clerk's account or a change of sender names a site that doesn't exist | Where it was named |
 | `has_returns` | A sale is deleted before its returns | |
 | `branch_in_use` | A branch is deleted while movements, accounts, other branches or open or ordered tasks refer to it. It says which | |
+| `over_quota` | A branch is added when there are 1,000 | |
+| `already_approved` | A replay is approved again with another policy | |
 | `out_of_date` | What was replayed has changed before its approval | |
 | `arrival_needed` | A transfer is in doubt at a new approval or change of sender | The first one's reference |
 | `count_needed` | A site's stock is below zero at a new approval, or too large to value | The site |
 
-The limits are 1,000 branches, 1,000 movements in a batch, 100,000 units in a movement, and 100,000
-sales and transfers in one item's replay, which takes a second or two.
-
-## Limits to know about
-
-- A period's days are in UTC. A sale at `2026-04-01T00:00:00+01:00` is in March.
-- A customer who left with nothing isn't recorded, so a replay doesn't see that demand.
-- A transfer of any age moves a request back. A mistyped year or a wrong `serves` can spread out
-  requests that came together, and a policy then seems to need less stock.
-- An approved policy isn't marked when its item's terms change. It still shows `met_target` and
-  `is_current`, and `/decisions` keeps its recommendation, so run a new replay.
-- An approval changes no stock. Staff record each move as it's made.
-- A transfer that doesn't name its task leaves the task open, so its units could be sent twice.
-- `can_send` counts units that are still on a van to the sender. It goes by the stock as it's shown,
-  even while a transfer is in doubt.
-- The receiver doesn't confirm a transfer, and nothing says who recorded it or its arrival.
-- A branch that has movements can't be deleted, so there's no way yet to close one that has a history.
+A period with over 100,000 sales and transfers gets 422 `period_too_busy`.
 
 ## What a clerk can learn of other sites
 
@@ -185,9 +265,16 @@ long a reply takes isn't hidden from a clerk.
 
 ## What's proved, and what's tested
 
+The planning itself is proved, for every input: that a transfer adds no demand, that every policy is
+replayed against the same requests, that a recommended policy met the target, and that the moves reach
+the approved stock. Reading the records from the database, choosing stock levels, and saving and showing
+the answers are only tested. `stet prove` checks the proofs, and `stet test --scripts` runs the tests.
+
+### Proved
+
 These rules are proved of the functions in src/planning/, whenever they return an answer. Those
 functions are handed the sales, returns, travel times, stock, orders and tasks. Working those out from
-the database, and saving and showing the answers, are only tested.
+the database is only tested.
 
 - **Demand.** Each of the period's sales that wasn't wholly returned is exactly one request, at the
   sale's branch, for the units that were kept, and no later than the sale. There are no others,
@@ -238,7 +325,7 @@ Three more are proved of the server:
 - The function that adds `can_send` to tasks only adds it for a caller who acts for the sender. Which
   sites a caller acts for, and which tasks they see, are only tested.
 
-These are checked at run time:
+### Checked at run time
 
 - The database checks on every write that a reference is used once, that no more is returned than was
   sold, that only a movement's arrival changes, that a replay is approved once, and that a task's
@@ -247,7 +334,9 @@ These are checked at run time:
   exactly what was left of it, and that it's the only one to replace it.
 - Each approval checks that the saved replay has the network's sites, and that their codes differ.
 
-The SQL and the routes are otherwise only tested:
+### Only tested
+
+The SQL and the routes are otherwise only tested, in these ways:
 
 - On generated histories, the server has to agree with plain models (src/model.tests) on stock, the
   transfers in doubt, a period's requests and traces, a saved replay with its travel times, and an
@@ -261,6 +350,9 @@ The SQL and the routes are otherwise only tested:
   to each change of sender, have to be a plain board's (src/board.tests).
 - A request that would break one of the database's links gets a code (src/links.tests).
 - No route serves a token that was revoked while its request was arriving (src/accounts.tests).
+- The built server accepts a batch, a quantity, a period and a network at their limits, and refuses one
+  more (test/limits.py). The six steps above have to give the replies shown (test/readme.py, which needs
+  curl).
 - A replay stays quick if every transfer serves one placeholder (test/placeholder.py, which needs psql).
 - Requests are about as quick for an item that Postgres has no statistics on, or whose movements mostly
   name one reference or task, and recording doesn't slow as movements pile up
