@@ -17,12 +17,15 @@ pub fn add_routes(edit router: http.Router<Bearer>) {
   router.change("DELETE /branches/:code", delete_branch)
 }
 
-// Returns those of the codes that are a branch's or the warehouse's.
-pub fn known_sites(edit tx: Tx, codes: Set<Text>) -> Set<Text> {
-  Set.of(tx.all<Text>("select code from {access.sites()} where code = any({codes})"))
+// A site is a branch or the warehouse.
+fn is_site(edit tx: Tx, code: Str) -> Bool {
+  tx.one<Text>("select code from {access.sites()} where code = {code}") is not none
 }
 
-fn is_site(edit tx: Tx, code: Text) -> Bool { known_sites(edit tx, Set.of([code])).has(code) }
+// This is for a batch, which may name every site. Reading them all is quicker than finding each.
+pub fn site_codes(edit tx: Tx) -> Set<Text> {
+  Set.of(tx.all<Text>("select code from {access.sites()}"))
+}
 
 pub fn unknown_site() -> error.Error {
   error.conflict("There's no such site.", code: "unknown_site")

@@ -91,8 +91,7 @@ fn check_batch(worker: Worker, edit tx: Tx, movements: [Movement]) {
   now = Clock.now()
   skus: List<Text> = movements.map(sent => copy sent.item)
   known_skus = Set.of(tx.all<Text>("select sku from {access.items()} where sku = any({skus})"))
-  sites: List<Text> = movements.flat_map(sent => [copy sent.site, sent.to_site else sent.site])
-  known_sites = branches.known_sites(edit tx, Set.of(sites))
+  known_sites = branches.site_codes(edit tx)
   for index, sent in movements {
     if not worker.may_edit(sent) { fail about(index, another_sites_movement()) }
     if sent.fault(now) is some(reason) { fail about(index, error.bad_request(reason)) }
